@@ -1,0 +1,167 @@
+// Moves water down a river, hour by hour. Nothing here knows about ids or dates: a catchment is a
+// position in a list that has upstream ones first, and an hour is a position in each series.
+
+// Whole cubic meters.
+pub type Volume = Int where 0 <= it
+
+pub type TravelHours = Int where 1 <= it <= 336
+
+// What leaves a catchment in one hour arrives at `to` that many `hours` later.
+pub data Link { to: Size, hours: TravelHours }
+
+// What's known of one catchment. It has no link if its water leaves the network.
+pub data Supply {
+  link: Link?,
+  runoff: List<Volume>,
+  space: List<Volume?>,  // The reservoir's free space, in each hour that begins with a figure.
+}
+
+// One catchment's stretch of river. Its reservoir keeps the difference between the two flows.
+pub data Stretch { link: Link?, runoff: List<Volume>, inflow: List<Volume>, outflow: List<Volume> }
+
+// What this stretch brings to the catchment `to` in an hour.
+pub spec fn Stretch.delivery(self, to: Int, hour: Int) -> Int {
+  if @link is some(link) and link.to == to and 0 <= hour - link.hours < @outflow.size {
+    @outflow[hour - link.hours]
+  } else {
+    0
+  }
+}
+
+pub spec fn Stretch.spans(self, hours: Int) -> Bool {
+  @runoff.size == hours and @inflow.size == hours and @outflow.size == hours
+}
+
+pub type River { pub readonly hours: Size, pub readonly stretches: List<Stretch> }
+  claim every stretch in @stretches { stretch.spans(@hours) }
+  claim every at, stretch in @stretches {
+    if stretch.link is some(link) { at < link.to < @stretches.size }
+  }
+
+  // A stretch gets its own runoff, and what left each tributary exactly one travel time ago.
+  claim every at, stretch in @stretches {
+    every hour in 0..@hours {
+      stretch.inflow[hour]
+        == stretch.runoff[hour] + @stretches[..at].sum(above => above.delivery(at, hour))
+    }
+  }
+
+  // No more leaves a stretch in an hour than came into it.
+  claim every stretch in @stretches {
+    every hour in 0..@hours { stretch.outflow[hour] <= stretch.inflow[hour] }
+  }
+
+// The river is empty when hour 0 begins.
+pub fn route(supplies: [Supply], hours: Size) -> River {
+  require every supply in supplies { supply.runoff.size == hours and supply.space.size == hours }
+  require every at, supply in supplies {
+    if supply.link is some(link) { at < link.to < supplies.size }
+  }
+
+  claim result.hours == hours and result.stretches.size == supplies.size
+  claim every at, stretch in result.stretches { follows(stretch, supplies[at]) }
+
+  var stretches = List<Stretch>()
+  for at, supply in supplies {
+    invariant stretches.size == at
+    invariant every done, stretch in stretches {
+      stretch.spans(hours) and follows(stretch, supplies[done])
+    }
+
+    invariant every done, stretch in stretches {
+      every hour in 0..hours {
+        stretch.inflow[hour]
+          == stretch.runoff[hour] + stretches[..done].sum(above => above.delivery(done, hour))
+      }
+    }
+
+    inflow = gather(supply.runoff, stretches, at)
+    outflow = spill(inflow, supply.space)
+    stretches.push(Stretch { link: supply.link, runoff: supply.runoff, inflow, outflow })
+  }
+
+  River { hours, stretches }
+}
+
+// The stretch has the supply's link and runoff, and lets through just what doesn't fit.
+pub spec fn follows(stretch: Stretch, supply: Supply) -> Bool {
+  stretch.link == supply.link
+    and stretch.runoff == supply.runoff
+    and stretch.outflow.size == stretch.inflow.size
+    and every hour, out in stretch.outflow {
+      out == max(stretch.inflow[hour] - free_space(stretch.inflow, supply.space, hour), 0)
+    }
+}
+
+// Adds the tributaries of the catchment `to` to its own runoff.
+fn gather(runoff: [Volume], upstream: [Stretch], to: Size) -> List<Volume> {
+  proved require every stretch in upstream { stretch.outflow.size == runoff.size }
+  claim result.size == runoff.size
+  claim every hour, total in result {
+    total == runoff[hour] + upstream.sum(above => above.delivery(to, hour))
+  }
+
+  var inflow = copy runoff
+  for at, stretch in upstream {
+    invariant inflow.size == runoff.size
+    invariant every hour, total in inflow {
+      total == runoff[hour] + upstream[..at].sum(above => above.delivery(to, hour))
+    }
+
+    if stretch.link is some(link) and link.to == to {
+      add_delayed(edit inflow, stretch.outflow, link.hours)
+    }
+  }
+
+  inflow
+}
+
+fn add_delayed(edit inflow: [Volume], sent: [Volume], delay: TravelHours) {
+  proved require sent.size == inflow.size
+  claim every hour, total in inflow {
+    total == (old inflow)[hour] + if hour >= delay { sent[hour - delay] } else { 0 }
+  }
+
+  for hour in delay..inflow.size { inflow[hour] += sent[hour - delay] }
+}
+
+// A reservoir's space as an hour begins. It has none until its first figure.
+pub spec fn free_space(inflow: [Volume], figures: [Volume?], hour: Int) -> Int {
+  claim result >= 0
+
+  if not (0 <= hour < figures.size and hour < inflow.size) { return 0 }
+  if figures[hour] is some(figure) { return figure }
+  if hour == 0 { return 0 }
+  max(free_space(inflow, figures, hour - 1) - inflow[hour - 1], 0)
+}
+
+// What gets past a reservoir, which keeps all that it has room for.
+fn spill(inflow: [Volume], figures: [Volume?]) -> List<Volume> {
+  proved require figures.size == inflow.size
+  claim result.size == inflow.size
+  claim every hour, out in result {
+    out == max(inflow[hour] - free_space(inflow, figures, hour), 0)
+  }
+
+  var outflow = List<Volume>(), space = 0
+  for hour, arriving in inflow {
+    invariant outflow.size == hour
+    invariant space
+      == if hour == 0 {
+        0
+      } else {
+        max(free_space(inflow, figures, hour - 1) - inflow[hour - 1], 0)
+      }
+
+    invariant every done, out in outflow {
+      out == max(inflow[done] - free_space(inflow, figures, done), 0)
+    }
+
+    if figures[hour] is some(figure) { space = figure }
+    kept = min(arriving, space)
+    space -= kept
+    outflow.push(arriving - kept)
+  }
+
+  outflow
+}

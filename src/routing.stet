@@ -1,6 +1,8 @@
 // Moves water down a river, hour by hour. Nothing here knows about ids or dates: a catchment is a
 // position in a list that has upstream ones first, and an hour is a position in each series.
 
+part proofs/routing
+
 // Whole cubic meters.
 pub type Volume = Int where 0 <= it
 
@@ -164,4 +166,80 @@ fn spill(inflow: [Volume], figures: [Volume?]) -> List<Volume> {
   }
 
   outflow
+}
+
+// ## Accounting for the water
+
+// Where all of the runoff so far is.
+pub data Balance { runoff: Int, stored: Int, traveling: Int, discharged: Int }
+
+// Each of the four amounts is measured where it is, and none is worked out from the others.
+pub fn River.balance_after(self, hours: Size) -> Balance {
+  require hours <= @hours
+  claim result.runoff == result.stored + result.traveling + result.discharged
+  claim result.runoff == @stretches.sum(stretch => total_before(stretch.runoff, hours))
+  claim result.stored == @stretches.sum(stretch => stretch.stored_after(hours))
+  claim result.traveling == @stretches.sum(stretch => stretch.traveling_after(hours))
+  claim result.discharged == @stretches.sum(stretch => stretch.discharged_after(hours))
+  claim result.stored >= 0 and result.traveling >= 0 and result.discharged >= 0
+
+  var runoff = 0, stored = 0, traveling = 0, discharged = 0
+  for at, stretch in @stretches {
+    invariant runoff == @stretches[..at].sum(each => total_before(each.runoff, hours))
+    invariant stored == @stretches[..at].sum(each => each.stored_after(hours))
+    invariant traveling == @stretches[..at].sum(each => each.traveling_after(hours))
+    invariant discharged == @stretches[..at].sum(each => each.discharged_after(hours))
+    invariant stored + traveling + discharged
+      == @stretches[..at].sum(each => each.held_after(hours))
+    invariant stored >= 0 and traveling >= 0 and discharged >= 0
+
+    balance = stretch.balance_after(hours)
+    runoff += balance.runoff
+    stored += balance.stored
+    traveling += balance.traveling
+    discharged += balance.discharged
+  }
+
+  proof all_water_is_somewhere(self, hours)
+  Balance { runoff, stored, traveling, discharged }
+}
+
+// A stretch's own figures don't add up, since it also holds water from upstream.
+fn Stretch.balance_after(self, hours: Size) -> Balance {
+  proved require @spans(@inflow.size) and hours <= @inflow.size
+  proved require every hour, out in @outflow { out <= @inflow[hour] }
+  claim result.runoff == total_before(@runoff, hours)
+  claim result.stored == @stored_after(hours)
+  claim result.traveling == @traveling_after(hours)
+  claim result.discharged == @discharged_after(hours)
+  claim result.stored + result.traveling + result.discharged == @held_after(hours)
+  claim result.stored >= 0 and result.traveling >= 0 and result.discharged >= 0
+
+  sent = @outflow[..hours]
+  Balance {
+    runoff: @runoff[..hours].sum(),
+    stored: @inflow[..hours].sum() - sent.sum(),
+    traveling: if @link is some(link) { sent.last_items(link.hours).sum() } else { 0 },
+    discharged: if @link is none { sent.sum() } else { 0 },
+  }
+}
+
+pub spec fn total_before(series: [Volume], hours: Int) -> Int {
+  if 0 <= hours <= series.size { series[..hours].sum() } else { 0 }
+}
+
+// It came in and didn't leave.
+pub spec fn Stretch.stored_after(self, hours: Int) -> Int {
+  total_before(@inflow, hours) - total_before(@outflow, hours)
+}
+
+// It left less than a travel time ago.
+pub spec fn Stretch.traveling_after(self, hours: Int) -> Int {
+  link = @link else return 0
+  total_before(@outflow, hours) - total_before(@outflow, hours - link.hours)
+}
+
+// It left the network.
+pub spec fn Stretch.discharged_after(self, hours: Int) -> Int {
+  if @link is none { total_before(@outflow, hours) } else { 0 }
 }

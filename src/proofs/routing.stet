@@ -1,0 +1,83 @@
+part of routing
+
+// What this stretch's link delivers in an hour.
+spec fn Stretch.arrival(self, hour: Int) -> Int {
+  if @link is some(link) { @delivery(link.to, hour) } else { 0 }
+}
+
+spec fn value_at(series: [Volume], hour: Int) -> Int { series.get(hour) else 0 }
+
+// What has entered a stretch and hasn't reached another: it's stored, traveling or discharged.
+spec fn Stretch.held_after(self, hours: Int) -> Int {
+  total_before(@inflow, hours)
+    - if @link is some(link) { total_before(@outflow, hours - link.hours) } else { 0 }
+}
+
+// In any hour, the first `count` stretches take in their runoff and what's delivered to them.
+proof fn inflows_add_up(river: River, hour: Int, count: Int) {
+  require 0 <= hour < river.hours, 0 <= count <= river.stretches.size
+  claim river.stretches[..count].sum(s => value_at(s.inflow, hour))
+    == river.stretches[..count].sum(s => value_at(s.runoff, hour))
+      + river.stretches.sum(s => if s.link is some(link) and link.to < count {
+        s.arrival(hour)
+      } else {
+        0
+      })
+
+  decreases count
+
+  if count > 0 {
+    inflows_add_up(river, hour, count - 1)
+    last = count - 1
+    prove river.stretches[last..].sum(s => s.delivery(last, hour)) == 0
+    prove river.stretches.sum(s => s.delivery(last, hour))
+      == river.stretches[..last].sum(s => s.delivery(last, hour))
+    prove river.stretches.sum(s => if s.link is some(link) and link.to < count {
+      s.arrival(hour)
+    } else {
+      0
+    })
+      == river.stretches.sum(s => if s.link is some(link) and link.to < last {
+        s.arrival(hour)
+      } else {
+        0
+      }) + river.stretches.sum(s => s.delivery(last, hour))
+  }
+}
+
+proof fn all_water_is_somewhere(river: River, hours: Int) {
+  require 0 <= hours <= river.hours
+  claim river.stretches.sum(s => total_before(s.runoff, hours))
+    == river.stretches.sum(s => s.held_after(hours))
+  decreases hours
+
+  if hours > 0 {
+    last = hours - 1
+    all_water_is_somewhere(river, last)
+    inflows_add_up(river, last, river.stretches.size)
+    prove river.stretches.sum(s => value_at(s.inflow, last))
+      == river.stretches.sum(s => value_at(s.runoff, last))
+        + river.stretches.sum(s => s.arrival(last))
+    held_grows(river, last)
+    runoff_grows(river, last)
+  }
+}
+
+proof fn held_grows(river: River, hour: Int) {
+  require 0 <= hour < river.hours
+  claim river.stretches.sum(s => s.held_after(hour + 1))
+    == river.stretches.sum(s => s.held_after(hour))
+      + river.stretches.sum(s => value_at(s.inflow, hour))
+      - river.stretches.sum(s => s.arrival(hour))
+
+  prove every s in river.stretches {
+    s.held_after(hour + 1) == s.held_after(hour) + value_at(s.inflow, hour) - s.arrival(hour)
+  }
+}
+
+proof fn runoff_grows(river: River, hour: Int) {
+  require 0 <= hour < river.hours
+  claim river.stretches.sum(s => total_before(s.runoff, hour + 1))
+    == river.stretches.sum(s => total_before(s.runoff, hour))
+      + river.stretches.sum(s => value_at(s.runoff, hour))
+}

@@ -243,3 +243,33 @@ pub spec fn Stretch.traveling_after(self, hours: Int) -> Int {
 pub spec fn Stretch.discharged_after(self, hours: Int) -> Int {
   if @link is none { total_before(@outflow, hours) } else { 0 }
 }
+
+// ## Travel times
+
+// The travel times from one catchment to another, added up, or none if its water never gets there.
+pub spec fn River.journey(self, from: Int, to: Int) -> Int? {
+  claim if result is some(hours) { hours >= 0 and from <= to }
+  decreases @stretches.size - from
+
+  if from == to { return 0 }
+  stretch = @stretches.get(from) else return none
+  link = stretch.link else return none
+  if link.to <= from { return none }
+  rest = @journey(link.to, to) else return none
+  link.hours + rest
+}
+
+// Water never arrives too soon: a place is dry unless some runoff upstream began its journey just
+// long enough ago to be there.
+pub proof fn dry_until_water_can_arrive(river: River, place: Int, hour: Int) {
+  require 0 <= place < river.stretches.size, 0 <= hour < river.hours
+  require every from, stretch in river.stretches {
+    if river.journey(from, place) is some(hours) and hours <= hour {
+      stretch.runoff[hour - hours] == 0
+    }
+  }
+
+  claim river.stretches[place].inflow[hour] == 0 and river.stretches[place].outflow[hour] == 0
+
+  dry_above(river, place, hour, place + 1)
+}

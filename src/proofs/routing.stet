@@ -81,3 +81,35 @@ proof fn runoff_grows(river: River, hour: Int) {
     == river.stretches.sum(s => total_before(s.runoff, hour))
       + river.stretches.sum(s => value_at(s.runoff, hour))
 }
+
+// Each of the first `count` stretches is dry in the hour whose water would reach `place` at `hour`.
+proof fn dry_above(river: River, place: Int, hour: Int, count: Int) {
+  require 0 <= place < river.stretches.size, 0 <= hour < river.hours, 0 <= count <= place + 1
+  require every from, stretch in river.stretches {
+    if river.journey(from, place) is some(hours) and hours <= hour {
+      stretch.runoff[hour - hours] == 0
+    }
+  }
+
+  claim every from in 0..count {
+    if river.journey(from, place) is some(hours) and hours <= hour {
+      river.stretches[from].inflow[hour - hours] == 0
+    }
+  }
+
+  decreases count
+
+  if count > 0 {
+    last = count - 1
+    dry_above(river, place, hour, last)
+    if river.journey(last, place) is some(hours) and hours <= hour {
+      prove every from in 0..last { river.stretches[from].delivery(last, hour - hours) == 0 } by {
+        if river.stretches[from].link is some(link) and link.to == last {
+          prove river.journey(from, place) is some(longer) and longer == hours + link.hours
+        }
+      }
+
+      prove river.stretches[..last].sum(above => above.delivery(last, hour - hours)) == 0
+    }
+  }
+}

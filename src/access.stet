@@ -16,6 +16,9 @@ pub type Role = observer | officer | hydrologist | admin
 pub Role is Json
 pub Role is Row
 
+// `staff_role` is a hydrologist's.
+pub type Hydrologist = http.Staff<Text>
+
 // The admin manages accounts, and may also do all that a hydrologist may.
 pub type Admin = verbs.HasRole<Text, 3>
 expect Int(Role.admin) == 3
@@ -47,3 +50,12 @@ pub type Accounts {}
 Accounts is tables.Shared { name = "account" }
 
 pub fn accounts(_: Admin) -> sql.Writable<Accounts, sql.Everyone> { Accounts.rows() }
+
+pub type Catchments {}
+Catchments is tables.Shared { name = "catchment" }
+
+pub fn catchments() -> sql.Rows<Catchments> { Catchments.rows().read_only() }
+
+pub fn editable_catchments(_: Hydrologist) -> sql.Writable<Catchments, sql.Everyone> {
+  Catchments.rows()
+}

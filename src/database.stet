@@ -24,5 +24,19 @@ pub Migrations is db.Schema {
         insert into account (name, role) values ('admin', 'admin')
         """,
     ),
+    db.step(
+      "create_catchment",
+      """
+        create table catchment (
+          id bigserial primary key,
+          name text not null,
+          area_km2 numeric(8, 2) not null check (area_km2 between 0.01 and 100000),
+          runoff_share numeric(4, 3) not null check (runoff_share between 0 and 1),
+          downstream_id bigint references catchment deferrable initially deferred,
+          travel_hours integer check (travel_hours between 1 and 336),
+          check ((downstream_id is null) = (travel_hours is null)));
+        create index catchment_by_downstream on catchment (downstream_id)
+        """,
+    ),
   ]
 }

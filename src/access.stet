@@ -1,11 +1,13 @@
 // Who is calling, and which rows they may reach. A statement takes each table from one of these
 // functions, so a handler can't forget the rule.
 
+import error
 import json { Json }
 import keys
 import sql { Row }
 import server/auth
-import server/http
+import server/db { Tx }
+import server/http { MaybeStaff, SignedIn }
 import server/tables
 import server/verbs
 
@@ -44,6 +46,10 @@ pub fn sign_in(request: http.SignInRequest, admin_token: keys.Key) -> auth.SignI
   })
 }
 
+pub fn account_id(caller: SignedIn<Text>) -> Int {
+  caller.id.to_int() else panic("sign_in only gives accounts' ids")
+}
+
 // ## Tables
 
 pub type Accounts {}
@@ -58,4 +64,32 @@ pub fn catchments() -> sql.Rows<Catchments> { Catchments.rows().read_only() }
 
 pub fn editable_catchments(_: Hydrologist) -> sql.Writable<Catchments, sql.Everyone> {
   Catchments.rows()
+}
+
+// Which observers report for which catchments.
+pub type Assignments {}
+Assignments is tables.Shared { name = "assignment" }
+
+pub fn assignments(_: Admin) -> sql.Writable<Assignments, sql.Everyone> { Assignments.rows() }
+
+pub type Readings {}
+Readings is tables.Shared { name = "reading" }
+
+pub fn readings() -> sql.Rows<Readings> { Readings.rows().read_only() }
+
+// A hydrologist may report for any catchment, so as to fill a gap with an estimate.
+pub fn reportable_readings(
+  edit tx: Tx,
+  user: MaybeStaff<Text>,
+  catchment_id: Int,
+) -> sql.Writable<Readings, sql.Everyone> {
+  if user.staff is none {
+    _ = tx.one<Int>("""
+      select observer_id from {Assignments.rows()}
+      where observer_id = {account_id(user.caller)} and catchment_id = {catchment_id}
+      """)
+      else fail error.forbidden("you aren't an observer for that catchment")
+  }
+
+  Readings.rows().restrict_to("catchment_id = {catchment_id}")
 }

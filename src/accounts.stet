@@ -1,4 +1,5 @@
-// The admin adds accounts, and hands out their tokens.
+// The admin adds accounts, hands out their tokens, and assigns catchments to observers.
+import error
 import json { Json }
 import sql { Row }
 import server/auth
@@ -6,6 +7,7 @@ import server/db { Page, Tx }
 import server/http { Created }
 import server/verbs { Verbs }
 import ./access { Admin, Role }
+import ./catchments
 import ./replies { Added, Name, Paging }
 
 pub fn add_routes(edit router: http.Router<Text>) {
@@ -15,6 +17,10 @@ pub fn add_routes(edit router: http.Router<Text>) {
   // A token is never stored, so a retry can't be sent the same one. It gets a new one.
   router.change("POST /accounts/:id/token", replace_token, key: :ignored)
   router.change("DELETE /accounts/:id/token", revoke_token)
+
+  router.read("GET /accounts/:id/catchments", list_assignments)
+  router.change("PUT /accounts/:id/catchments/:catchment_id", assign)
+  router.change("DELETE /accounts/:id/catchments/:catchment_id", unassign)
 }
 
 data Account is Json, Row { id: Int, name: Text, role: Role }
@@ -41,4 +47,31 @@ fn replace_token(admin: Admin, edit tx: Tx, id: Int) -> http.Response {
 
 fn revoke_token(admin: Admin, edit tx: Tx, id: Int) {
   tx.must_change("update {access.accounts(admin)} set token_hash = null where id = {id}")
+}
+
+data Assignment is Json, Row { catchment_id: Int }
+
+fn list_assignments(admin: Admin, id: Int, paging: Paging) -> Page<Assignment> {
+  rows = access.assignments(admin).where("observer_id = {id}")
+  db.page<Assignment>(rows, "catchment_id", paging.page())
+}
+
+fn assign(admin: Admin, edit tx: Tx, id: Int, catchment_id: Int) {
+  account = error.found(tx.find<Account>(access.accounts(admin), id))
+  catchments.must_exist(edit tx, catchment_id)
+  if account.role is not :observer {
+    fail error.conflict("only an observer has catchments", code: "not_an_observer")
+  }
+
+  tx.execute("""
+    insert into {access.assignments(admin)} (observer_id, catchment_id)
+    values ({id}, {catchment_id}) on conflict do nothing
+    """)
+}
+
+fn unassign(admin: Admin, edit tx: Tx, id: Int, catchment_id: Int) {
+  tx.must_change("""
+    delete from {access.assignments(admin)}
+    where observer_id = {id} and catchment_id = {catchment_id}
+    """)
 }

@@ -17,6 +17,10 @@ pub fn add_routes(edit router: http.Router<Text>) {
   router.change("DELETE /catchments/:id", remove_catchment)
 }
 
+pub fn must_exist(edit tx: Tx, id: Int) {
+  _ = error.found(tx.one<Int>("select id from {access.catchments()} where id = {id}"))
+}
+
 data Shown is Json { id: Int, settings: format.Flat<Settings> }
 
 fn shown(catchment: Catchment) -> Shown {

@@ -38,5 +38,20 @@ pub Migrations is db.Schema {
         create index catchment_by_downstream on catchment (downstream_id)
         """,
     ),
+    db.step(
+      "create_reading",
+      """
+        create table assignment (
+          observer_id bigint not null references account,
+          catchment_id bigint not null references catchment on delete cascade,
+          primary key (observer_id, catchment_id));
+        create table reading (
+          catchment_id bigint not null references catchment on delete cascade,
+          hour_ending timestamptz not null,
+          mm numeric(5, 1) not null check (mm between 0 and 1000),
+          reported_by bigint not null references account,
+          primary key (catchment_id, hour_ending))
+        """,
+    ),
   ]
 }

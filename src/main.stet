@@ -13,10 +13,12 @@ import ./access { Role }
 import ./accounts
 import ./catchments
 import ./database
+import ./rainfall
 
 fn add_routes(edit router: http.Router<Text>) {
   accounts.add_routes(edit router)
   catchments.add_routes(edit router)
+  rainfall.add_routes(edit router)
   router.health("/healthz", () => true)
 }
 

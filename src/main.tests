@@ -5,6 +5,7 @@ import tasks
 import server/db { Schema }
 import server/scenarios { Reply, TestClient, anonymous, as_user }
 import server/test_db
+import ./hours { Hour }
 
 with scenarios
 
@@ -117,5 +118,87 @@ test "two links that are made at once can't close a circle" {
     ids = [add_catchment("East"), add_catchment("West")]
     statuses = tasks.map_index(2, i => link(ids[i], ids[1 - i]).status())
     expect statuses.sorted() == [204, 409]
+  })
+}
+
+// ## Rainfall
+
+// The clock starts at 14:30 in India, so hour 0 is 14:00 on 2027-03-01.
+fn hour(offset: Int) -> Text {
+  "{(Hour.read("2027-03-01T14:00:00+05:30") else panic("that's an hour")).plus(offset)}"
+}
+
+// Each reading is the hour that it ends at, and its millimeters.
+fn report(client: TestClient, id: Int, readings: [(Int, Str)]) -> Reply {
+  items = readings.map(((offset, mm)) => "\{\"hour_ending\": \"{hour(offset)}\", \"mm\": {mm}}")
+  client.post("/catchments/{id}/rainfall", "\{\"readings\": [{items.join(", ")}]}")
+}
+
+fn add_observer(name: Str, catchment_id: Int) -> Person {
+  observer = add_person(name, :observer)
+  expect admin().put("/accounts/{observer.id}/catchments/{catchment_id}", "").status() == 204
+  observer
+}
+
+test "an observer reports and corrects rain, only while the catchment is theirs" {
+  with_server(() => {
+    (hills, plain) = (add_catchment("Hills"), add_catchment("Plain"))
+    omar = add_observer("omar", hills)
+    expect admin().get("/accounts/{omar.id}/catchments").int_at("items.0.catchment_id") == hills
+    expect report(omar.client, hills, [(-1, "3"), (0, "125")]).status() == 204
+    expect report(omar.client, hills, [(0, "12.5")]).status() == 204
+    expect report(omar.client, plain, [(0, "1")]).status() == 403
+    expect report(omar.client, 99, [(0, "1")]).status() == 404
+
+    expect admin().delete("/accounts/{omar.id}/catchments/{hills}").status() == 204
+    expect report(omar.client, hills, [(0, "0")]).status() == 403
+
+    listed = omar.client.get("/catchments/{hills}/rainfall?limit=1")
+    expect listed.json_at("items")
+      == `[{"hour_ending":"2027-03-01T14:00:00+05:30","mm":12.5,"reported_by":2}]`
+    rest = omar.client.get("/catchments/{hills}/rainfall?after={listed.text_at("next")}")
+    expect rest.text_at("items.0.hour_ending") == hour(-1)
+  })
+}
+
+test "a report with one bad reading saves none" {
+  with_server(() => {
+    id = add_catchment("Hills")
+    expect report(admin(), id, [(0, "1"), (1, "1")]).text_at("code") == "future_hour"
+    expect report(admin(), id, [(0, "1"), (-9_000, "1")]).text_at("code") == "old_hour"
+    expect report(admin(), id, [(0, "1"), (0, "2")]).text_at("code") == "repeated_hour"
+    for mm in ["-0.1", "1000.1", "0.05", "null"] {
+      expect report(admin(), id, [(0, "1"), (-1, mm)]).status() == 400
+    }
+
+    expect admin().get("/catchments/{id}/rainfall").int_at("items.size") == 0
+  })
+}
+
+test "of two reports for the same hours at once, one is kept whole" {
+  with_server(() => {
+    id = add_catchment("Hills")
+    observers = [add_observer("omar", id), add_observer("usha", id)]
+    statuses = tasks.map_index(2, i => {
+      report(observers[i].client, id, [(-i, "{i}"), (i - 1, "{i}")]).status()
+    })
+
+    expect statuses == [204, 204]
+    listed = admin().get("/catchments/{id}/rainfall")
+    expect listed.int_at("items.size") == 2
+    expect listed.int_at("items.0.reported_by") == listed.int_at("items.1.reported_by")
+  })
+}
+
+test "a late retry doesn't undo a correction, even if its first reply was lost" {
+  with_server(() => {
+    id = add_catchment("Hills")
+    omar = add_observer("omar", id).client
+    retrying = omar.with_header("idempotency-key", "first")
+    _ = simulate(only: [:lost_reply], () => report(retrying, id, [(0, "5")]))
+    expect report(retrying, id, [(0, "5")]).status() == 204
+    expect report(omar, id, [(0, "50")]).status() == 204
+    expect report(retrying, id, [(0, "5")]).status() == 204
+    expect omar.get("/catchments/{id}/rainfall").json_at("items.0.mm") == "50.0"
   })
 }

@@ -14,6 +14,10 @@ pub type Area = SquareKm where 0.01 <= it <= 100_000
 pub type Fraction = Decimal(3)
 pub type Share = Fraction where 0 <= it <= 1
 
+// One hour's rain. The most that has ever been measured is about 400 mm.
+pub type Millimeters = Decimal(1)
+pub type Rain = Millimeters where 0 <= it <= 1_000
+
 // All that a hydrologist sets for a catchment.
 pub data Settings {
   name: Name,

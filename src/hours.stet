@@ -1,0 +1,48 @@
+// The whole hours of India's clocks, which begin at half past in UTC.
+import time
+
+const offset_minutes = 5 * 60 + 30
+
+// Counted from the start of 1970 in India.
+pub data Hour { number: Int }
+
+pub fn Hour.containing(moment: Moment) -> Hour {
+  Hour { number: (moment.ms() + offset_minutes * 60_000).floor_div(3_600_000) }
+}
+
+pub fn Hour.current() -> Hour { Hour.containing(Clock.now()) }
+
+pub fn Hour.start(self) -> Moment {
+  Moment.from_ms(@number * 3_600_000 - offset_minutes * 60_000)
+}
+
+pub fn Hour.plus(self, hours: Int) -> Hour { Hour { number: @number + hours } }
+
+pub fn Hour.since(self, earlier: Hour) -> Int { @number - earlier.number }
+
+pub Hour is Shown {
+  fn text(self) -> Text {
+    time.Timestamp.of(@start()).format_with_offset(offset_minutes)
+  }
+}
+
+pub Hour is FromText {
+  misfit = "must be a whole hour in India, such as 2027-07-01T14:00:00+05:30"
+
+  fn read(text: Str) -> Hour? {
+    moment = try time.parse(text)
+    hour = Hour.containing(moment)
+    if hour.start() == moment { hour } else { none }
+  }
+}
+
+test "an hour is read in any offset, and shown in India's" {
+  hour = Hour.read("2027-06-30T18:30:00Z") else panic("that's midnight in India")
+  expect "{hour}" == "2027-07-01T00:00:00+05:30"
+  expect Hour.read("2027-07-01T01:00:00+05:30") == hour.plus(1)
+  expect Hour.containing(hour.start() - 1ms) == hour.plus(-1)
+}
+
+expect Hour.read("2027-07-01T14:00:00Z") is none
+expect Hour.read("2027-07-01T14:00:00.001+05:30") is none
+expect Hour.read("2027-07-01T14:00:00") is none

@@ -1,0 +1,62 @@
+// Observers report each hour's rain for their catchments.
+import error
+import json { Json }
+import sql { Row }
+import server/db { Page, Tx }
+import server/http { MaybeStaff, SignedIn }
+import server/verbs { Verbs }
+import ./access
+import ./catchments
+import ./hours { Hour }
+import ./network { Rain }
+import ./replies { Paging }
+
+pub fn add_routes(edit router: http.Router<Text>) {
+  router.change("POST /catchments/:id/rainfall", report)
+  router.query("GET /catchments/:id/rainfall", list_readings)
+}
+
+data Reported is Json { hour_ending: Hour, mm: Rain }
+type Batch = List<Reported> where 1 <= it.size <= 744, "must have 1 to 744 readings"
+data Report is Json { readings: Batch }
+
+data Reading is Row { catchment_id: Int, hour_ending: Moment, mm: Rain, reported_by: Int }
+
+// A reading for an hour that has one already is a correction, and replaces it.
+fn report(user: MaybeStaff<Text>, edit tx: Tx, id: Int, report: Report) {
+  catchments.must_exist(edit tx, id)
+  rows = access.reportable_readings(edit tx, user, id)
+
+  for reading in report.readings { replies.check_is_past(reading.hour_ending) }
+  if Set.of(report.readings.map(reading => reading.hour_ending)).size < report.readings.size {
+    fail error.bad_request("two readings are for the same hour", code: "repeated_hour")
+  }
+
+  var readings = report.readings.map(reading => Reading {
+    catchment_id: id,
+    hour_ending: reading.hour_ending.start(),
+    mm: reading.mm,
+    reported_by: access.account_id(user.caller),
+  })
+
+  // Reports that overlap lock their rows in the same order, and so can't deadlock.
+  readings.sort_by(reading => reading.hour_ending)
+  _ = tx.insert_all(rows, readings, on_conflict: """
+    (catchment_id, hour_ending) do update set mm = excluded.mm, reported_by = excluded.reported_by
+    """)
+}
+
+data Shown is Json { hour_ending: Hour, mm: Rain, reported_by: Int }
+
+fn list_readings(_: SignedIn<Text>, edit tx: Tx, id: Int, paging: Paging) -> Page<Shown> {
+  catchments.must_exist(edit tx, id)
+  rows = access.readings().where("catchment_id = {id}")
+  page = tx.page<Reading>(rows, "hour_ending desc", paging.page())
+  items = page.items.map(reading => Shown {
+    hour_ending: Hour.containing(reading.hour_ending),
+    mm: reading.mm,
+    reported_by: reading.reported_by,
+  })
+
+  Page { items, next: page.next }
+}

@@ -93,3 +93,12 @@ pub fn reportable_readings(
 
   Readings.rows().restrict_to("catchment_id = {catchment_id}")
 }
+
+pub type SpaceFigures {}
+SpaceFigures is tables.Shared { name = "space_figure" }
+
+pub fn space_figures() -> sql.Rows<SpaceFigures> { SpaceFigures.rows().read_only() }
+
+pub fn editable_space_figures(_: Hydrologist) -> sql.Writable<SpaceFigures, sql.Everyone> {
+  SpaceFigures.rows()
+}

@@ -53,5 +53,15 @@ pub Migrations is db.Schema {
           primary key (catchment_id, hour_ending))
         """,
     ),
+    db.step(
+      "create_space_figure",
+      """
+        create table space_figure (
+          catchment_id bigint not null references catchment on delete cascade,
+          as_of timestamptz not null,
+          space_m3 bigint not null check (space_m3 >= 0),
+          primary key (catchment_id, as_of))
+        """,
+    ),
   ]
 }

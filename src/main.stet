@@ -14,11 +14,13 @@ import ./accounts
 import ./catchments
 import ./database
 import ./rainfall
+import ./reservoirs
 
 fn add_routes(edit router: http.Router<Text>) {
   accounts.add_routes(edit router)
   catchments.add_routes(edit router)
   rainfall.add_routes(edit router)
+  reservoirs.add_routes(edit router)
   router.health("/healthz", () => true)
 }
 

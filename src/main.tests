@@ -202,3 +202,25 @@ test "a late retry doesn't undo a correction, even if its first reply was lost" 
     expect omar.get("/catchments/{id}/rainfall").json_at("items.0.mm") == "50.0"
   })
 }
+
+// ## Reservoirs
+
+fn set_space(id: Int, as_of: Int, space: Int) -> Reply {
+  body = json.object().put("as_of", hour(as_of)).put("space_m3", space).finish()
+  admin().post("/catchments/{id}/reservoir-space", body)
+}
+
+test "a reservoir's figures are kept by the hour, which is the current one unless it's given" {
+  with_server(() => {
+    id = add_catchment("Dam")
+    path = "/catchments/{id}/reservoir-space"
+    expect set_space(id, -24, 900).status() == 204 and set_space(id, 0, 1).status() == 204
+    expect admin().post(path, `{"space_m3": 500}`).status() == 204
+    expect set_space(id, 1, 5).text_at("code") == "future_hour"
+    expect set_space(id, 0, -1).status() == 400 and set_space(99, 0, 1).status() == 404
+
+    listed = admin().get(path)
+    expect listed.int_at("items.size") == 2 and listed.int_at("items.1.space_m3") == 900
+    expect listed.json_at("items.0") == `{"as_of":"2027-03-01T14:00:00+05:30","space_m3":500}`
+  })
+}

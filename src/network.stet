@@ -36,9 +36,15 @@ pub data Catchment is Row { id: Int, settings: Settings }
 
 pub type Flaw = too_many_catchments | unknown_downstream | circle | journey_too_long
 
-// A catchment's position in both lists is its *place*.
-pub type Network { pub readonly catchments: List<Catchment>, pub readonly links: List<Link?> }
-  claim @links.size == @catchments.size
+// A catchment's position in each list is its *place*.
+pub type Network {
+  pub readonly catchments: List<Catchment>,
+  pub readonly links: List<Link?>,
+  pub readonly hours_to_outlet: List<Size>,
+  pub readonly longest_journey: Size,
+}
+  claim @links.size == @catchments.size and @hours_to_outlet.size == @catchments.size
+  claim every hours in @hours_to_outlet { hours <= @longest_journey }
 
   // Each link leads further down the list, so no river flows in a circle.
   claim every place, link in @links {
@@ -47,6 +53,12 @@ pub type Network { pub readonly catchments: List<Catchment>, pub readonly links:
 
   claim every place, link in @links {
     is_as_entered(link, @catchments[place].settings, @catchments)
+  }
+
+  claim every place, link in @links {
+    if link is some(next) {
+      @hours_to_outlet[place] == next.hours + @hours_to_outlet[next.to]
+    }
   }
 
 pub spec fn is_as_entered(link: Link?, settings: Settings, catchments: [Catchment]) -> Bool {
@@ -72,8 +84,10 @@ pub fn Network.of(entered: [Catchment]) -> Network {
     links.push(link_from(catchments, place))
   }
 
-  if longest_journey(links) > max_journey_hours { fail Flaw.journey_too_long }
-  Network { catchments, links }
+  hours_to_outlet = add_up_travel_times(links)
+  longest_journey = hours_to_outlet.max() else 0
+  if longest_journey > max_journey_hours { fail Flaw.journey_too_long }
+  Network { catchments, links, hours_to_outlet, longest_journey }
 }
 
 fn upstream_first(entered: [Catchment]) -> List<Catchment> {
@@ -100,11 +114,25 @@ fn link_from(catchments: [Catchment], place: Size) -> Link? {
   Link { to, hours: try settings.travel_hours }
 }
 
-fn longest_journey(links: [Link?]) -> Int {
-  var to_outlet = List.filled(links.size, 0)
-  for place, link in reverse links {
-    if link is some(next) { to_outlet[place] = next.hours + to_outlet[next.to] }
+fn add_up_travel_times(links: [Link?]) -> List<Size> {
+  proved require every place, link in links {
+    if link is some(next) { place < next.to < links.size }
   }
 
-  to_outlet.max() else 0
+  claim result.size == links.size
+  claim every place, link in links {
+    if link is some(next) { result[place] == next.hours + result[next.to] }
+  }
+
+  var totals: List<Size> = List.filled(links.size, 0)
+  for place in reverse 0..links.size {
+    invariant totals.size == links.size
+    invariant every done in place..links.size {
+      if links[done] is some(next) { totals[done] == next.hours + totals[next.to] }
+    }
+
+    if links[place] is some(next) { totals[place] = next.hours + totals[next.to] }
+  }
+
+  totals
 }

@@ -1,10 +1,4 @@
-fn catchment(id: Int, downstream_id: Int? = none, hours: TravelHours = 1) -> Catchment {
-  travel_hours: TravelHours? = if downstream_id is none { none } else { hours }
-  Catchment {
-    id,
-    settings: Settings { name: "{id}", area_km2: 1, runoff_share: 1, downstream_id, travel_hours },
-  }
-}
+import ./samples { catchment }
 
 test "upstream catchments come first, whatever their ids" {
   network = Network.of([catchment(1), catchment(2, 3, 5), catchment(3, 1, 7)])

@@ -1,0 +1,86 @@
+// Small basins for tests, whether written out or generated.
+import random
+import ./forecast { Forecast, Observed }
+import ./hours { Hour }
+import ./network { Catchment, Network, Rain, Settings }
+import ./routing { TravelHours, Volume }
+
+pub const now = Hour { number: 500_000 }
+
+// Each tenth of a millimeter on it makes one cubic meter.
+pub fn catchment(id: Int, downstream_id: Int? = none, hours: TravelHours = 1) -> Catchment {
+  travel_hours: TravelHours? = if downstream_id is none { none } else { hours }
+  Catchment {
+    id,
+    settings: Settings {
+      name: "{id}",
+      area_km2: 0.01,
+      runoff_share: 1,
+      downstream_id,
+      travel_hours,
+    },
+  }
+}
+
+pub fn rain_making(m3: Int) -> Rain { network.Millimeters.units(m3) }
+
+// Readings for the latest hours, oldest first, each given as the cubic meters that it makes.
+pub fn recent(volumes: [Int]) -> Observed {
+  Observed {
+    rain: List.filled_by(
+      volumes.size,
+      at => (now.plus(at + 1 - volumes.size), rain_making(volumes[at])),
+    ),
+  }
+}
+
+pub fn forecast_of(catchments: [Catchment], observed: [(Int, Observed)]) -> Forecast {
+  Forecast.of(Network.of(catchments), Map.of_pairs(observed), now)
+}
+
+pub fn place_of(forecast: Forecast, id: Int) -> Size {
+  forecast.network.catchments.find_where(each => each.id == id) else panic("no such catchment")
+}
+
+pub fn coming_flow(forecast: Forecast, id: Int) -> List<Volume> {
+  copy forecast.river.stretches[place_of(forecast, id)].outflow[forecast.now..]
+}
+
+// ## Generated basins
+
+pub data Basin { catchments: List<Catchment>, observed: Map<Int, Observed> }
+
+// Readings go further back than any of these basins' forecasts do.
+pub const oldest_age = 230
+
+// Up to seven catchments, numbered from 0 and each flowing into an earlier one or the sea. They
+// have showers, a few missing readings, and reservoir figures that are recent, old or expired.
+pub fn random_basin(seed: u32) -> Basin {
+  var rng = random.new(seed), catchments = List<Catchment>(), observed = Map<Int, Observed>()
+  for id in 0..1 + rng.below(7) {
+    downstream_id: Int? = if id == 0 or rng.below(8) == 0 { none } else { rng.below(id) }
+    catchments.push(catchment(id, downstream_id, 1 + rng.below(6)))
+
+    var reports = Observed {}
+    gap_odds = [5, 60, 5_000][rng.below(3)]
+    for age in 0..=oldest_age {
+      if rng.below(gap_odds) == 0 { continue }
+      reports.rain.push(
+        (now.plus(-age), rain_making(if rng.below(3) == 0 { 0 } else { rng.below(20) }))
+      )
+    }
+
+    for youngest in [0, 4, 12, 165] {
+      if rng.below(4) > 0 { continue }
+      age = youngest + rng.below(if youngest == 165 { 6 } else { 4 })
+      reports.space.push((now.plus(-age), rng.below(20 * age + 40)))
+    }
+
+    observed[id] = reports
+  }
+
+  rng.shuffle(edit catchments)
+  Basin { catchments, observed }
+}
+
+pub fn Basin.forecast(self) -> Forecast { Forecast.of(Network.of(@catchments), @observed, now) }

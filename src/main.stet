@@ -15,12 +15,14 @@ import ./catchments
 import ./database
 import ./rainfall
 import ./reservoirs
+import ./river_reports
 
 fn add_routes(edit router: http.Router<Text>) {
   accounts.add_routes(edit router)
   catchments.add_routes(edit router)
   rainfall.add_routes(edit router)
   reservoirs.add_routes(edit router)
+  river_reports.add_routes(edit router)
   router.health("/healthz", () => true)
 }
 

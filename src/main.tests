@@ -3,7 +3,7 @@ import json
 import keys { FakeKeys }
 import tasks
 import server/db { Schema }
-import server/scenarios { Reply, TestClient, anonymous, as_user }
+import server/scenarios { Reply, TestClient, anonymous, as_user, kill, start, wait }
 import server/test_db
 import ./hours { Hour }
 
@@ -222,5 +222,31 @@ test "a reservoir's figures are kept by the hour, which is the current one unles
     listed = admin().get(path)
     expect listed.int_at("items.size") == 2 and listed.int_at("items.1.space_m3") == 900
     expect listed.json_at("items.0") == `{"as_of":"2027-03-01T14:00:00+05:30","space_m3":500}`
+  })
+}
+
+// ## The water balance
+
+fn balance(query: Str = "") -> List<Int> {
+  reply = admin().get("/water-balance{query}")
+  ["runoff_m3", "stored_m3", "traveling_m3", "discharged_m3"].map(field => reply.int_at(field))
+}
+
+test "a storm is followed from a reservoir to the sea, through a restart" {
+  with_server(() => {
+    expect balance() == [0, 0, 0, 0]
+    dam = add_catchment("Dam", (add_catchment("Delta"), 3))
+    _ = set_space(dam, -1, 120_000)
+    _ = report(admin(), dam, [(-1, "2"), (0, "8")])
+    expect balance() == [500_000, 120_000, 380_000, 0]
+    expect balance("?at={hour(3).percent_encode()}") == [500_000, 120_000, 380_000, 0]
+    expect balance("?at={hour(4).percent_encode()}") == [500_000, 120_000, 0, 380_000]
+    expect balance("?at=9999-12-31T23:30:00Z") == [500_000, 120_000, 0, 380_000]
+    expect admin().get("/water-balance?at={hour(-1).percent_encode()}").status() == 400
+
+    kill()
+    wait(3h)
+    start([])
+    expect balance() == [500_000, 120_000, 0, 380_000]
   })
 }

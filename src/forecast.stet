@@ -95,3 +95,26 @@ fn runoff(rain: Rain, settings: Settings) -> Volume {
 }
 
 pub fn Forecast.hour_at(self, position: Int) -> Hour { @start.plus(position) }
+
+// No journey is so long that the forecast starts too late for it, or ends too soon.
+pub proof fn covers_every_journey(forecast: Forecast, from: Int, to: Int) {
+  require 0 <= from < forecast.timelines.size, 0 <= to < forecast.timelines.size
+  claim if forecast.river.journey(from, to) is some(hours) {
+    hours <= forecast.now and forecast.now + hours < forecast.river.hours
+  }
+
+  journey_is_on_way_to_outlet(forecast, from, to)
+}
+
+proof fn journey_is_on_way_to_outlet(forecast: Forecast, from: Int, to: Int) {
+  require 0 <= from < forecast.timelines.size, 0 <= to < forecast.timelines.size
+  claim if forecast.river.journey(from, to) is some(hours) {
+    hours == forecast.network.hours_to_outlet[from] - forecast.network.hours_to_outlet[to]
+  }
+
+  decreases forecast.timelines.size - from
+
+  if forecast.river.stretches[from].link is some(link) {
+    journey_is_on_way_to_outlet(forecast, link.to, to)
+  }
+}

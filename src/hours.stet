@@ -36,6 +36,26 @@ pub Hour is FromText {
   }
 }
 
+// Some hours in a row. `until` is the first that isn't one of them.
+pub data Span { from: Int, until: Int }
+
+// Joins hours, which have to be in order, into as few spans as will do.
+pub fn spans(hours: [Int]) -> List<Span> {
+  var joined = List<Span>()
+  for hour in hours {
+    if joined.last() is some(last) and last.until == hour {
+      joined[joined.size - 1].until += 1
+    } else {
+      joined.push(Span { from: hour, until: hour + 1 })
+    }
+  }
+
+  joined
+}
+
+expect spans([]).is_empty()
+expect spans([1, 2, 4]) == [Span { from: 1, until: 3 }, Span { from: 4, until: 5 }]
+
 test "an hour is read in any offset, and shown in India's" {
   hour = Hour.read("2027-06-30T18:30:00Z") else panic("that's midnight in India")
   expect "{hour}" == "2027-07-01T00:00:00+05:30"

@@ -250,3 +250,24 @@ test "a storm is followed from a reservoir to the sea, through a restart" {
     expect balance() == [500_000, 120_000, 0, 380_000]
   })
 }
+
+// ## Missing readings
+
+test "missing readings are listed by catchment until they're reported" {
+  with_server(() => {
+    delta = add_catchment("Delta")
+    hills = add_catchment("Hills", (delta, 4))
+    _ = report(admin(), delta, [(0, "0")])
+    _ = report(admin(), hills, [(-1, "0")])
+
+    listed = admin().get("/missing-readings")
+    expect listed.int_at("missing_readings.size") == 1
+    expect listed.json_at("missing_readings.0.catchment") == `{"id":2,"name":"Hills"}`
+    expect listed.text_at("missing_readings.0.outages.0.first_hour_ending") == hour(-4)
+    expect listed.text_at("missing_readings.0.outages.0.last_hour_ending") == hour(-2)
+    expect listed.text_at("missing_readings.0.outages.1.first_hour_ending") == hour(0)
+
+    _ = report(admin(), hills, [(-4, "0"), (-3, "0"), (-2, "0"), (0, "0")])
+    expect admin().get("/missing-readings").int_at("missing_readings.size") == 0
+  })
+}

@@ -6,11 +6,14 @@ import server/db
 import server/http { SignedIn }
 import server/verbs { Verbs }
 import ./forecast { Forecast }
+import ./gaps
 import ./hours { Hour }
 import ./snapshot
+import ./views { MissingReadings }
 
 pub fn add_routes(edit router: http.Router<Text>) {
   router.read("GET /water-balance", show_balance)
+  router.read("GET /missing-readings", list_missing)
 }
 
 data When is http.Query { at: Hour? = none }
@@ -51,4 +54,17 @@ fn water_balance(forecast: Forecast, wanted: Hour?) -> WaterBalance {
     traveling_m3: balance.traveling,
     discharged_m3: balance.discharged,
   }
+}
+
+data Missing is Json { as_of: Hour, missing_readings: List<MissingReadings> }
+
+fn list_missing(_: SignedIn<Text>, request: http.Request) -> Missing {
+  data = db.snapshot(tx => snapshot.load(edit tx))
+  request.compute(() => {
+    forecast = data.forecast()
+    Missing {
+      as_of: forecast.hour_at(forecast.now),
+      missing_readings: views.missing_readings(forecast, gaps.all_gaps(forecast)),
+    }
+  })
 }

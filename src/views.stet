@@ -1,0 +1,32 @@
+// The parts of a forecast as replies show them, with ids and times in place of positions.
+import json { Json }
+import ./forecast { Forecast }
+import ./gaps { Gap }
+import ./hours { Hour }
+
+pub data Named is Json { id: Int, name: Text }
+
+pub fn catchment(forecast: Forecast, place: Size) -> Named {
+  entry = forecast.network.catchments[place]
+  Named { id: entry.id, name: entry.settings.name }
+}
+
+// Both ends are included.
+pub data Outage is Json { first_hour_ending: Hour, last_hour_ending: Hour }
+pub data MissingReadings is Json { catchment: Named, outages: List<Outage> }
+
+pub fn missing_readings(forecast: Forecast, gaps: [Gap]) -> List<MissingReadings> {
+  gaps
+    .map(gap => MissingReadings {
+      catchment: catchment(forecast, gap.place),
+      outages: outages(forecast, gap),
+    })
+    .sorted_by(missing => missing.catchment.id)
+}
+
+fn outages(forecast: Forecast, gap: Gap) -> List<Outage> {
+  hours.spans(gap.hours).map(span => Outage {
+    first_hour_ending: forecast.hour_at(span.from),
+    last_hour_ending: forecast.hour_at(span.until - 1),
+  })
+}

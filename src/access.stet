@@ -102,3 +102,26 @@ pub fn space_figures() -> sql.Rows<SpaceFigures> { SpaceFigures.rows().read_only
 pub fn editable_space_figures(_: Hydrologist) -> sql.Writable<SpaceFigures, sql.Everyone> {
   SpaceFigures.rows()
 }
+
+pub type Districts {}
+Districts is tables.Shared { name = "district" }
+
+pub fn districts() -> sql.Rows<Districts> { Districts.rows().read_only() }
+
+pub fn editable_districts(_: Admin) -> sql.Writable<Districts, sql.Everyone> { Districts.rows() }
+
+pub type Towns {}
+Towns is tables.Shared { name = "town" }
+
+// Hydrologists see every town, and an officer their district's. An observer has no district.
+pub fn visible_towns(user: MaybeStaff<Text>) -> sql.Rows<Towns> {
+  if user.staff is not none { return Towns.rows().read_only() }
+  me = account_id(user.caller)
+  Towns.rows()
+    .where(
+      "district_id = (select account.district_id from {Accounts.rows()} where account.id = {me})"
+    )
+    .read_only()
+}
+
+pub fn editable_towns(_: Hydrologist) -> sql.Writable<Towns, sql.Everyone> { Towns.rows() }

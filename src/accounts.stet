@@ -8,6 +8,7 @@ import server/http { Created }
 import server/verbs { Verbs }
 import ./access { Admin, Role }
 import ./catchments
+import ./districts
 import ./replies { Added, Name, Paging }
 
 pub fn add_routes(edit router: http.Router<Text>) {
@@ -23,17 +24,21 @@ pub fn add_routes(edit router: http.Router<Text>) {
   router.change("DELETE /accounts/:id/catchments/:catchment_id", unassign)
 }
 
-data Account is Json, Row { id: Int, name: Text, role: Role }
+data Account is Json, Row { id: Int, name: Text, role: Role, district_id: Int? }
 
 fn list_accounts(admin: Admin, paging: Paging) -> Page<Account> {
   db.page<Account>(access.accounts(admin), "id", paging.page())
 }
 
-data NewAccount is Json { name: Name, role: Role }
+data NewAccount is Json { name: Name, role: Role, district_id: Int? = none }
+  where (role is :officer) == (district_id is not none),
+    "must have a district_id if it's for an officer, and not otherwise"
 
 fn add_account(admin: Admin, edit tx: Tx, new: NewAccount) -> Created<Added> {
+  if new.district_id is some(id) { districts.check_id(edit tx, id) }
   replies.created(edit tx, """
-    insert into {access.accounts(admin)} (name, role) values ({new.name}, {new.role})
+    insert into {access.accounts(admin)} (name, role, district_id)
+    values ({new.name}, {new.role}, {new.district_id})
     returning id
     """)
 }

@@ -55,7 +55,7 @@ fn change_catchment(by: Hydrologist, edit tx: Tx, id: Int, patch: http.Patch<Set
   check_river(edit tx)
 }
 
-// A foreign key refuses this while another catchment flows into it.
+// A foreign key refuses this while it has a town, or another catchment flows into it.
 fn remove_catchment(by: Hydrologist, edit tx: Tx, id: Int) {
   tx.must_change("delete from {access.editable_catchments(by)} where id = {id}")
 }

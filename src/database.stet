@@ -63,5 +63,22 @@ pub Migrations is db.Schema {
           primary key (catchment_id, as_of))
         """,
     ),
+    db.step(
+      "create_town",
+      """
+        create table district (id bigserial primary key, name text not null unique);
+        alter table account
+          add column district_id bigint references district,
+          add check ((role = 'officer') = (district_id is not null));
+        create table town (
+          id bigserial primary key,
+          name text not null,
+          district_id bigint not null references district,
+          catchment_id bigint not null references catchment,
+          level_m3_per_hour bigint not null check (level_m3_per_hour >= 0));
+        create index town_by_district on town (district_id, id);
+        create index town_by_catchment on town (catchment_id)
+        """,
+    ),
   ]
 }

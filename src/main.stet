@@ -13,9 +13,11 @@ import ./access { Role }
 import ./accounts
 import ./catchments
 import ./database
+import ./districts
 import ./rainfall
 import ./reservoirs
 import ./river_reports
+import ./towns
 
 fn add_routes(edit router: http.Router<Text>) {
   accounts.add_routes(edit router)
@@ -23,6 +25,8 @@ fn add_routes(edit router: http.Router<Text>) {
   rainfall.add_routes(edit router)
   reservoirs.add_routes(edit router)
   river_reports.add_routes(edit router)
+  districts.add_routes(edit router)
+  towns.add_routes(edit router)
   router.health("/healthz", () => true)
 }
 

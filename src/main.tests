@@ -27,8 +27,8 @@ fn admin() -> TestClient { with_token("admin", admin_token) }
 
 data Person { id: Int, client: TestClient }
 
-fn add_person(name: Str, role: Role) -> Person {
-  body = json.object().put("name", name).put("role", role).finish()
+fn add_person(name: Str, role: Role, district_id: Int? = none) -> Person {
+  body = json.object().put("name", name).put("role", role).put("district_id", district_id).finish()
   id = admin().post("/accounts", body).int_at("id")
   Person { id, client: with_token(name, admin().post("/accounts/{id}/token", "").text_at("token")) }
 }
@@ -269,5 +269,61 @@ test "missing readings are listed by catchment until they're reported" {
 
     _ = report(admin(), hills, [(-4, "0"), (-3, "0"), (-2, "0"), (0, "0")])
     expect admin().get("/missing-readings").int_at("missing_readings.size") == 0
+  })
+}
+
+// ## Towns
+
+fn add_district(name: Str) -> Int {
+  admin().post("/districts", json.object().put("name", name).finish()).int_at("id")
+}
+
+fn town_json(name: Str, district_id: Int, catchment_id: Int, level: Int) -> Text {
+  json.object()
+    .put("name", name)
+    .put("district_id", district_id)
+    .put("catchment_id", catchment_id)
+    .put("level_m3_per_hour", level)
+    .finish()
+}
+
+fn add_town(name: Str, district_id: Int, catchment_id: Int, level: Int) -> Int {
+  admin().post("/towns", town_json(name, district_id, catchment_id, level)).int_at("id")
+}
+
+test "an officer sees the towns that are in their district now" {
+  with_server(() => {
+    (cuttack, puri, delta) = (add_district("Cuttack"), add_district("Puri"), add_catchment("Delta"))
+    (banki, gop) = (add_town("Banki", cuttack, delta, 10), add_town("Gop", puri, delta, 10))
+    dev = add_person("dev", :officer, cuttack).client
+    expect dev.get("/towns").json_at("items")
+      == `[{"id":1,"name":"Banki","district_id":1,"catchment_id":1,"level_m3_per_hour":10}]`
+    expect dev.get("/towns/{gop}").status() == 404
+    expect add_observer("omar", delta).client.get("/towns").int_at("items.size") == 0
+    expect add_person("hema", :hydrologist).client.get("/towns").int_at("items.size") == 2
+
+    expect admin().patch("/towns/{banki}", `{"district_id": 2}`).status() == 204
+    expect dev.get("/towns/{banki}").status() == 404
+  })
+}
+
+test "a town and an officer need a real district, and a town keeps its catchment" {
+  with_server(() => {
+    (puri, delta) = (add_district("Puri"), add_catchment("Delta"))
+    expect admin().post("/districts", `{"name": "Puri"}`).status() == 409
+    expect admin().post("/towns", town_json("Gop", 9, delta, 1)).text_at("field") == "district_id"
+    expect admin().post("/towns", town_json("Gop", puri, 9, 1)).text_at("field") == "catchment_id"
+    for bad in [
+      `{"name": "dev", "role": "officer"}`,
+      `{"name": "dev", "role": "officer", "district_id": 9}`,
+      `{"name": "omar", "role": "observer", "district_id": 1}`,
+    ] {
+      expect admin().post("/accounts", bad).status() == 400
+    }
+
+    gop = add_town("Gop", puri, delta, 1)
+    expect admin().delete("/catchments/{delta}").status() == 409
+    expect admin().delete("/towns/{gop}").status() == 204
+    expect admin().delete("/catchments/{delta}").status() == 204
   })
 }

@@ -1,7 +1,7 @@
 // The river as it follows from all that's been observed, from some days ago until the last of the
 // rain that has fallen has left it. It's worked out afresh for each request, so a late reading or
 // a correction counts at once.
-import ./hours { Hour }
+import ./hours { Hour, Span }
 import ./network { Network, Rain, Settings }
 import ./routing { River, Supply, Volume }
 
@@ -95,6 +95,9 @@ fn runoff(rain: Rain, settings: Settings) -> Volume {
 }
 
 pub fn Forecast.hour_at(self, position: Int) -> Hour { @start.plus(position) }
+
+// The current hour, and all that follow it.
+pub fn Forecast.ahead(self) -> Span { Span { from: @now, until: @river.hours } }
 
 // No journey is so long that the forecast starts too late for it, or ends too soon.
 pub proof fn covers_every_journey(forecast: Forecast, from: Int, to: Int) {

@@ -17,6 +17,7 @@ import ./districts
 import ./rainfall
 import ./reservoirs
 import ./river_reports
+import ./town_reports
 import ./towns
 
 fn add_routes(edit router: http.Router<Text>) {
@@ -27,6 +28,7 @@ fn add_routes(edit router: http.Router<Text>) {
   river_reports.add_routes(edit router)
   districts.add_routes(edit router)
   towns.add_routes(edit router)
+  town_reports.add_routes(edit router)
   router.health("/healthz", () => true)
 }
 

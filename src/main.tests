@@ -3,7 +3,7 @@ import json
 import keys { FakeKeys }
 import tasks
 import server/db { Schema }
-import server/scenarios { Reply, TestClient, anonymous, as_user, kill, start, wait }
+import server/scenarios { Reply, TestClient, anonymous, as_user, kill, set_peer, start, wait }
 import server/test_db
 import ./hours { Hour }
 
@@ -325,5 +325,101 @@ test "a town and an officer need a real district, and a town keeps its catchment
     expect admin().delete("/catchments/{delta}").status() == 409
     expect admin().delete("/towns/{gop}").status() == 204
     expect admin().delete("/catchments/{delta}").status() == 204
+  })
+}
+
+// ## Outlooks
+
+// Two rivers join above the town, whose level is 400,000 m³ an hour. Every reading so far is dry.
+data Valley { east: Int, west: Int, delta: Int, town: Int, officer: TestClient }
+
+fn add_valley() -> Valley {
+  (district, delta) = (add_district("Cuttack"), add_catchment("Delta"))
+  (east, west) = (add_catchment("East", (delta, 5)), add_catchment("West", (delta, 2)))
+  for id in [east, west, delta] {
+    _ = report(admin(), id, List.filled_by(6, age => (-age, "0")))
+  }
+
+  town = add_town("Banki", district, delta, 400_000)
+  Valley { east, west, delta, town, officer: add_person("dev", :officer, district).client }
+}
+
+fn Valley.outlook(self) -> Reply { @officer.get("/towns/{@town}/outlook") }
+
+// Both routes have to agree on it.
+fn Valley.status(self) -> Text {
+  (detail, overview) = (@outlook(), @officer.get("/outlook"))
+  for field in ["status", "is_incomplete", "peak", "over_level"] {
+    expect overview.json_at("items.0.{field}") == detail.json_at(field)
+  }
+
+  "{detail.text_at("status")}, {detail.json_at("is_incomplete")}"
+}
+
+test "two surges that are each harmless bring a warning when they arrive together" {
+  with_server(() => {
+    valley = add_valley()
+    _ = report(admin(), valley.east, [(-3, "6"), (0, "6")])
+    expect valley.status() == "all_clear, false"
+    expect valley.outlook().text_at("peak.hour") == hour(2)
+
+    _ = report(admin(), valley.west, [(0, "4")])
+    expect valley.status() == "warning, false"
+    outlook = valley.outlook()
+    expect outlook.int_at("over_level.size") == 1
+    expect outlook.text_at("over_level.0.from") == hour(2)
+    expect outlook.text_at("over_level.0.until") == hour(3)
+    expect outlook.int_at("over_level.0.peak.m3") == 500_000
+    expect List.filled_by(outlook.int_at("flow.size"), at => outlook.int_at("flow.{at}.m3"))
+      == [0, 0, 500_000, 0, 0, 300_000]
+
+    _ = set_space(valley.west, 0, 100_000)
+    expect valley.status() == "all_clear, false"
+  })
+}
+
+test "an all clear ends with its hour, and comes back when every observer has reported" {
+  with_server(() => {
+    valley = add_valley()
+    expect valley.status() == "all_clear, false"
+
+    wait(30m)
+    expect valley.status() == "incomplete, true"
+    for id in [valley.delta, valley.west] { _ = report(admin(), id, [(1, "0")]) }
+    expect valley.status() == "incomplete, true"
+    expect valley.outlook().int_at("missing_readings.size") == 1
+    expect valley.outlook().text_at("missing_readings.0.catchment.name") == "East"
+
+    _ = report(admin(), valley.west, [(1, "9")])
+    expect valley.status() == "warning, true"
+    for id in [valley.east, valley.west] { _ = report(admin(), id, [(1, "0")]) }
+    expect valley.status() == "all_clear, false"
+  })
+}
+
+test "a silent catchment only makes a town incomplete once it's linked upstream" {
+  with_server(() => {
+    (valley, silent) = (add_valley(), add_catchment("Silent"))
+    expect valley.status() == "all_clear, false"
+    _ = link(silent, valley.east)
+    expect valley.status() == "incomplete, true"
+  })
+}
+
+test "another district's officer isn't shown the outlook" {
+  with_server(() => {
+    valley = add_valley()
+    other = add_person("piya", :officer, add_district("Puri")).client
+    expect other.get("/towns/{valley.town}/outlook").status() == 404
+    expect other.get("/outlook").int_at("items.size") == 0
+  })
+}
+
+test "there's no outlook while the database is down" {
+  with_server(() => {
+    valley = add_valley()
+    expect valley.status() == "all_clear, false"
+    set_peer("sql", :down)
+    expect admin().get("/outlook").status() == 503
   })
 }

@@ -90,6 +90,8 @@ pub fn Network.of(entered: [Catchment]) -> Network {
   Network { catchments, links, hours_to_outlet, longest_journey }
 }
 
+pub fn Network.place_of(self, id: Int) -> Size? { @catchments.find_where(each => each.id == id) }
+
 fn upstream_first(entered: [Catchment]) -> List<Catchment> {
   by_id = Map.of(entered, catchment => (catchment.id, catchment))
   var tributaries = List<(Int, Int)>()

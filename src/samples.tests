@@ -39,7 +39,7 @@ pub fn forecast_of(catchments: [Catchment], observed: [(Int, Observed)]) -> Fore
 }
 
 pub fn place_of(forecast: Forecast, id: Int) -> Size {
-  forecast.network.catchments.find_where(each => each.id == id) else panic("no such catchment")
+  forecast.network.place_of(id) else panic("no such catchment")
 }
 
 pub fn coming_flow(forecast: Forecast, id: Int) -> List<Volume> {

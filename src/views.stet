@@ -2,7 +2,8 @@
 import json { Json }
 import ./forecast { Forecast }
 import ./gaps { Gap }
-import ./hours { Hour }
+import ./hours { Hour, Span }
+import ./routing { Volume }
 
 pub data Named is Json { id: Int, name: Text }
 
@@ -29,4 +30,18 @@ fn outages(forecast: Forecast, gap: Gap) -> List<Outage> {
     first_hour_ending: forecast.hour_at(span.from),
     last_hour_ending: forecast.hour_at(span.until - 1),
   })
+}
+
+// The water that passes in the hour that begins at `hour`.
+pub data Flow is Json { hour: Hour, m3: Volume }
+
+pub fn coming_flow(forecast: Forecast, place: Size) -> List<Flow> {
+  flow = forecast.river.stretches[place].outflow[forecast.now..]
+  List.filled_by(flow.size, at => Flow { hour: forecast.hour_at(forecast.now + at), m3: flow[at] })
+}
+
+// Of equal peaks, it gives the first.
+pub fn peak(forecast: Forecast, flow: [Volume], span: Span) -> Flow {
+  at = flow[span.from..span.until].find_min_by(m3 => -m3) else panic("a span has an hour")
+  Flow { hour: forecast.hour_at(span.from + at), m3: flow[span.from + at] }
 }

@@ -1,0 +1,63 @@
+// Decides what a town is told: a warning, an all clear, or that too little is known.
+import json { Json }
+import ./forecast { Forecast }
+import ./gaps { Gap, is_missing, is_on_its_way }
+import ./routing { Volume }
+
+pub type Status = warning | incomplete | all_clear
+pub Status is Json
+
+// A missing reading can only mean more water, so it never holds a warning back.
+table status_for(passes_level: Bool, is_incomplete: Bool) -> Status {
+  true  | _     => :warning
+  false | true  => :incomplete
+  false | false => :all_clear
+}
+
+pub data Outlook { status: Status, hours_over: List<Int>, gaps: List<Gap> }
+
+pub spec fn will_pass(forecast: Forecast, place: Int, level: Int) -> Bool {
+  any hour in forecast.now..forecast.river.hours {
+    forecast.river.stretches[place].outflow[hour] > level
+  }
+}
+
+// Some catchment at or above the place hasn't reported rain that would still be on its way there.
+pub spec fn lacks_a_reading(forecast: Forecast, place: Int) -> Bool {
+  any from in 0..forecast.timelines.size {
+    any hour in 0..=forecast.now {
+      is_on_its_way(forecast, from, hour, place) and is_missing(forecast, from, hour)
+    }
+  }
+}
+
+pub fn assess(forecast: Forecast, place: Size, level: Volume) -> Outlook {
+  require place < forecast.timelines.size
+  claim (result.status is :warning) == will_pass(forecast, place, level)
+  claim (result.status is :all_clear)
+    == (not will_pass(forecast, place, level) and result.gaps.is_empty())
+  claim if lacks_a_reading(forecast, place) { not result.gaps.is_empty() }
+  claim every gap in result.gaps { gaps.is_real(forecast, gap, place) }
+
+  hours_over = hours_above(forecast.river.stretches[place].outflow, forecast.now, level)
+  missing = gaps.gaps_above(forecast, place)
+  Outlook {
+    status: status_for(not hours_over.is_empty(), not missing.is_empty()),
+    hours_over,
+    gaps: missing,
+  }
+}
+
+fn hours_above(flow: [Volume], first: Size, level: Volume) -> List<Int> {
+  claim every hour in result { first <= hour < flow.size and flow[hour] > level }
+  claim every hour in first..flow.size {
+    if flow[hour] > level { result.has(hour) }
+  }
+
+  var hours = List<Int>()
+  for hour in first..flow.size {
+    if flow[hour] > level { hours.push(hour) }
+  }
+
+  hours
+}

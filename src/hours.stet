@@ -39,6 +39,8 @@ pub Hour is FromText {
 // Some hours in a row. `until` is the first that isn't one of them.
 pub data Span { from: Int, until: Int }
 
+pub fn Span.hours(self) -> List<Int> { List.filled_by(@until - @from, at => @from + at) }
+
 // Joins hours, which have to be in order, into as few spans as will do.
 pub fn spans(hours: [Int]) -> List<Span> {
   var joined = List<Span>()

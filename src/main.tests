@@ -378,6 +378,20 @@ test "two surges that are each harmless bring a warning when they arrive togethe
   })
 }
 
+test "contributors are ranked by the hours over the level, or else by all the water to come" {
+  with_server(() => {
+    valley = add_valley()
+    _ = report(admin(), valley.east, [(-3, "2"), (0, "7")])
+    _ = report(admin(), valley.west, [(0, "6")])
+    expect valley.outlook().json_at("contributors")
+      == `[{"catchment":{"id":2,"name":"East"},"m3":450000},{"catchment":{"id":3,"name":"West"},"m3":300000}]`
+
+    _ = report(admin(), valley.west, [(0, "6.2")])
+    expect valley.outlook().json_at("contributors")
+      == `[{"catchment":{"id":3,"name":"West"},"m3":310000},{"catchment":{"id":2,"name":"East"},"m3":100000}]`
+  })
+}
+
 test "an all clear ends with its hour, and comes back when every observer has reported" {
   with_server(() => {
     valley = add_valley()

@@ -12,8 +12,9 @@ import ./hours { Hour }
 import ./outlook { Outlook, Status, lacks_a_reading, will_pass }
 import ./replies { Paging }
 import ./snapshot
+import ./sources
 import ./towns { ShownTown, Town }
-import ./views { Flow, MissingReadings }
+import ./views { Flow, MissingReadings, Source }
 
 pub fn add_routes(edit router: http.Router<Text>) {
   router.read("GET /outlook", list_outlooks)
@@ -51,6 +52,7 @@ fn list_outlooks(user: MaybeStaff<Text>, request: http.Request, paging: Paging) 
 data Detail is Json {
   as_of: Hour,
   summary: format.Flat<Summary>,
+  contributors: List<Source>,
   missing_readings: List<MissingReadings>,
   flow: List<Flow>,
 }
@@ -69,9 +71,18 @@ fn detail(forecast: Forecast, town: Town) -> Detail {
   Detail {
     as_of: forecast.hour_at(forecast.now),
     summary: format.Flat { value: summary },
+    contributors: contributors(forecast, place, assessed),
     missing_readings: views.missing_readings(forecast, assessed.gaps),
     flow: views.coming_flow(forecast, place),
   }
+}
+
+// In a warning, what matters is the water of the hours over the level. Otherwise it's all that's
+// still to come.
+fn contributors(forecast: Forecast, place: Size, assessed: Outlook) -> List<Source> {
+  ahead = forecast.ahead().hours()
+  counted = if assessed.hours_over.is_empty() { ahead } else { assessed.hours_over }
+  views.ranked(forecast, sources.sources_of(forecast.river, place, :outflow, counted))
 }
 
 fn place_of(forecast: Forecast, town: Town) -> Size {

@@ -45,3 +45,23 @@ pub fn peak(forecast: Forecast, flow: [Volume], span: Span) -> Flow {
   at = flow[span.from..span.until].find_min_by(m3 => -m3) else panic("a span has an hour")
   Flow { hour: forecast.hour_at(span.from + at), m3: flow[span.from + at] }
 }
+
+pub data Source is Json { catchment: Named, m3: Volume }
+
+// Takes a volume for each place. Those that give most come first, and those that give nothing are
+// left out.
+pub fn ranked(forecast: Forecast, volumes: [Volume]) -> List<Source> {
+  claim result.sum(source => source.m3) == volumes.sum()
+
+  var sources = List<Source>()
+  for place, m3 in volumes {
+    invariant sources.sum(source => source.m3) == volumes[..place].sum()
+
+    if m3 > 0 {
+      sources.push(Source { catchment: catchment(forecast, place), m3 })
+    }
+  }
+
+  sources.sort_by(source => (-source.m3, source.catchment.id))
+  sources
+}

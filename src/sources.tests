@@ -1,0 +1,47 @@
+import ./routing { Link, Supply }
+import ./samples
+
+test "a filling reservoir holds back the same share of each source" {
+  river = routing.route(
+    [
+      Supply { link: Link { to: 2, hours: 1 }, runoff: [600, 0], space: [none, none] },
+      Supply { link: Link { to: 2, hours: 1 }, runoff: [300, 0], space: [none, none] },
+      Supply { link: none, runoff: [0, 100], space: [500, none] },
+    ],
+    2,
+  )
+  expect sources_of(river, 2, :inflow, [1]) == [600, 300, 100]
+  expect sources_of(river, 2, :outflow, [0, 1]) == [300, 150, 50]
+}
+
+test "shares of a huge flow don't overflow" {
+  huge = 100_000_000_000_000
+  river = routing.route(
+    [
+      Supply { link: Link { to: 1, hours: 1 }, runoff: [huge, 0], space: [none, none] },
+      Supply { link: none, runoff: [0, huge], space: [none, 2] },
+    ],
+    2,
+  )
+  expect sources_of(river, 1, :outflow, [1]) == [huge - 1, huge - 1]
+}
+
+fn travel_time(river: River, from: Size, to: Size) -> Int? {
+  if from == to { return 0 }
+  link = try river.stretches[from].link
+  link.hours + try travel_time(river, link.to, to)
+}
+
+test "no catchment is named for more than the runoff that it could have sent" (seed: u32) {
+  forecast = samples.random_basin(seed).forecast()
+  river = forecast.river
+  for place in 0..river.stretches.size {
+    for hour in forecast.now..river.hours {
+      for from, m3 in sources_of(river, place, :outflow, [hour]) {
+        could_send =
+          travel_time(river, from, place).map(hours => river.stretches[from].runoff[hour - hours])
+        expect m3 <= (could_send else 0)
+      }
+    }
+  }
+}

@@ -39,9 +39,10 @@ fn show_catchment(_: SignedIn<Text>, id: Int) -> Shown {
 fn add_catchment(by: Hydrologist, edit tx: Tx, new: Settings) -> Created<Added> {
   added = replies.created(edit tx, """
     insert into {access.editable_catchments(by)}
-      (name, area_km2, runoff_share, downstream_id, travel_hours)
+      (name, area_km2, runoff_share, downstream_id, travel_hours, surge_above_m3_per_hour)
     values
-      ({new.name}, {new.area_km2}, {new.runoff_share}, {new.downstream_id}, {new.travel_hours})
+      ({new.name}, {new.area_km2}, {new.runoff_share}, {new.downstream_id}, {new.travel_hours},
+        {new.surge_above_m3_per_hour})
     returning id
     """)
   check_river(edit tx)

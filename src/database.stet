@@ -80,5 +80,12 @@ pub Migrations is db.Schema {
         create index town_by_catchment on town (catchment_id)
         """,
     ),
+    db.step(
+      "add_surge_threshold",
+      """
+        alter table catchment add column surge_above_m3_per_hour bigint not null default 0
+          check (surge_above_m3_per_hour >= 0)
+        """,
+    ),
   ]
 }

@@ -78,7 +78,7 @@ test "a hydrologist adds, changes and removes catchments" {
     hills = hema.post("/catchments", catchment_json("Hills", (delta, 6))).int_at("id")
     expect hema.patch("/catchments/{hills}", `{"runoff_share": 0.625}`).status() == 204
     expect hema.get("/catchments/{hills}").body
-      == `{"id":2,"name":"Hills","area_km2":100.00,"runoff_share":0.625,"downstream_id":1,"travel_hours":6}`
+      == `{"id":2,"name":"Hills","area_km2":100.00,"runoff_share":0.625,"downstream_id":1,"travel_hours":6,"surge_above_m3_per_hour":0}`
 
     expect hema.delete("/catchments/{delta}").status() == 409
     unlink = `{"downstream_id": null, "travel_hours": null}`
@@ -435,5 +435,37 @@ test "there's no outlook while the database is down" {
     expect valley.status() == "all_clear, false"
     set_peer("sql", :down)
     expect admin().get("/outlook").status() == 503
+  })
+}
+
+// ## Meetings
+
+test "a meeting says when the surges arrive, and which catchments feed each" {
+  with_server(() => {
+    valley = add_valley()
+    peak = add_catchment("Peak", (valley.east, 1))
+    _ = report(admin(), peak, [(-4, "5")])
+    _ = report(admin(), valley.east, [(-3, "1")])
+    _ = report(admin(), valley.west, [(0, "4")])
+
+    listed = valley.officer.get("/meetings")
+    expect listed.int_at("total") == 1 and listed.text_at("items.0.catchment.name") == "Delta"
+    expect listed.text_at("items.0.from") == hour(2) and listed.text_at("items.0.until") == hour(3)
+    expect listed.int_at("items.0.peak_inflow.m3") == 500_000
+    expect listed.json_at("is_incomplete") == "true"
+      and listed.json_at("items.0.is_incomplete") == "true"
+    expect listed.text_at("items.0.surges.0.tributary.name") == "East"
+    expect listed.json_at("items.0.surges.0.fed_by")
+      == `[{"catchment":{"id":4,"name":"Peak"},"m3":250000},{"catchment":{"id":2,"name":"East"},"m3":50000}]`
+    expect listed.int_at("items.0.surges.1.m3") == 200_000
+
+    expect admin().get("/meetings?skip=5").int_at("items.size") == 0
+    expect admin().get("/meetings?catchment_id={valley.delta}").int_at("total") == 1
+    expect admin().get("/meetings?catchment_id=99").status() == 404
+    on_west = admin().get("/meetings?catchment_id={valley.west}")
+    expect on_west.int_at("total") == 0 and on_west.json_at("is_incomplete") == "false"
+
+    _ = admin().patch("/catchments/{valley.west}", `{"surge_above_m3_per_hour": 200000}`)
+    expect admin().get("/meetings").int_at("total") == 0
   })
 }

@@ -25,6 +25,7 @@ pub data Settings {
   runoff_share: Share,
   downstream_id: Int? = none,
   travel_hours: TravelHours? = none,
+  surge_above_m3_per_hour: Volume = 0,  // What leaves the catchment is a surge if it's more.
 }
   where (downstream_id is none) == (travel_hours is none),
     "must have both downstream_id and travel_hours, or neither"

@@ -8,12 +8,15 @@ import server/verbs { Verbs }
 import ./forecast { Forecast }
 import ./gaps
 import ./hours { Hour }
+import ./meetings { Meeting }
+import ./routing { Volume }
 import ./snapshot
-import ./views { MissingReadings }
+import ./views { Flow, MissingReadings, Named, Source }
 
 pub fn add_routes(edit router: http.Router<Text>) {
   router.read("GET /water-balance", show_balance)
   router.read("GET /missing-readings", list_missing)
+  router.read("GET /meetings", list_meetings)
 }
 
 data When is http.Query { at: Hour? = none }
@@ -67,4 +70,63 @@ fn list_missing(_: SignedIn<Text>, request: http.Request) -> Missing {
       missing_readings: views.missing_readings(forecast, gaps.all_gaps(forecast)),
     }
   })
+}
+
+// A meeting may list every catchment, so a page of them is short.
+type PageSize = Int where 1 <= it <= 50
+data WhichMeetings is http.Query { catchment_id: Int? = none, skip: Size = 0, limit: PageSize = 20 }
+
+data ShownSurge is Json { tributary: Named, m3: Volume, fed_by: List<Source> }
+
+data ShownMeeting is Json {
+  catchment: Named,
+  from: Hour,
+  until: Hour,
+  is_incomplete: Bool,
+  peak_inflow: Flow,
+  surges: List<ShownSurge>,
+}
+
+// If it's incomplete, there may be meetings that it doesn't know of.
+data Meetings is Json { as_of: Hour, is_incomplete: Bool, total: Int, items: List<ShownMeeting> }
+
+fn list_meetings(_: SignedIn<Text>, request: http.Request, which: WhichMeetings) -> Meetings {
+  data = db.snapshot(tx => snapshot.load(edit tx))
+  request.compute(() => page_of_meetings(data.forecast(), which))
+}
+
+fn page_of_meetings(forecast: Forecast, which: WhichMeetings) -> Meetings {
+  var found = meetings.find_all(forecast)
+  missing = if which.catchment_id is some(id) {
+    place = error.found(forecast.network.place_of(id))
+    found.retain(meeting => meeting.place == place)
+    gaps.gaps_above(forecast, place)
+  } else {
+    gaps.all_gaps(forecast)
+  }
+
+  page = found[min(which.skip, found.size)..].first_items(which.limit)
+  Meetings {
+    as_of: forecast.hour_at(forecast.now),
+    is_incomplete: not missing.is_empty(),
+    total: found.size,
+    items: page.map(meeting => show_meeting(forecast, meeting)),
+  }
+}
+
+fn show_meeting(forecast: Forecast, meeting: Meeting) -> ShownMeeting {
+  surges = meetings.surges_in(forecast, meeting).map(surge => ShownSurge {
+    tributary: views.catchment(forecast, surge.place),
+    m3: surge.m3,
+    fed_by: views.ranked(forecast, surge.origins),
+  })
+
+  ShownMeeting {
+    catchment: views.catchment(forecast, meeting.place),
+    from: forecast.hour_at(meeting.span.from),
+    until: forecast.hour_at(meeting.span.until),
+    is_incomplete: not gaps.gaps_above(forecast, meeting.place).is_empty(),
+    peak_inflow: views.peak(forecast, forecast.river.stretches[meeting.place].inflow, meeting.span),
+    surges: surges.sorted_by(surge => (-surge.m3, surge.tributary.id)),
+  }
 }

@@ -15,24 +15,29 @@ pub fn flow_at(stretch: Stretch, side: Side, hour: Int) -> Volume {
   }
 }
 
+// Some water that began as this catchment's runoff.
+pub data Origin { place: Size, m3: Volume }
+
 // For each catchment, gives how much of the flow at `place` in these hours is its own runoff.
-pub fn sources_of(river: River, place: Size, side: Side, hours: [Int]) -> List<Volume> {
+pub fn sources_of(river: River, place: Size, side: Side, hours: [Int]) -> List<Origin> {
   require place < river.stretches.size, every hour in hours { 0 <= hour < river.hours }
   claim result.size == river.stretches.size
-  claim result.sum() == hours.sum(hour => flow_at(river.stretches[place], side, hour))
+  claim result.sum(origin => origin.m3)
+    == hours.sum(hour => flow_at(river.stretches[place], side, hour))
 
-  var totals: List<Volume> = List.filled(river.stretches.size, 0)
+  var totals = List.filled_by(river.stretches.size, from => Origin { place: from, m3: 0 })
   for done, hour in hours {
     invariant totals.size == river.stretches.size
-    invariant totals.sum() == hours[..done].sum(each => flow_at(river.stretches[place], side, each))
+    invariant totals.sum(origin => origin.m3)
+      == hours[..done].sum(each => flow_at(river.stretches[place], side, each))
 
-    spec before = totals.sum()
+    spec before = totals.sum(origin => origin.m3)
     parts = trace_back(river, place, hour, flow_at(river.stretches[place], side, hour))
     for from, part in parts {
       invariant totals.size == river.stretches.size
-      invariant totals.sum() == before + parts[..from].sum(each => each.m3)
+      invariant totals.sum(origin => origin.m3) == before + parts[..from].sum(each => each.m3)
 
-      totals[from] += part.m3
+      totals[from].m3 += part.m3
     }
   }
 

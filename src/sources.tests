@@ -1,6 +1,10 @@
 import ./routing { Link, Supply }
 import ./samples
 
+fn volumes(river: River, place: Size, side: Side, hours: [Int]) -> List<Volume> {
+  sources_of(river, place, side, hours).map(origin => origin.m3)
+}
+
 test "a filling reservoir holds back the same share of each source" {
   river = routing.route(
     [
@@ -10,8 +14,8 @@ test "a filling reservoir holds back the same share of each source" {
     ],
     2,
   )
-  expect sources_of(river, 2, :inflow, [1]) == [600, 300, 100]
-  expect sources_of(river, 2, :outflow, [0, 1]) == [300, 150, 50]
+  expect volumes(river, 2, :inflow, [1]) == [600, 300, 100]
+  expect volumes(river, 2, :outflow, [0, 1]) == [300, 150, 50]
 }
 
 test "shares of a huge flow don't overflow" {
@@ -23,7 +27,7 @@ test "shares of a huge flow don't overflow" {
     ],
     2,
   )
-  expect sources_of(river, 1, :outflow, [1]) == [huge - 1, huge - 1]
+  expect volumes(river, 1, :outflow, [1]) == [huge - 1, huge - 1]
 }
 
 fn travel_time(river: River, from: Size, to: Size) -> Int? {
@@ -37,7 +41,7 @@ test "no catchment is named for more than the runoff that it could have sent" (s
   river = forecast.river
   for place in 0..river.stretches.size {
     for hour in forecast.now..river.hours {
-      for from, m3 in sources_of(river, place, :outflow, [hour]) {
+      for from, m3 in volumes(river, place, :outflow, [hour]) {
         could_send =
           travel_time(river, from, place).map(hours => river.stretches[from].runoff[hour - hours])
         expect m3 <= (could_send else 0)

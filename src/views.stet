@@ -4,6 +4,7 @@ import ./forecast { Forecast }
 import ./gaps { Gap }
 import ./hours { Hour, Span }
 import ./routing { Volume }
+import ./sources { Origin }
 
 pub data Named is Json { id: Int, name: Text }
 
@@ -48,20 +49,12 @@ pub fn peak(forecast: Forecast, flow: [Volume], span: Span) -> Flow {
 
 pub data Source is Json { catchment: Named, m3: Volume }
 
-// Takes a volume for each place. Those that give most come first, and those that give nothing are
-// left out.
-pub fn ranked(forecast: Forecast, volumes: [Volume]) -> List<Source> {
-  claim result.sum(source => source.m3) == volumes.sum()
+// Those that give most come first, and those that give nothing are left out.
+pub fn ranked(forecast: Forecast, origins: [Origin]) -> List<Source> {
+  claim result.sum(source => source.m3) == origins.sum(origin => origin.m3)
 
-  var sources = List<Source>()
-  for place, m3 in volumes {
-    invariant sources.sum(source => source.m3) == volumes[..place].sum()
-
-    if m3 > 0 {
-      sources.push(Source { catchment: catchment(forecast, place), m3 })
-    }
-  }
-
-  sources.sort_by(source => (-source.m3, source.catchment.id))
-  sources
+  origins
+    .filter(origin => origin.m3 > 0)
+    .map(origin => Source { catchment: catchment(forecast, origin.place), m3: origin.m3 })
+    .sorted_by(source => (-source.m3, source.catchment.id))
 }

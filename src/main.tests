@@ -2,6 +2,7 @@
 import json
 import keys { FakeKeys }
 import tasks
+import server/access_test { Customer }
 import server/db { Schema }
 import server/scenarios { Reply, TestClient, anonymous, as_user, kill, set_peer, start, wait }
 import server/test_db
@@ -468,4 +469,69 @@ test "a meeting says when the surges arrive, and which catchments feed each" {
     _ = admin().patch("/catchments/{valley.west}", `{"surge_above_m3_per_hour": 200000}`)
     expect admin().get("/meetings").int_at("total") == 0
   })
+}
+
+// ## Who may do what
+
+test "each write is refused to every role that it isn't for" {
+  with_server(() => {
+    valley = add_valley()
+    (omar, hema) = (add_observer("omar", valley.east), add_person("hema", :hydrologist).client)
+    (east, town) = ("/catchments/{valley.east}", "/towns/{valley.town}")
+    for client in [omar.client, valley.officer] {
+      expect client.post("/catchments", catchment_json("New")).status() == 403
+      expect client.patch(east, `{"runoff_share": 0}`).status() == 403
+      expect client.delete(east).status() == 403
+      expect client.post("{east}/reservoir-space", `{"space_m3": 9}`).status() == 403
+      expect client.post("/towns", town_json("New", 1, valley.east, 1)).status() == 403
+      expect client.patch(town, `{"level_m3_per_hour": 9}`).status() == 403
+      expect client.delete(town).status() == 403
+      expect report(client, valley.west, [(0, "1")]).status() == 403
+    }
+
+    for client in [omar.client, valley.officer, hema] {
+      expect client.post("/accounts", `{"name": "me", "role": "admin"}`).status() == 403
+      expect client.post("/accounts/1/token", "").status() == 403
+      expect client.delete("/accounts/{omar.id}/token").status() == 403
+      expect client.put("/accounts/{omar.id}/catchments/{valley.west}", "").status() == 403
+      expect client.delete("/accounts/{omar.id}/catchments/{valley.east}").status() == 403
+      expect client.post("/districts", `{"name": "New"}`).status() == 403
+    }
+
+    dev = add_person("dev", :officer, 1)
+    expect admin().put("/accounts/{dev.id}/catchments/{valley.west}", "").status() == 409
+    expect report(hema, valley.west, [(0, "1")]).status() == 204
+  })
+}
+
+// Districts and catchments are for all to see, so only the town and the officer have the name.
+fn set_up_district(name: Str) -> Customer {
+  count = admin().get("/districts").int_at("items.size")
+  (district, delta) = (add_district("District {count}"), add_catchment("Delta"))
+  for town in ["{name} east", "{name} west"] { _ = add_town(town, district, delta, 10) }
+
+  officer = add_person(name, :officer, district).client
+  for list in ["/towns", "/outlook"] {
+    _ = officer.get("{list}?after={officer.get("{list}?limit=1").text_at("next")}")
+  }
+
+  Customer { people: [officer] }
+}
+
+// This finds each route by itself, including any that's added later.
+test "each route keeps districts' towns apart" {
+  set_time_limit(5m)
+  access_test.run(with_server, set_up_district, [
+    :shared("/catchments/*"),
+    :shared("/districts"),
+    :shared("/meetings"),
+    :shared("/missing-readings"),
+    :shared("/water-balance"),
+
+    // No officer may use these at all, which the test above checks.
+    :untested("POST /towns"),
+    :untested("PATCH /towns/:id"),
+    :untested("DELETE /towns/:id"),
+    :untested("/accounts/*"),
+  ])
 }

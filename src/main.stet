@@ -4,6 +4,7 @@
 
 import cores
 import keys
+import semaphore
 import settings
 import system
 import server/config
@@ -17,6 +18,7 @@ import ./districts
 import ./rainfall
 import ./reservoirs
 import ./river_reports
+import ./snapshot { Turns }
 import ./town_reports
 import ./towns
 
@@ -25,10 +27,13 @@ fn add_routes(edit router: http.Router<Text>) {
   catchments.add_routes(edit router)
   rainfall.add_routes(edit router)
   reservoirs.add_routes(edit router)
-  river_reports.add_routes(edit router)
   districts.add_routes(edit router)
   towns.add_routes(edit router)
-  town_reports.add_routes(edit router)
+  router.with(snapshot.route_options, group => {
+    river_reports.add_routes(edit group)
+    town_reports.add_routes(edit group)
+  })
+
   router.health("/healthz", () => true)
 }
 
@@ -55,16 +60,18 @@ fn main() {
   // Up to four cores serve requests. They share what's created above, and the database's
   // connections. Each has its own copy of anything that's created inside this call
   // (`stet doc SERVICE.cores`).
-  cores.each(config.core_count(port), _ => {
-    with Db = opened {
-      http.serve(
-        host,
-        port,
-        http_config,
-        request => access.sign_in(request, admin_token),
-        http.json_errors,
-        add_routes,
-      )
-    }
-  })
+  with Turns = semaphore.Semaphore.new(snapshot.max_at_once) {
+    cores.each(config.core_count(port), _ => {
+      with Db = opened {
+        http.serve(
+          host,
+          port,
+          http_config,
+          request => access.sign_in(request, admin_token),
+          http.json_errors,
+          add_routes,
+        )
+      }
+    })
+  }
 }

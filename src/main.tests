@@ -421,6 +421,21 @@ test "a silent catchment only makes a town incomplete once it's linked upstream"
   })
 }
 
+test "outlooks that are asked for during a report show all of it or none" {
+  with_server(() => {
+    valley = add_valley()
+    replies = tasks.map_index(6, i => {
+      if i == 3 { report(admin(), valley.east, [(-1, "9"), (0, "9")]) } else { valley.outlook() }
+    })
+
+    expect replies[3].status() == 204 and valley.status() == "warning, false"
+    for i in [0, 1, 2, 4, 5] {
+      expect [replies[i].int_at("flow.4.m3"), replies[i].int_at("flow.5.m3")] is [0, 0]
+        | [450_000, 450_000]
+    }
+  })
+}
+
 test "another district's officer isn't shown the outlook" {
   with_server(() => {
     valley = add_valley()

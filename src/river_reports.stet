@@ -1,8 +1,6 @@
-// Forecasts for the river as a whole, which everyone who's signed in may read. Each handler lets go
-// of the database before it computes.
+// Forecasts for the river as a whole, which everyone who's signed in may read.
 import error
 import json { Json }
-import server/db
 import server/http { SignedIn }
 import server/verbs { Verbs }
 import ./forecast { Forecast }
@@ -31,8 +29,7 @@ data WaterBalance is Json {
 }
 
 fn show_balance(_: SignedIn<Text>, request: http.Request, when: When) -> WaterBalance {
-  data = db.snapshot(tx => snapshot.load(edit tx))
-  request.compute(() => water_balance(data.forecast(), when.at))
+  snapshot.report(request, _ => (), (forecast, _) => water_balance(forecast, when.at))
 }
 
 // By default it's at the end of the current hour, when the latest readings have entered the river.
@@ -62,14 +59,14 @@ fn water_balance(forecast: Forecast, wanted: Hour?) -> WaterBalance {
 data Missing is Json { as_of: Hour, missing_readings: List<MissingReadings> }
 
 fn list_missing(_: SignedIn<Text>, request: http.Request) -> Missing {
-  data = db.snapshot(tx => snapshot.load(edit tx))
-  request.compute(() => {
-    forecast = data.forecast()
-    Missing {
+  snapshot.report(
+    request,
+    _ => (),
+    (forecast, _) => Missing {
       as_of: forecast.hour_at(forecast.now),
       missing_readings: views.missing_readings(forecast, gaps.all_gaps(forecast)),
-    }
-  })
+    },
+  )
 }
 
 // A meeting may list every catchment, so a page of them is short.
@@ -91,8 +88,7 @@ data ShownMeeting is Json {
 data Meetings is Json { as_of: Hour, is_incomplete: Bool, total: Int, items: List<ShownMeeting> }
 
 fn list_meetings(_: SignedIn<Text>, request: http.Request, which: WhichMeetings) -> Meetings {
-  data = db.snapshot(tx => snapshot.load(edit tx))
-  request.compute(() => page_of_meetings(data.forecast(), which))
+  snapshot.report(request, _ => (), (forecast, _) => page_of_meetings(forecast, which))
 }
 
 fn page_of_meetings(forecast: Forecast, which: WhichMeetings) -> Meetings {

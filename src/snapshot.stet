@@ -1,19 +1,46 @@
-// Reads all that a forecast needs, as the database had it at one moment.
+// Makes a request's forecast, from all that the database had at one moment.
+import error
+import semaphore
 import sql { Row }
+import tasks
 import server/db { Tx }
+import server/http
 import ./access
 import ./forecast { Forecast, Observed }
 import ./hours { Hour }
 import ./network { Catchment, Network, Rain }
 import ./routing { Volume }
 
-pub type Snapshot { network: Network, observed: Map<Int, Observed>, now: Hour }
+// In a flood everyone asks at once. Only a few forecasts are made at a time, which bounds their
+// memory and leaves the other database connections for observers' reports.
+pub const max_at_once = 4
+pub locked port Turns = semaphore.Semaphore
+
+// For routes that call `report`. With a time limit, a request that's waiting for its turn doesn't
+// use one of the slots that short requests need.
+pub const route_options = http.Options { time_limit: 60s, cpu: 2s }
+
+// Gives `show` the forecast, and whatever else `fetch` read at the same moment.
+pub fn report<T: Owned, R: Copy + Owned>(
+  request: http.Request,
+  fetch: fn(edit Tx) -> T fails error.Error,
+  show: pure fn(Forecast, T) -> R fails error.Error,
+) -> R {
+  semaphore.with_permit(Turns, () => {
+    (fetched, data) = db.snapshot(tx => (fetch(edit tx), load(edit tx)))
+    request.compute(() => show(Forecast.of(data.network, data.observed, data.now), fetched))
+  }) catch tasks.CancelReason(_) {
+    fail error.unavailable("too many forecasts are waiting")
+  }
+}
+
+type Snapshot { network: Network, observed: Map<Int, Observed>, now: Hour }
 
 // A row for each catchment is much quicker to read than a row for each reading.
 data RainRow is Row { catchment_id: Int, hours: List<Moment>, rain: List<Rain> }
 data SpaceRow is Row { catchment_id: Int, as_of: Moment, space_m3: Volume }
 
-pub fn load(edit tx: Tx) -> Snapshot {
+fn load(edit tx: Tx) -> Snapshot {
   now = Hour.current()
   entered = tx.all<Catchment>("select * from {access.catchments()} order by id")
   network = Network.of(entered) catch _ { panic("each change to the network was checked") }
@@ -37,5 +64,3 @@ pub fn load(edit tx: Tx) -> Snapshot {
 
   Snapshot { network, observed, now }
 }
-
-pub fn Snapshot.forecast(self) -> Forecast { Forecast.of(@network, @observed, @now) }

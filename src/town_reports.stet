@@ -34,19 +34,16 @@ data Summary is Json {
 data Overview is Json { as_of: Hour, items: List<Summary>, next: Text? }
 
 fn list_outlooks(user: MaybeStaff<Text>, request: http.Request, paging: Paging) -> Overview {
-  (page, data) = db.snapshot(tx => {
-    (tx.page<Town>(access.visible_towns(user), "id", paging.page()), snapshot.load(edit tx))
-  })
+  snapshot.report(
+    request,
+    tx => tx.page<Town>(access.visible_towns(user), "id", paging.page()),
+    overview,
+  )
+}
 
-  request.compute(() => {
-    forecast = data.forecast()
-    items = page.items.map(town => {
-      (summary, _) = summarize(forecast, town, place_of(forecast, town))
-      summary
-    })
-
-    Overview { as_of: forecast.hour_at(forecast.now), items, next: page.next }
-  })
+fn overview(forecast: Forecast, page: db.Page<Town>) -> Overview {
+  items = page.items.map(town => summarize(forecast, town, place_of(forecast, town)).0)
+  Overview { as_of: forecast.hour_at(forecast.now), items, next: page.next }
 }
 
 data Detail is Json {
@@ -58,11 +55,7 @@ data Detail is Json {
 }
 
 fn show_outlook(user: MaybeStaff<Text>, request: http.Request, id: Int) -> Detail {
-  (town, data) = db.snapshot(tx => {
-    (error.found(tx.find<Town>(access.visible_towns(user), id)), snapshot.load(edit tx))
-  })
-
-  request.compute(() => detail(data.forecast(), town))
+  snapshot.report(request, tx => error.found(tx.find<Town>(access.visible_towns(user), id)), detail)
 }
 
 fn detail(forecast: Forecast, town: Town) -> Detail {

@@ -1,0 +1,116 @@
+#!/usr/bin/env python3
+"""Runs the built server on the largest river that it accepts, with every reading present."""
+import http.client
+import json
+import os
+import random
+import subprocess
+import time
+from concurrent.futures import ThreadPoolExecutor
+from datetime import datetime, timedelta, timezone
+
+CATCHMENTS, LONGEST_JOURNEY, TOWNS = 2000, 336, 200
+PAST_HOURS = 168 + LONGEST_JOURNEY
+TOKEN = "a token for the largest river"
+INDIA = timezone(timedelta(hours=5, minutes=30))
+
+
+def call(method, path, body=None, status=200):
+    connection = http.client.HTTPConnection("127.0.0.1", int(os.environ["PORT"]), timeout=60)
+    headers = {"authorization": f"Bearer {TOKEN}", "content-type": "application/json"}
+    connection.request(method, path, None if body is None else json.dumps(body), headers)
+    reply = connection.getresponse()
+    text = reply.read()
+    connection.close()
+    assert reply.status == status, (method, path, reply.status, text[:300])
+    return json.loads(text) if text else None
+
+
+def timed(path):
+    began = time.monotonic()
+    reply = call("GET", path)
+    print(f"{time.monotonic() - began:5.2f} s  GET {path}", flush=True)
+    return reply
+
+
+def wait_until_up():
+    for _ in range(300):
+        try:
+            return call("GET", "/catchments")
+        except OSError:
+            time.sleep(0.1)
+    raise TimeoutError("the server didn't start")
+
+
+def add_river():
+    """A main stem of the longest journey, with the other catchments joining it at random."""
+    rng, to_outlet = random.Random(1), {}
+    for number in range(CATCHMENTS):
+        settings = {"name": f"Catchment {number}", "area_km2": 100_000, "runoff_share": 1}
+        hours = 0
+        if to_outlet:
+            room = [id for id, hours in to_outlet.items() if hours < LONGEST_JOURNEY]
+            below = room[-1] if number <= LONGEST_JOURNEY else rng.choice(room)
+            settings.update(downstream_id=below, travel_hours=1)
+            hours = to_outlet[below] + 1
+        to_outlet[call("POST", "/catchments", settings, 201)["id"]] = hours
+    return list(to_outlet)
+
+
+def check():
+    ids = add_river()
+    extra = {"name": "One too many", "area_km2": 1, "runoff_share": 1}
+    assert call("POST", "/catchments", extra, 409)["code"] == "too_many_catchments"
+
+    district = call("POST", "/districts", {"name": "Coast"}, 201)["id"]
+    for id in ids[:TOWNS]:
+        town = {"name": "Town", "district_id": district, "catchment_id": id, "level_m3_per_hour": 0}
+        call("POST", "/towns", town, 201)
+
+    # The most work for finding gaps is when every reading is missing.
+    assert all(town["status"] == "incomplete" for town in timed("/outlook")["items"])
+    assert len(timed("/missing-readings")["missing_readings"]) == CATCHMENTS
+
+    now = datetime.now(INDIA).replace(minute=0, second=0, microsecond=0)
+    hours = [(now - timedelta(hours=age)).isoformat() for age in range(PAST_HOURS + 1)]
+    report = {"readings": [{"hour_ending": hour, "mm": 1000} for hour in hours]}
+    began = time.monotonic()
+    with ThreadPoolExecutor(4) as pool:
+        list(pool.map(lambda id: call("POST", f"/catchments/{id}/rainfall", report, 204), ids))
+    print(f"{time.monotonic() - began:5.2f} s  to report {len(ids) * len(hours)} readings")
+    for id in ids[::20]:
+        figure = {"as_of": hours[160], "space_m3": 10**12}
+        call("POST", f"/catchments/{id}/reservoir-space", figure, 204)
+
+    # An hour may have ended since `now`, so count the readings from where the balance starts.
+    balance = timed("/water-balance")
+    counted = (now - datetime.fromisoformat(balance["since"])) // timedelta(hours=1) + 1
+    assert balance["runoff_m3"] == CATCHMENTS * counted * 10**11
+    assert balance["stored_m3"] == 100 * 10**12
+    assert balance["runoff_m3"] == sum(balance[f"{p}_m3"] for p in ["stored", "traveling", "discharged"])
+
+    assert [town["status"] for town in timed("/outlook")["items"]] == ["warning"] * TOWNS
+    outlook = timed("/towns/1/outlook")
+    is_same_hour = outlook["as_of"] == now.isoformat()  # If not, the outlet's own rain has gone by.
+    assert len(outlook["contributors"]) == (CATCHMENTS if is_same_hour else CATCHMENTS - 1)
+    assert sum(c["m3"] for c in outlook["contributors"]) == sum(f["m3"] for f in outlook["flow"])
+
+    meetings = timed("/meetings?limit=50")["items"]
+    assert len(meetings) == 50
+    for surge in [surge for meeting in meetings for surge in meeting["surges"]]:
+        assert sum(source["m3"] for source in surge["fed_by"]) == surge["m3"]
+
+    # In a rush every officer is answered, and observers can still report.
+    with ThreadPoolExecutor(12) as pool:
+        outlooks = pool.map(timed, ["/outlook", "/towns/1/outlook"] * 6)
+        call("POST", f"/catchments/{ids[0]}/rainfall", report, 204)
+        list(outlooks)
+
+
+server = subprocess.Popen([os.environ["PROGRAM"]], env={**os.environ, "ADMIN_TOKEN": TOKEN})
+try:
+    wait_until_up()
+    check()
+finally:
+    server.terminate()
+    server.wait()

@@ -5,7 +5,7 @@
 - **Are releases from a dam in scope?** The spec only gives reservoirs space, so stored water stays stored. A forecast doesn't know about opened gates, which officers have to hear of some other way.
 - **What is a town's "level"?** The spec has no gauge heights, so it's a flow, in cubic meters an hour.
 - **What is a "surge"?** It's taken as a flow above a threshold that a hydrologist sets for each catchment. That is 0 until they do, so that no meeting is hidden.
-- **How long does a missing reading count?** For as long as any value of it could change the town's forecast. Otherwise one gap in June would rule out an all clear for good. There's no grace period, so a town is incomplete from the start of each hour until its observers have reported.
+- **How long does a missing reading count?** Until its rain would have passed the town. At or above a reservoir, it also counts while it could have used up space since the figure that the forecast relies on. Otherwise one gap in June would rule out an all clear for good. There's no grace period, so a town is incomplete from the start of each hour until its observers have reported.
 
 ## What must always hold
 1. No water is lost or invented. At every hour, all runoff is stored, traveling or discharged, in whole cubic meters.
@@ -15,3 +15,18 @@
 5. The catchments that are named as feeding a town or a surge add up to exactly its water.
 6. A river never flows in a circle, even if two hydrologists edit it at once.
 7. Only hydrologists change the network, observers report only for their own catchments, and officers see only their own district's towns.
+
+## Other rules
+- Rain enters its catchment's stretch of river in the hour after it fell, and flows out in that same hour unless a reservoir keeps it. A town is at the foot of its catchment, below any reservoir there.
+- Runoff is rounded once for each reading, with halves going up. A missing reading adds no water.
+- A flow that equals a town's level doesn't pass it, and one that equals a surge threshold isn't a surge.
+- A reservoir's figure replaces its space from that hour on, and counts for 7 days. With no figure that counts, the reservoir is taken to be full.
+- The water balance covers reported rain since its `since`, which is 7 days plus the longest journey ago. Its `stored_m3` is the part of that rain that reservoirs kept, and not all that's in them.
+- In a warning, `contributors` share out the water of the hours over the level. Otherwise they share out all that's still to come. A reservoir holds back the same share of each source.
+- A meeting is a run of hours in which two or more tributaries surge into one catchment. That catchment's own rain isn't a surge, though it's part of `peak_inflow`.
+- A second reading or figure for the same hour replaces the first. Neither may be in the future or over 366 days old. A report has up to 744 readings of 0 to 1,000 mm, in tenths, and is saved whole or not at all.
+- A change to a catchment applies to rain that has already fallen too.
+- A catchment can't be deleted while it has a town or a tributary. Deleting it deletes its readings, figures and assignments.
+- There may be 2,000 catchments, each of up to 100,000 km². A link takes at least an hour, and water has to leave the network within 336 hours.
+- An account's role and district are fixed. To move someone, revoke their token and add a new account.
+- Four forecasts are made at a time. A request that can't get its turn within a minute fails, and is never sent an older forecast.

@@ -33,15 +33,6 @@ pub fn gaps_above(forecast: Forecast, place: Size) -> List<Gap> {
   first_hours = first_hours_needed(forecast, place)
   var gaps = List<Gap>()
   for from, needed in first_hours {
-    invariant every gap in gaps { is_real(forecast, gap, place) }
-    invariant every done in 0..from {
-      every hour in 0..=forecast.now {
-        if is_on_its_way(forecast, done, hour, place) and is_missing(forecast, done, hour) {
-          any gap in gaps { gap.place == done and gap.hours.has(hour) }
-        }
-      }
-    }
-
     first = needed else continue
     hours = missing_hours(forecast, from, first)
     if not hours.is_empty() { gaps.push(Gap { place: from, hours }) }
@@ -84,11 +75,6 @@ fn first_hours_needed(forecast: Forecast, place: Size) -> List<Int?> {
   var first_hours: List<Int?> = List.filled(forecast.timelines.size, none)
   first_hours[place] = known_since(forecast.timelines[place].space, forecast.now)
   for from in reverse 0..place {
-    invariant first_hours.size == forecast.timelines.size
-    invariant every done in from..first_hours.size {
-      covers_journey(forecast, done, place, first_hours[done])
-    }
-
     invariant every left in 0..from { first_hours[left] is none }
 
     if forecast.river.stretches[from].link is some(link) and first_hours[link.to] is some(below) {

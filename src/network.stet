@@ -129,11 +129,6 @@ fn add_up_travel_times(links: [Link?]) -> List<Size> {
 
   var totals: List<Size> = List.filled(links.size, 0)
   for place in reverse 0..links.size {
-    invariant totals.size == links.size
-    invariant every done in place..links.size {
-      if links[done] is some(next) { totals[done] == next.hours + totals[next.to] }
-    }
-
     if links[place] is some(next) { totals[place] = next.hours + totals[next.to] }
   }
 

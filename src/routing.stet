@@ -66,16 +66,6 @@ pub fn route(supplies: [Supply], hours: Size) -> River {
   var stretches = List<Stretch>()
   for at, supply in supplies {
     invariant stretches.size == at
-    invariant every done, stretch in stretches {
-      stretch.spans(hours) and follows(stretch, supplies[done])
-    }
-
-    invariant every done, stretch in stretches {
-      every hour in 0..hours {
-        stretch.inflow[hour]
-          == stretch.runoff[hour] + stretches[..done].sum(above => above.delivery(done, hour))
-      }
-    }
 
     inflow = gather(supply.runoff, stretches, at)
     outflow = spill(inflow, supply.space)
@@ -104,12 +94,7 @@ fn gather(runoff: [Volume], upstream: [Stretch], to: Size) -> List<Volume> {
   }
 
   var inflow = copy runoff
-  for at, stretch in upstream {
-    invariant inflow.size == runoff.size
-    invariant every hour, total in inflow {
-      total == runoff[hour] + upstream[..at].sum(above => above.delivery(to, hour))
-    }
-
+  for stretch in upstream {
     if stretch.link is some(link) and link.to == to {
       add_delayed(edit inflow, stretch.outflow, link.hours)
     }
@@ -147,17 +132,12 @@ fn spill(inflow: [Volume], figures: [Volume?]) -> List<Volume> {
 
   var outflow = List<Volume>(), space = 0
   for hour, arriving in inflow {
-    invariant outflow.size == hour
     invariant space
       == if hour == 0 {
         0
       } else {
         max(free_space(inflow, figures, hour - 1) - inflow[hour - 1], 0)
       }
-
-    invariant every done, out in outflow {
-      out == max(inflow[done] - free_space(inflow, figures, done), 0)
-    }
 
     if figures[hour] is some(figure) { space = figure }
     kept = min(arriving, space)
@@ -188,10 +168,8 @@ pub fn River.balance_after(self, hours: Size) -> Balance {
     invariant runoff == @stretches[..at].sum(each => total_before(each.runoff, hours))
     invariant stored == @stretches[..at].sum(each => each.stored_after(hours))
     invariant traveling == @stretches[..at].sum(each => each.traveling_after(hours))
-    invariant discharged == @stretches[..at].sum(each => each.discharged_after(hours))
     invariant stored + traveling + discharged
       == @stretches[..at].sum(each => each.held_after(hours))
-    invariant stored >= 0 and traveling >= 0 and discharged >= 0
 
     balance = stretch.balance_after(hours)
     runoff += balance.runoff

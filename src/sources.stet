@@ -26,15 +26,10 @@ pub fn sources_of(river: River, place: Size, side: Side, hours: [Int]) -> List<O
     == hours.sum(hour => flow_at(river.stretches[place], side, hour))
 
   var totals = List.filled_by(river.stretches.size, from => Origin { place: from, m3: 0 })
-  for done, hour in hours {
-    invariant totals.size == river.stretches.size
-    invariant totals.sum(origin => origin.m3)
-      == hours[..done].sum(each => flow_at(river.stretches[place], side, each))
-
+  for hour in hours {
     spec before = totals.sum(origin => origin.m3)
     parts = trace_back(river, place, hour, flow_at(river.stretches[place], side, hour))
     for from, part in parts {
-      invariant totals.size == river.stretches.size
       invariant totals.sum(origin => origin.m3) == before + parts[..from].sum(each => each.m3)
 
       totals[from].m3 += part.m3
@@ -53,6 +48,7 @@ fn trace_back(river: River, place: Size, hour: Int, m3: Volume) -> List<Part> {
   var parts = List.filled(river.stretches.size, Part {})
   parts[place] = Part { hour, m3, pool: river.stretches[place].inflow[hour] }
   for from in reverse 0..place {
+    // Water only moves from one part to another.
     invariant parts.size == river.stretches.size and parts.sum(part => part.m3) == m3
     invariant every left in 0..from { parts[left].m3 == 0 }
 

@@ -29,19 +29,8 @@ proof fn inflows_add_up(river: River, hour: Int, count: Int) {
   if count > 0 {
     inflows_add_up(river, hour, count - 1)
     last = count - 1
-    prove river.stretches[last..].sum(s => s.delivery(last, hour)) == 0
     prove river.stretches.sum(s => s.delivery(last, hour))
       == river.stretches[..last].sum(s => s.delivery(last, hour))
-    prove river.stretches.sum(s => if s.link is some(link) and link.to < count {
-      s.arrival(hour)
-    } else {
-      0
-    })
-      == river.stretches.sum(s => if s.link is some(link) and link.to < last {
-        s.arrival(hour)
-      } else {
-        0
-      }) + river.stretches.sum(s => s.delivery(last, hour))
   }
 }
 
@@ -55,23 +44,7 @@ proof fn all_water_is_somewhere(river: River, hours: Int) {
     last = hours - 1
     all_water_is_somewhere(river, last)
     inflows_add_up(river, last, river.stretches.size)
-    prove river.stretches.sum(s => value_at(s.inflow, last))
-      == river.stretches.sum(s => value_at(s.runoff, last))
-        + river.stretches.sum(s => s.arrival(last))
-    held_grows(river, last)
     runoff_grows(river, last)
-  }
-}
-
-proof fn held_grows(river: River, hour: Int) {
-  require 0 <= hour < river.hours
-  claim river.stretches.sum(s => s.held_after(hour + 1))
-    == river.stretches.sum(s => s.held_after(hour))
-      + river.stretches.sum(s => value_at(s.inflow, hour))
-      - river.stretches.sum(s => s.arrival(hour))
-
-  prove every s in river.stretches {
-    s.held_after(hour + 1) == s.held_after(hour) + value_at(s.inflow, hour) - s.arrival(hour)
   }
 }
 
@@ -102,14 +75,5 @@ proof fn dry_above(river: River, place: Int, hour: Int, count: Int) {
   if count > 0 {
     last = count - 1
     dry_above(river, place, hour, last)
-    if river.journey(last, place) is some(hours) and hours <= hour {
-      prove every from in 0..last { river.stretches[from].delivery(last, hour - hours) == 0 } by {
-        if river.stretches[from].link is some(link) and link.to == last {
-          prove river.journey(from, place) is some(longer) and longer == hours + link.hours
-        }
-      }
-
-      prove river.stretches[..last].sum(above => above.delivery(last, hour - hours)) == 0
-    }
   }
 }

@@ -9,6 +9,14 @@ test "runoff is rain times area times share, to the nearest cubic meter" {
     == 100_000_000_000
 }
 
+test "each catchment's rain runs off by its own area and share" {
+  var plain = catchment(1), hills = catchment(2, 1, 1)
+  plain.settings = Settings { ..plain.settings, area_km2: 80, runoff_share: 0.3 }
+  hills.settings = Settings { ..hills.settings, area_km2: 5, runoff_share: 0.9 }
+  shower = Observed { rain: [(now, 2)] }
+  expect coming_flow(forecast_of([plain, hills], [(1, shower), (2, shower)]), 1) == [48_000, 9_000]
+}
+
 test "a forecast lasts until the latest rain has left the river" {
   forecast = forecast_of(
     [catchment(1), catchment(2, 1, 3)],
@@ -37,6 +45,13 @@ test "the oldest rain that can reach a reservoir after its figure takes up space
 
 data Parcel { to: Int, due: Int, m3: Int }
 
+// A square kilometer is a million square meters, and a millimeter on each of those is a liter.
+fn model_runoff(rain: Rain, settings: Settings) -> Int {
+  square_meters = settings.area_km2.units * 10_000
+  liters = square_meters * rain.units / 10 * settings.runoff_share.units / 1_000
+  liters / 1_000 + if liters % 1_000 >= 500 { 1 } else { 0 }
+}
+
 // Gives what leaves each catchment, by its id and the hours from now.
 fn model_flows(basin: samples.Basin, last_hour: Int) -> Map<(Int, Int), Int> {
   var parcels = List<Parcel>(), space = Map<Int, Int>(), flows = Map<(Int, Int), Int>()
@@ -49,7 +64,7 @@ fn model_flows(basin: samples.Basin, last_hour: Int) -> Map<(Int, Int), Int> {
 
       var water = parcels.sum(p => if p.to == each.id and p.due == hour { p.m3 } else { 0 })
       for (at, rain) in reports.rain {
-        if at == now.plus(hour) { water += rain.units }
+        if at == now.plus(hour) { water += model_runoff(rain, each.settings) }
       }
 
       room = space.get(each.id) else 0

@@ -54,12 +54,16 @@ pub data Basin { catchments: List<Catchment>, observed: Map<Int, Observed> }
 pub const oldest_age = 230
 
 // Up to seven catchments, numbered from 0 and each flowing into an earlier one or the sea. They
-// have showers, a few missing readings, and reservoir figures that are recent, old or expired.
+// differ in area and share, and have showers, a few missing readings, and reservoir figures that
+// are recent, old or expired.
 pub fn random_basin(seed: u32) -> Basin {
   var rng = random.new(seed), catchments = List<Catchment>(), observed = Map<Int, Observed>()
   for id in 0..1 + rng.below(7) {
     downstream_id: Int? = if id == 0 or rng.below(8) == 0 { none } else { rng.below(id) }
-    catchments.push(catchment(id, downstream_id, 1 + rng.below(6)))
+    var added = catchment(id, downstream_id, 1 + rng.below(6))
+    added.settings.area_km2 = network.SquareKm.units(1 + rng.below(3))
+    added.settings.runoff_share = network.Fraction.units(rng.below(1_001))
+    catchments.push(added)
 
     var reports = Observed {}
     gap_odds = [5, 60, 5_000][rng.below(3)]

@@ -3,7 +3,7 @@
 // a correction counts at once.
 import ./hours { Hour, Span }
 import ./network { Network, Rain, Settings }
-import ./routing { River, Supply, Volume }
+import ./routing { River, Stretch, Supply, Volume }
 
 // After this long a reservoir's figure is ignored, which counts the reservoir as full.
 pub const figure_lifetime_hours = 7 * 24
@@ -34,6 +34,64 @@ pub type Forecast {
 
   claim every place, stretch in @river.stretches { stretch.link == @network.links[place] }
 
+  // Each stretch carries its own catchment's rain, and its reservoir goes by its own figures.
+  claim every place, stretch in @river.stretches {
+    is_runoff_of(stretch.runoff, @timelines[place].rain, @network.catchments[place].settings)
+  }
+
+  claim every place, stretch in @river.stretches { stretch.spills_by(@timelines[place].space) }
+
+  claim every timeline in @timelines { timeline.is_current(@now) }
+
+// Rain times area times share, to the nearest cubic meter. A missing reading adds no water.
+pub spec fn exact_runoff(reading: Rain?, settings: Settings) -> Int {
+  rain = reading else return 0
+  liters = rain.units * settings.area_km2.units * settings.runoff_share.units
+  (liters + 500) / 1_000
+}
+
+pub spec fn is_runoff_of(volumes: [Volume], rain: [Rain?], settings: Settings) -> Bool {
+  volumes.size == rain.size
+    and every hour, m3 in volumes { m3 == exact_runoff(rain[hour], settings) }
+}
+
+// Nothing in it is from the future, and no figure is over seven days old.
+pub spec fn Timeline.is_current(self, now: Int) -> Bool {
+  (every hour, reading in @rain { reading is none or hour <= now })
+    and every hour, figure in @space { figure is none or now - 168 <= hour <= now }
+}
+
+// The series has a report for each hour from `first` to `last` that has one, and nothing else.
+pub spec fn holds_reports<T: Exact>(
+  series: [T?],
+  reports: [(Hour, T)],
+  start: Hour,
+  first: Int,
+  last: Int,
+) -> Bool {
+  (every position, entry in series {
+    if entry is some(value) {
+      first <= position <= last and any report in reports {
+        report.0.number == start.number + position and report.1 == value
+      }
+    }
+  })
+    and every report in reports {
+      if first <= report.0.number - start.number <= last {
+        series.get(report.0.number - start.number) is some(some(_))
+      }
+    }
+}
+
+pub spec fn Timeline.holds(self, reports: Observed, start: Hour, now: Int) -> Bool {
+  holds_reports(@rain, reports.rain, start, 0, now)
+    and holds_reports(@space, reports.space, start, now - 168, now)
+}
+
+pub spec fn reports_for(observed: Map<Int, Observed>, id: Int) -> Observed {
+  observed.get(id) else Observed {}
+}
+
 // Rain from before this hour had left the river, or was stored, before the oldest figure that still
 // counts. So starting with an empty river changes no flow from now on.
 pub fn first_hour(network: Network, now: Hour) -> Hour {
@@ -42,10 +100,17 @@ pub fn first_hour(network: Network, now: Hour) -> Hour {
 
 // `observed` is by catchment id. A missing reading adds no water, so each flow is a lower bound.
 pub fn Forecast.of(take network: Network, observed: Map<Int, Observed>, now: Hour) -> Forecast {
+  claim result.network == network and result.start.number + result.now == now.number
+  claim result.now == 168 + network.longest_journey
+  claim every place, timeline in result.timelines {
+    timeline.holds(reports_for(observed, network.catchments[place].id), result.start, result.now)
+  }
+
   start = first_hour(network, now)
   past = now.since(start)
   hours = past + network.longest_journey + 1
 
+  nothing = Observed {}
   var timelines = List<Timeline>(), supplies = List<Supply>()
   for place, catchment in network.catchments {
     invariant timelines.size == place and supplies.size == place
@@ -54,27 +119,24 @@ pub fn Forecast.of(take network: Network, observed: Map<Int, Observed>, now: Hou
     }
 
     invariant every done, supply in supplies { supply.link == network.links[done] }
+    invariant every done, supply in supplies { supply.space == timelines[done].space }
+    invariant every done, supply in supplies {
+      is_runoff_of(supply.runoff, timelines[done].rain, network.catchments[done].settings)
+    }
 
-    var timeline = Timeline { rain: List.filled(hours, none), space: List.filled(hours, none) }
-    if observed.get(catchment.id) is some(reports) {
-      for (hour, rain) in reports.rain {
-        if 0 <= hour.since(start) <= past { timeline.rain[hour.since(start)] = rain }
-      }
+    invariant every done, timeline in timelines {
+      timeline.holds(reports_for(observed, network.catchments[done].id), start, past)
+    }
 
-      for (hour, space) in reports.space {
-        if 0 <= now.since(hour) <= figure_lifetime_hours {
-          timeline.space[hour.since(start)] = space
-        }
-      }
+    reports = observed.get(catchment.id) else nothing
+    timeline = Timeline {
+      rain: by_hour(reports.rain, start, 0, past, hours),
+      space: by_hour(reports.space, start, past - figure_lifetime_hours, past, hours),
     }
 
     supplies.push(Supply {
       link: network.links[place],
-      runoff: timeline.rain.map(reading => if reading is some(rain) {
-        runoff(rain, catchment.settings)
-      } else {
-        0
-      }),
+      runoff: hourly_runoff(timeline.rain, catchment.settings),
       space: timeline.space,
     })
 
@@ -84,11 +146,40 @@ pub fn Forecast.of(take network: Network, observed: Map<Int, Observed>, now: Hou
   Forecast { network, start, now: past, timelines, river: routing.route(supplies, hours) }
 }
 
+// Puts each report in its hour, counted from `start`, unless that's outside `first..=last`.
+fn by_hour<T: Plain>(
+  reports: [(Hour, T)],
+  start: Hour,
+  first: Size,
+  last: Size,
+  hours: Size,
+) -> List<T?> {
+  require last < hours
+  claim result.size == hours and holds_reports(result, reports, start, first, last)
+
+  var series: List<T?> = List.filled(hours, none)
+  for at, (hour, value) in reports {
+    invariant series.size == hours and holds_reports(series, reports[..at], start, first, last)
+
+    position = hour.since(start)
+    if first <= position <= last { series[position] = value }
+  }
+
+  series
+}
+
+fn hourly_runoff(readings: [Rain?], settings: Settings) -> List<Volume> {
+  claim is_runoff_of(result, readings, settings)
+
+  readings.map(reading => if reading is some(rain) { runoff(rain, settings) } else { 0 })
+}
+
 // A tenth of a millimeter on a hundredth of a square kilometer is one cubic meter. This is the only
 // place where water is rounded, which is to the nearest cubic meter.
 fn runoff(rain: Rain, settings: Settings) -> Volume {
   spec liters = rain.units * settings.area_km2.units * settings.runoff_share.units
   claim result * 1_000 - 500 <= liters < result * 1_000 + 500
+  claim result == exact_runoff(rain, settings)
 
   fallen = rain.units * settings.area_km2.units
   (fallen * settings.runoff_share.units + 500) / 1_000

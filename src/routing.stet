@@ -75,14 +75,17 @@ pub fn route(supplies: [Supply], hours: Size) -> River {
   River { hours, stretches }
 }
 
-// The stretch has the supply's link and runoff, and lets through just what doesn't fit.
 pub spec fn follows(stretch: Stretch, supply: Supply) -> Bool {
   stretch.link == supply.link
     and stretch.runoff == supply.runoff
-    and stretch.outflow.size == stretch.inflow.size
-    and every hour, out in stretch.outflow {
-      out == max(stretch.inflow[hour] - free_space(stretch.inflow, supply.space, hour), 0)
-    }
+    and stretch.spills_by(supply.space)
+}
+
+// Its reservoir, which has these figures, lets through just what doesn't fit.
+pub spec fn Stretch.spills_by(self, figures: [Volume?]) -> Bool {
+  @outflow.size == @inflow.size and every hour, out in @outflow {
+    out == max(@inflow[hour] - free_space(@inflow, figures, hour), 0)
+  }
 }
 
 // Adds the tributaries of the catchment `to` to its own runoff.

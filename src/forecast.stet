@@ -102,6 +102,7 @@ pub fn first_hour(network: Network, now: Hour) -> Hour {
 pub fn Forecast.of(take network: Network, observed: Map<Int, Observed>, now: Hour) -> Forecast {
   claim result.network == network and result.start.number + result.now == now.number
   claim result.now == 168 + network.longest_journey
+  claim result.river.hours == result.now + network.longest_journey + 1
   claim every place, timeline in result.timelines {
     timeline.holds(reports_for(observed, network.catchments[place].id), result.start, result.now)
   }

@@ -1,6 +1,8 @@
 // Finds the missing readings that the forecast for a place depends on.
 import ./forecast { Forecast }
-import ./routing { Volume }
+import ./routing { Stretch, Volume, free_space }
+
+part proofs/gaps
 
 // The hours for which one catchment has no reading.
 pub data Gap { place: Size, hours: List<Int> }
@@ -16,6 +18,41 @@ pub spec fn is_on_its_way(forecast: Forecast, from: Int, hour: Int, place: Int) 
     and hour + journey >= forecast.now
 }
 
+// The hour of the latest figure at or before `hour`, or that hour itself if there's none.
+pub spec fn last_figure(figures: [Volume?], hour: Int) -> Int {
+  claim result <= hour
+
+  if not (0 <= hour < figures.size) { return hour }
+  figures[..hour + 1].find_last_where(figure => figure is not none) else hour
+}
+
+// The first hour whose inflow at `from` can change what passes `place` from now on, or none if its
+// water doesn't go there. Each link on the way adds its travel time, and each reservoir goes back
+// to its last figure. `nothing_else_matters` shows that this is far enough.
+pub spec fn needed_from(forecast: Forecast, from: Int, place: Int) -> Int? {
+  claim if result is some(first) { first <= forecast.now and from <= place }
+  decreases forecast.timelines.size - from
+
+  timeline = forecast.timelines.get(from) else return none
+  if from == place { return last_figure(timeline.space, forecast.now) }
+  link = forecast.river.stretches[from].link else return none
+  below = needed_from(forecast, link.to, place) else return none
+  last_figure(timeline.space, below - link.hours)
+}
+
+// That reading is due, the forecast for `place` depends on it, and it hasn't been reported.
+pub spec fn is_awaited(forecast: Forecast, from: Int, hour: Int, place: Int) -> Bool {
+  needed_from(forecast, from, place) is some(first)
+    and first <= hour <= forecast.now
+    and is_missing(forecast, from, hour)
+}
+
+pub spec fn awaits_a_reading(forecast: Forecast, place: Int) -> Bool {
+  any from in 0..forecast.timelines.size {
+    any hour in 0..=forecast.now { is_awaited(forecast, from, hour, place) }
+  }
+}
+
 // Lists the gaps at `place` and upstream of it, whose rain could still be on its way there, or
 // could have used up the space of a reservoir on the way.
 pub fn gaps_above(forecast: Forecast, place: Size) -> List<Gap> {
@@ -29,6 +66,8 @@ pub fn gaps_above(forecast: Forecast, place: Size) -> List<Gap> {
   }
 
   claim every gap in result { is_real(forecast, gap, place) }
+  claim lists_awaited(forecast, result, place)
+  claim result.is_empty() == not awaits_a_reading(forecast, place)
 
   first_hours = first_hours_needed(forecast, place)
   var gaps = List<Gap>()
@@ -39,6 +78,20 @@ pub fn gaps_above(forecast: Forecast, place: Size) -> List<Gap> {
   }
 
   gaps
+}
+
+// The gaps have every reading that the place awaits, and no other.
+pub spec fn lists_awaited(forecast: Forecast, gaps: [Gap], place: Int) -> Bool {
+  (every from in 0..forecast.timelines.size {
+    every hour in 0..=forecast.now {
+      if is_awaited(forecast, from, hour, place) {
+        any gap in gaps { gap.place == from and gap.hours.has(hour) }
+      }
+    }
+  })
+    and every gap in gaps {
+      every hour in gap.hours { 0 <= hour and is_awaited(forecast, gap.place, hour, place) }
+    }
 }
 
 // The gap is at or above `place`, and lists only readings that are due and missing.
@@ -52,6 +105,7 @@ pub spec fn is_real(forecast: Forecast, gap: Gap, place: Int) -> Bool {
 
 fn missing_hours(forecast: Forecast, place: Size, first: Int) -> List<Int> {
   claim every hour in result { hour <= forecast.now and is_missing(forecast, place, hour) }
+  claim every hour in result { 0 <= hour and first <= hour }
   claim every hour in first..=forecast.now {
     if is_missing(forecast, place, hour) { result.has(hour) }
   }
@@ -71,6 +125,7 @@ fn first_hours_needed(forecast: Forecast, place: Size) -> List<Int?> {
   require place < forecast.timelines.size
   claim result.size == forecast.timelines.size
   claim every from, first in result { covers_journey(forecast, from, place, first) }
+  claim every from, first in result { first == needed_from(forecast, from, place) }
 
   var first_hours: List<Int?> = List.filled(forecast.timelines.size, none)
   first_hours[place] = known_since(forecast.timelines[place].space, forecast.now)
@@ -93,6 +148,7 @@ spec fn covers_journey(forecast: Forecast, from: Int, place: Int, first: Int?) -
 // What leaves a reservoir in an hour depends on all that has come in since its last figure.
 fn known_since(figures: [Volume?], hour: Int) -> Int {
   claim result <= hour
+  claim result == last_figure(figures, hour)
 
   figures[..hour + 1].find_last_where(figure => figure is not none) else hour
 }
@@ -105,4 +161,55 @@ pub fn all_gaps(forecast: Forecast) -> List<Gap> {
   }
 
   gaps
+}
+
+// ## What a missing reading could change
+
+// `fuller` is what the forecast becomes if some of its missing readings turn up, whatever they say.
+pub spec fn fills_in(fuller: Forecast, forecast: Forecast) -> Bool {
+  has_same_river(fuller, forecast) and every place, timeline in forecast.timelines {
+    every hour, reading in timeline.rain {
+      reading is none or fuller.timelines[place].rain[hour] == reading
+    }
+  }
+}
+
+// The two differ only in their rain.
+pub spec fn has_same_river(a: Forecast, b: Forecast) -> Bool {
+  a.network == b.network
+    and a.now == b.now
+    and a.river.hours == b.river.hours
+    and every place, timeline in a.timelines { timeline.space == b.timelines[place].space }
+}
+
+// Each flow is a lower bound: a reading that turns up never lowers it.
+pub proof fn missing_rain_only_adds(forecast: Forecast, fuller: Forecast, place: Int) {
+  require 0 <= place < forecast.timelines.size, fills_in(fuller, forecast)
+  claim flows_no_higher(forecast, fuller, place)
+
+  less_rain_means_less_flow(forecast, fuller, place)
+}
+
+// If a place awaits no reading, then no missing reading, however old, could change its flow.
+pub proof fn nothing_else_matters(forecast: Forecast, fuller: Forecast, place: Int) {
+  require 0 <= place < forecast.timelines.size, fills_in(fuller, forecast)
+  require not awaits_a_reading(forecast, place)
+  claim every hour in forecast.now..forecast.river.hours {
+    fuller.river.stretches[place].outflow[hour] == forecast.river.stretches[place].outflow[hour]
+  }
+
+  missing_rain_only_adds(forecast, fuller, place)
+  prove every from in 0..forecast.timelines.size {
+    needed_from(fuller, from, place) == needed_from(forecast, from, place)
+  } by {
+    needs_the_same_hours(fuller, forecast, from, place)
+  }
+
+  less_rain_means_less_flow(fuller, forecast, place)
+}
+
+pub spec fn flows_no_higher(low: Forecast, high: Forecast, place: Int) -> Bool {
+  every hour in low.now..low.river.hours {
+    low.river.stretches[place].outflow[hour] <= high.river.stretches[place].outflow[hour]
+  }
 }

@@ -1,7 +1,7 @@
 // Decides what a town is told: a warning, an all clear, or that too little is known.
 import json { Json }
 import ./forecast { Forecast }
-import ./gaps { Gap, is_missing, is_on_its_way }
+import ./gaps { Gap, awaits_a_reading, fills_in, is_missing, is_on_its_way }
 import ./routing { Volume }
 
 pub type Status = warning | incomplete | all_clear
@@ -31,6 +31,15 @@ pub spec fn lacks_a_reading(forecast: Forecast, place: Int) -> Bool {
   }
 }
 
+// No missing reading, whatever it turns out to say, makes an all clear or a warning a false one.
+pub spec fn will_stand(status: Status, forecast: Forecast, place: Int, level: Int) -> Bool {
+  every fuller: Forecast {
+    if fills_in(fuller, forecast) {
+      status is :incomplete or (status is :warning) == will_pass(fuller, place, level)
+    }
+  }
+}
+
 pub fn assess(forecast: Forecast, place: Size, level: Volume) -> Outlook {
   require place < forecast.timelines.size
   claim (result.status is :warning) == will_pass(forecast, place, level)
@@ -38,14 +47,23 @@ pub fn assess(forecast: Forecast, place: Size, level: Volume) -> Outlook {
     == (not will_pass(forecast, place, level) and result.gaps.is_empty())
   claim if lacks_a_reading(forecast, place) { not result.gaps.is_empty() }
   claim every gap in result.gaps { gaps.is_real(forecast, gap, place) }
+  claim gaps.lists_awaited(forecast, result.gaps, place)
+  claim result.gaps.is_empty() == not awaits_a_reading(forecast, place)
+  claim will_stand(result.status, forecast, place, level)
 
   hours_over = hours_above(forecast.river.stretches[place].outflow, forecast.now, level)
   missing = gaps.gaps_above(forecast, place)
-  Outlook {
-    status: status_for(not hours_over.is_empty(), not missing.is_empty()),
-    hours_over,
-    gaps: missing,
+  status = status_for(not hours_over.is_empty(), not missing.is_empty())
+  prove every fuller: Forecast {
+    if fills_in(fuller, forecast) {
+      status is :incomplete or (status is :warning) == will_pass(fuller, place, level)
+    }
+  } by {
+    gaps.missing_rain_only_adds(forecast, fuller, place)
+    if missing.is_empty() { gaps.nothing_else_matters(forecast, fuller, place) }
   }
+
+  Outlook { status, hours_over, gaps: missing }
 }
 
 fn hours_above(flow: [Volume], first: Size, level: Volume) -> List<Int> {

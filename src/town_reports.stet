@@ -9,7 +9,7 @@ import ./access
 import ./forecast { Forecast }
 import ./gaps
 import ./hours { Hour }
-import ./outlook { Outlook, Status, lacks_a_reading, will_pass }
+import ./outlook { Outlook, Status, lacks_a_reading, will_pass, will_stand }
 import ./replies { Paging }
 import ./snapshot
 import ./sources
@@ -99,6 +99,9 @@ fn summarize(forecast: Forecast, town: Town, place: Size) -> (Summary, Outlook) 
   claim if result.0.is_incomplete {
     any gap in result.1.gaps { gaps.is_real(forecast, gap, place) }
   }
+
+  claim result.0.is_incomplete == gaps.awaits_a_reading(forecast, place)
+  claim will_stand(result.0.status, forecast, place, town.settings.level_m3_per_hour)
 
   assessed = outlook.assess(forecast, place, town.settings.level_m3_per_hour)
   flow = forecast.river.stretches[place].outflow

@@ -1,0 +1,130 @@
+part of gaps
+
+spec fn is_no_higher_from(low: [Volume], high: [Volume], first: Int) -> Bool {
+  low.size == high.size and every hour, m3 in low { hour < first or m3 <= high[hour] }
+}
+
+// In the hours that `place` depends on, `low` has no more runoff than `high`.
+spec fn is_no_wetter(low: Forecast, high: Forecast, place: Int) -> Bool {
+  every from, stretch in low.river.stretches {
+    if needed_from(low, from, place) is some(first) {
+      is_no_higher_from(stretch.runoff, high.river.stretches[from].runoff, first)
+    }
+  }
+}
+
+proof fn less_rain_means_less_flow(low: Forecast, high: Forecast, place: Int) {
+  require 0 <= place < low.timelines.size, has_same_river(low, high), is_no_wetter(low, high, place)
+  claim flows_no_higher(low, high, place)
+
+  less_rain_means_less_inflow(low, high, place, place)
+  less_spills(
+    low.river.stretches[place],
+    high.river.stretches[place],
+    low.timelines[place].space,
+    low.now,
+  )
+}
+
+// This works downstream, from each catchment's tributaries to the catchment.
+proof fn less_rain_means_less_inflow(low: Forecast, high: Forecast, place: Int, at: Int) {
+  require 0 <= at < low.timelines.size, has_same_river(low, high), is_no_wetter(low, high, place)
+  require needed_from(low, at, place) is not none
+  claim is_no_higher_from(
+    low.river.stretches[at].inflow,
+    high.river.stretches[at].inflow,
+    needed_from(low, at, place) else 0,
+  )
+  decreases (at, at + 1)
+
+  first = needed_from(low, at, place) else 0
+  prove every hour in 0..low.river.hours {
+    if first <= hour {
+      low.river.stretches[at].inflow[hour] <= high.river.stretches[at].inflow[hour]
+    }
+  } by {
+    less_is_delivered(low, high, place, at, hour, at)
+  }
+}
+
+// The first `count` stretches bring no more to the catchment `to`, in an hour that's needed.
+proof fn less_is_delivered(
+  low: Forecast,
+  high: Forecast,
+  place: Int,
+  to: Int,
+  hour: Int,
+  count: Int,
+) {
+  require 0 <= count <= to < low.timelines.size
+  require has_same_river(low, high), is_no_wetter(low, high, place)
+  require needed_from(low, to, place) is some(first) and first <= hour
+  claim low.river.stretches[..count].sum(above => above.delivery(to, hour))
+    <= high.river.stretches[..count].sum(above => above.delivery(to, hour))
+  decreases (to, count)
+
+  if count > 0 {
+    last = count - 1
+    less_is_delivered(low, high, place, to, hour, last)
+    if low.river.stretches[last].link is some(link) and link.to == to {
+      less_rain_means_less_inflow(low, high, place, last)
+      less_spills(
+        low.river.stretches[last],
+        high.river.stretches[last],
+        low.timelines[last].space,
+        (needed_from(low, to, place) else 0) - link.hours,
+      )
+    }
+
+    prove low.river.stretches[last].delivery(to, hour)
+      <= high.river.stretches[last].delivery(to, hour)
+  }
+}
+
+// A reservoir that has had no more water since its last figure lets no more through.
+proof fn less_spills(low: Stretch, high: Stretch, figures: [Volume?], since: Int) {
+  require low.spills_by(figures), high.spills_by(figures), figures.size == low.inflow.size
+  require is_no_higher_from(low.inflow, high.inflow, last_figure(figures, since))
+  claim is_no_higher_from(low.outflow, high.outflow, since)
+
+  prove every hour in 0..figures.size {
+    if since <= hour { low.outflow[hour] <= high.outflow[hour] }
+  } by {
+    more_space_is_left(low.inflow, high.inflow, figures, last_figure(figures, since), hour)
+  }
+}
+
+proof fn more_space_is_left(
+  low: [Volume],
+  high: [Volume],
+  figures: [Volume?],
+  first: Int,
+  hour: Int,
+) {
+  require figures.size == low.size, is_no_higher_from(low, high, first)
+  require first <= hour < figures.size
+  require first < 0
+    or figures[first] is not none
+    or every before in 0..=first { figures[before] is none }
+  claim free_space(low, figures, hour) >= free_space(high, figures, hour)
+  decreases hour + 1
+
+  if hour > first and hour > 0 {
+    more_space_is_left(low, high, figures, first, hour - 1)
+  } else if hour >= 0 and figures[hour] is none {
+    is_full_without_a_figure(high, figures, hour)
+  }
+}
+
+proof fn is_full_without_a_figure(inflow: [Volume], figures: [Volume?], hour: Int) {
+  require hour < figures.size, every before in 0..=hour { figures[before] is none }
+  claim free_space(inflow, figures, hour) == 0
+}
+
+proof fn needs_the_same_hours(a: Forecast, b: Forecast, from: Int, place: Int) {
+  require 0 <= from < a.timelines.size, has_same_river(a, b)
+  claim needed_from(a, from, place) == needed_from(b, from, place)
+  decreases a.timelines.size - from
+
+  if a.river.stretches[from].link is some(link) { needs_the_same_hours(a, b, link.to, place) }
+}

@@ -39,12 +39,41 @@ pub Hour is FromText {
 // Some hours in a row. `until` is the first that isn't one of them.
 pub data Span { from: Int, until: Int }
 
-pub fn Span.hours(self) -> List<Int> { List.filled_by(@until - @from, at => @from + at) }
+pub fn Span.hours(self) -> List<Int> {
+  claim result == range_list(@from, @until)
+
+  List.filled_by(@until - @from, at => @from + at)
+}
+
+pub spec fn is_rising(hours: [Int]) -> Bool {
+  every later in 0..hours.size {
+    every earlier in 0..later { hours[earlier] < hours[later] }
+  }
+}
+
+// The spans have all of these hours and no other. They're in order, with a break between any two.
+pub spec fn are_runs_of(runs: [Span], hours: [Int]) -> Bool {
+  (every run in runs {
+    run.from < run.until and every hour in run.from..run.until { hours.has(hour) }
+  })
+    and (every hour in hours {
+      any run in runs { run.from <= hour < run.until }
+    })
+    and every later, run in runs {
+      every earlier in runs[..later] { earlier.until < run.from }
+    }
+}
 
 // Joins hours, which have to be in order, into as few spans as will do.
 pub fn spans(hours: [Int]) -> List<Span> {
+  claim if is_rising(hours) { are_runs_of(result, hours) }
+
   var joined = List<Span>()
-  for hour in hours {
+  for at, hour in hours {
+    invariant joined.is_empty() == (at == 0)
+    invariant if at > 0 { joined[joined.size - 1].until == hours[at - 1] + 1 }
+    invariant if is_rising(hours) { are_runs_of(joined, hours[..at]) }
+
     if joined.last() is some(last) and last.until == hour {
       joined[joined.size - 1].until += 1
     } else {

@@ -347,6 +347,10 @@ fn add_valley() -> Valley {
 
 fn Valley.outlook(self) -> Reply { @officer.get("/towns/{@town}/outlook") }
 
+fn hourly_flow(outlook: Reply) -> List<Int> {
+  List.filled_by(outlook.int_at("flow.size"), at => outlook.int_at("flow.{at}.m3"))
+}
+
 // Both routes have to agree on it.
 fn Valley.status(self) -> Text {
   (detail, overview) = (@outlook(), @officer.get("/outlook"))
@@ -371,10 +375,44 @@ test "two surges that are each harmless bring a warning when they arrive togethe
     expect outlook.text_at("over_level.0.from") == hour(2)
     expect outlook.text_at("over_level.0.until") == hour(3)
     expect outlook.int_at("over_level.0.peak.m3") == 500_000
-    expect List.filled_by(outlook.int_at("flow.size"), at => outlook.int_at("flow.{at}.m3"))
-      == [0, 0, 500_000, 0, 0, 300_000]
+    expect hourly_flow(outlook) == [0, 0, 500_000, 0, 0, 300_000]
 
     _ = set_space(valley.west, 0, 100_000)
+    expect valley.status() == "all_clear, false"
+  })
+}
+
+test "a town is shown what gets past its own reservoir, and each spell has its own peak" {
+  with_server(() => {
+    valley = add_valley()
+    _ = report(admin(), valley.east, [(-4, "20"), (-3, "9"), (-1, "12"), (0, "10")])
+    _ = set_space(valley.delta, 0, 500_000)
+    expect valley.status() == "warning, false"
+
+    outlook = valley.outlook()
+    expect hourly_flow(outlook) == [0, 500_000, 450_000, 0, 600_000, 500_000]
+    expect outlook.text_at("peak.hour") == hour(4) and outlook.int_at("peak.m3") == 600_000
+    spells = List.filled_by(outlook.int_at("over_level.size"), at => {
+      ["from", "until", "peak.hour", "peak.m3"].map(
+        field => outlook.text_at("over_level.{at}.{field}")
+      )
+    })
+
+    expect spells == [[hour(1), hour(3), hour(1), "500000"], [hour(4), hour(6), hour(4), "600000"]]
+  })
+}
+
+test "an old gap rules out an all clear for as long as it could have filled a reservoir" {
+  with_server(() => {
+    valley = add_valley()
+    _ = set_space(valley.west, -6, 500_000)
+    _ = report(admin(), valley.west, [(0, "9")])
+    expect valley.status() == "incomplete, true"
+    expect valley.outlook().text_at("missing_readings.0.outages.0.last_hour_ending") == hour(-6)
+
+    _ = report(admin(), valley.west, [(-6, "10")])
+    expect valley.status() == "warning, false"
+    _ = report(admin(), valley.west, [(-6, "0")])
     expect valley.status() == "all_clear, false"
   })
 }

@@ -8,13 +8,14 @@ import server/verbs { Verbs }
 import ./access
 import ./forecast { Forecast }
 import ./gaps
-import ./hours { Hour }
-import ./outlook { Outlook, Status, lacks_a_reading, will_pass, will_stand }
+import ./hours { Hour, Span }
+import ./outlook { Outlook, Status, are_hours_over, lacks_a_reading, will_pass, will_stand }
 import ./replies { Paging }
+import ./routing { Volume }
 import ./snapshot
 import ./sources
 import ./towns { ShownTown, Town }
-import ./views { Flow, MissingReadings, Source }
+import ./views { Flow, MissingReadings, Source, position }
 
 pub fn add_routes(edit router: http.Router<Text>) {
   router.read("GET /outlook", list_outlooks)
@@ -59,6 +60,8 @@ fn show_outlook(user: MaybeStaff<Text>, request: http.Request, id: Int) -> Detai
 }
 
 fn detail(forecast: Forecast, town: Town) -> Detail {
+  claim views.is_coming_flow(result.flow, forecast, place_of(forecast, town))
+
   place = place_of(forecast, town)
   (summary, assessed) = summarize(forecast, town, place)
   Detail {
@@ -103,19 +106,62 @@ fn summarize(forecast: Forecast, town: Town, place: Size) -> (Summary, Outlook) 
   claim result.0.is_incomplete == gaps.awaits_a_reading(forecast, place)
   claim will_stand(result.0.status, forecast, place, town.settings.level_m3_per_hour)
 
+  // A town is below its catchment's reservoir.
+  spec passing = forecast.river.stretches[place].outflow
+  claim result.0.peak.is_peak_of(forecast, passing, forecast.now, forecast.river.hours)
+  claim are_spells(result.0.over_level, forecast, passing, town.settings.level_m3_per_hour)
+  claim are_hours_over(result.1.hours_over, passing, forecast.now, town.settings.level_m3_per_hour)
+
   assessed = outlook.assess(forecast, place, town.settings.level_m3_per_hour)
   flow = forecast.river.stretches[place].outflow
+  spans = hours.spans(assessed.hours_over)
+  prove every span in spans { forecast.now <= span.from and span.until <= flow.size } by {
+    prove assessed.hours_over.has(span.from) and assessed.hours_over.has(span.until - 1)
+  }
+
   summary = Summary {
     town: town.shown(),
     status: assessed.status,
     is_incomplete: not assessed.gaps.is_empty(),
     peak: views.peak(forecast, flow, forecast.ahead()),
-    over_level: hours.spans(assessed.hours_over).map(span => Spell {
-      from: forecast.hour_at(span.from),
-      until: forecast.hour_at(span.until),
-      peak: views.peak(forecast, flow, span),
-    }),
+    over_level: spells_of(forecast, flow, spans),
   }
 
   (summary, assessed)
+}
+
+fn spells_of(forecast: Forecast, flow: [Volume], spans: [Span]) -> List<Spell> {
+  claim result.size == spans.size
+  claim every at, spell in result {
+    position(forecast, spell.from) == spans[at].from
+      and position(forecast, spell.until) == spans[at].until
+      and spell.peak.is_peak_of(forecast, flow, spans[at].from, spans[at].until)
+  }
+
+  spans.map(span => Spell {
+    from: forecast.hour_at(span.from),
+    until: forecast.hour_at(span.until),
+    peak: views.peak(forecast, flow, span),
+  })
+}
+
+// The spells have every hour to come that's over the level, and no other. They're in order, with a
+// break between any two, and each has its own peak.
+spec fn are_spells(spells: [Spell], forecast: Forecast, flow: [Volume], level: Int) -> Bool {
+  (every spell in spells { spell.is_over(forecast, flow, level) })
+    and (every later, spell in spells {
+      every earlier in spells[..later] { earlier.until.number < spell.from.number }
+    })
+    and every hour in forecast.now..flow.size {
+      flow[hour] <= level or any spell in spells {
+        position(forecast, spell.from) <= hour < position(forecast, spell.until)
+      }
+    }
+}
+
+spec fn Spell.is_over(self, forecast: Forecast, flow: [Volume], level: Int) -> Bool {
+  (from, until) = (position(forecast, @from), position(forecast, @until))
+  forecast.now <= from
+    and @peak.is_peak_of(forecast, flow, from, until)
+    and every hour in from..until { flow[hour] > level }
 }

@@ -36,13 +36,42 @@ fn outages(forecast: Forecast, gap: Gap) -> List<Outage> {
 // The water that passes in the hour that begins at `hour`.
 pub data Flow is Json { hour: Hour, m3: Volume }
 
+// Where a time in a reply is in the forecast's series.
+pub spec fn position(forecast: Forecast, hour: Hour) -> Int { hour.number - forecast.start.number }
+
+// It's what leaves the catchment, and so passes its towns, in each hour from now on.
+pub spec fn is_coming_flow(shown: [Flow], forecast: Forecast, place: Int) -> Bool {
+  forecast.now + shown.size == forecast.river.hours and every at, flow in shown {
+    position(forecast, flow.hour) == forecast.now + at
+      and flow.m3 == forecast.river.stretches[place].outflow[forecast.now + at]
+  }
+}
+
 pub fn coming_flow(forecast: Forecast, place: Size) -> List<Flow> {
+  claim is_coming_flow(result, forecast, place)
+
   flow = forecast.river.stretches[place].outflow[forecast.now..]
   List.filled_by(flow.size, at => Flow { hour: forecast.hour_at(forecast.now + at), m3: flow[at] })
 }
 
-// Of equal peaks, it gives the first.
+// It's the highest flow of the hours `from..until`, and the first of those that are equal.
+pub spec fn Flow.is_peak_of(
+  self,
+  forecast: Forecast,
+  flow: [Volume],
+  from: Int,
+  until: Int,
+) -> Bool {
+  at = position(forecast, @hour)
+  0 <= from <= at < until <= flow.size
+    and @m3 == flow[at]
+    and (every hour in from..at { flow[hour] < @m3 })
+    and every hour in at..until { flow[hour] <= @m3 }
+}
+
 pub fn peak(forecast: Forecast, flow: [Volume], span: Span) -> Flow {
+  claim result.is_peak_of(forecast, flow, span.from, span.until)
+
   at = flow[span.from..span.until].find_min_by(m3 => -m3) else panic("a span has an hour")
   Flow { hour: forecast.hour_at(span.from + at), m3: flow[span.from + at] }
 }

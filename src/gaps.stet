@@ -155,9 +155,22 @@ fn known_since(figures: [Volume?], hour: Int) -> Int {
 
 // The gaps that any place's forecast depends on. An outlet's include those of each place above it.
 pub fn all_gaps(forecast: Forecast) -> List<Gap> {
+  claim result.is_empty()
+    == every place in 0..forecast.timelines.size { not awaits_a_reading(forecast, place) }
+
   var gaps = List<Gap>()
   for place, link in forecast.network.links {
+    invariant gaps.is_empty() == every done in 0..place {
+      forecast.network.links[done] is not none or not awaits_a_reading(forecast, done)
+    }
+
     if link is none { gaps.append(gaps_above(forecast, place)) }
+  }
+
+  prove if gaps.is_empty() {
+    every place in 0..forecast.timelines.size { not awaits_a_reading(forecast, place) }
+  } by {
+    outlets_await_everything(forecast, 0)
   }
 
   gaps

@@ -524,6 +524,41 @@ test "a meeting says when the surges arrive, and which catchments feed each" {
   })
 }
 
+// Gives each listed meeting's catchment, start and whether it's incomplete.
+fn listed_meetings(query: Str) -> List<(Int, Text, Bool)> {
+  listed = admin().get("/meetings{query}")
+  List.filled_by(
+    listed.int_at("items.size"),
+    at => (
+      listed.int_at("items.{at}.catchment.id"),
+      listed.text_at("items.{at}.from"),
+      listed.json_at("items.{at}.is_incomplete") == "true",
+    ),
+  )
+}
+
+test "the soonest meeting is on the first page, and only its own gaps make it incomplete" {
+  with_server(() => {
+    (valley, bay) = (add_valley(), add_catchment("Bay"))
+    _ = report(admin(), valley.east, [(-3, "1")])
+    _ = report(admin(), valley.west, [(0, "1")])
+
+    // The bay comes later by id, but its surges meet sooner. Its own rain isn't reported.
+    for name in ["North", "South"] {
+      _ = report(admin(), add_catchment(name, (bay, 1)), [(-1, "0"), (0, "1")])
+    }
+
+    expect listed_meetings("?limit=1") == [(bay, hour(1), true)]
+    expect listed_meetings("?skip=1") == [(valley.delta, hour(2), false)]
+    expect listed_meetings("?catchment_id={valley.delta}") == [(valley.delta, hour(2), false)]
+    expect admin().get("/meetings?skip=1").json_at("is_incomplete") == "true"
+
+    _ = report(admin(), bay, [(0, "0")])
+    expect listed_meetings("") == [(bay, hour(1), false), (valley.delta, hour(2), false)]
+    expect admin().get("/meetings").json_at("is_incomplete") == "false"
+  })
+}
+
 // ## Who may do what
 
 test "each write is refused to every role that it isn't for" {

@@ -1,6 +1,6 @@
 // Finds where and when surges from separate tributaries arrive together.
 import ./forecast { Forecast }
-import ./hours { Span }
+import ./hours { Span, is_rising }
 import ./routing { Volume }
 import ./sources { Origin }
 
@@ -10,23 +10,104 @@ pub data Meeting { place: Size, span: Span }
 // A catchment that flows straight into another.
 data Tributary { place: Size, travel_hours: Int, threshold: Volume }
 
+// The catchment `from` flows straight into `place`, and what it brings in that hour is a surge.
+pub spec fn brings_surge(forecast: Forecast, from: Int, place: Int, hour: Int) -> Bool {
+  forecast.river.stretches.get(from) is some(stretch)
+    and stretch.delivery(place, hour)
+      > forecast.network.catchments[from].settings.surge_above_m3_per_hour
+}
+
+pub spec fn surges_meet(forecast: Forecast, place: Int, hour: Int) -> Bool {
+  forecast.now <= hour < forecast.river.hours
+    and range_list(0, place).count(from => brings_surge(forecast, from, place, hour)) >= 2
+}
+
+// Surges meet in each of its hours, and not in the hour before or the hour after.
+pub spec fn Meeting.is_real(self, forecast: Forecast) -> Bool {
+  @place < forecast.timelines.size
+    and @span.from < @span.until
+    and (every hour in @span.from..@span.until { surges_meet(forecast, @place, hour) })
+    and not surges_meet(forecast, @place, @span.from - 1)
+    and not surges_meet(forecast, @place, @span.until)
+}
+
+pub spec fn has_every_meeting(found: [Meeting], forecast: Forecast, place: Int) -> Bool {
+  every hour in forecast.now..forecast.river.hours {
+    if surges_meet(forecast, place, hour) {
+      any meeting in found {
+        meeting.place == place and meeting.span.from <= hour < meeting.span.until
+      }
+    }
+  }
+}
+
 // Gives every meeting from now on, soonest first.
 pub fn find_all(forecast: Forecast) -> List<Meeting> {
+  claim every meeting in result { meeting.is_real(forecast) }
+  claim every place in 0..forecast.timelines.size { has_every_meeting(result, forecast, place) }
+  claim every later, meeting in result {
+    every earlier in result[..later] { earlier.span.from <= meeting.span.from }
+  }
+
   var found = List<Meeting>()
   for place in 0..forecast.timelines.size {
-    joining = tributaries(forecast, place)
-    together = forecast.ahead()
-      .hours()
-      .filter(hour => joining.count(each => each.surges(forecast, hour)) >= 2)
-    for span in hours.spans(together) { found.push(Meeting { place, span }) }
+    invariant every meeting in found { meeting.is_real(forecast) }
+    invariant every done in 0..place { has_every_meeting(found, forecast, done) }
+
+    found.append(find_at(forecast, place))
   }
 
   found.sorted_by(meeting => (meeting.span.from, forecast.network.catchments[meeting.place].id))
 }
 
+fn find_at(forecast: Forecast, place: Size) -> List<Meeting> {
+  require place < forecast.timelines.size
+  claim every meeting in result { meeting.is_real(forecast) }
+  claim has_every_meeting(result, forecast, place)
+
+  hours.spans(meeting_hours(forecast, place)).map(span => Meeting { place, span })
+}
+
+fn meeting_hours(forecast: Forecast, place: Size) -> List<Int> {
+  require place < forecast.timelines.size
+  claim is_rising(result)
+  claim every hour in result { surges_meet(forecast, place, hour) }
+  claim every hour in forecast.now..forecast.river.hours {
+    if surges_meet(forecast, place, hour) { result.has(hour) }
+  }
+
+  joining = tributaries(forecast, place)
+  var together = List<Int>()
+  for hour in forecast.now..forecast.river.hours {
+    var surging = 0
+    for at, tributary in joining {
+      invariant surging
+        == joining[..at].count(each => brings_surge(forecast, each.place, place, hour))
+
+      if tributary.surges(forecast, hour) { surging += 1 }
+    }
+
+    if surging >= 2 { together.push(hour) }
+  }
+
+  together
+}
+
 fn tributaries(forecast: Forecast, below: Size) -> List<Tributary> {
+  require below < forecast.timelines.size
+  claim every each in result { each.joins(forecast, below) }
+  claim every hour in 0..forecast.river.hours {
+    result.count(each => brings_surge(forecast, each.place, below, hour))
+      == range_list(0, below).count(from => brings_surge(forecast, from, below, hour))
+  }
+
   var found = List<Tributary>()
   for place, link in forecast.network.links[..below] {
+    invariant every hour in 0..forecast.river.hours {
+      found.count(each => brings_surge(forecast, each.place, below, hour))
+        == range_list(0, place).count(from => brings_surge(forecast, from, below, hour))
+    }
+
     if link is some(next) and next.to == below {
       threshold = forecast.network.catchments[place].settings.surge_above_m3_per_hour
       found.push(Tributary { place, travel_hours: next.hours, threshold })
@@ -34,6 +115,13 @@ fn tributaries(forecast: Forecast, below: Size) -> List<Tributary> {
   }
 
   found
+}
+
+spec fn Tributary.joins(self, forecast: Forecast, below: Int) -> Bool {
+  forecast.network.links.get(@place) is some(some(link))
+    and link.to == below
+    and link.hours == @travel_hours
+    and @threshold == forecast.network.catchments[@place].settings.surge_above_m3_per_hour
 }
 
 fn Tributary.delivers(self, forecast: Forecast, hour: Int) -> Volume {

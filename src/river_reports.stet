@@ -4,12 +4,12 @@ import json { Json }
 import server/http { SignedIn }
 import server/verbs { Verbs }
 import ./forecast { Forecast }
-import ./gaps
+import ./gaps { awaits_a_reading }
 import ./hours { Hour }
 import ./meetings { Meeting }
 import ./routing { Volume }
 import ./snapshot
-import ./views { Flow, MissingReadings, Named, Source }
+import ./views { Flow, MissingReadings, Named, Source, position }
 
 pub fn add_routes(edit router: http.Router<Text>) {
   router.read("GET /water-balance", show_balance)
@@ -92,6 +92,11 @@ fn list_meetings(_: SignedIn<Text>, request: http.Request, which: WhichMeetings)
 }
 
 fn page_of_meetings(forecast: Forecast, which: WhichMeetings) -> Meetings {
+  claim if succeeds and which.catchment_id is none {
+    result.is_incomplete
+      == any place in 0..forecast.timelines.size { awaits_a_reading(forecast, place) }
+  }
+
   var found = meetings.find_all(forecast)
   missing = if which.catchment_id is some(id) {
     place = error.found(forecast.network.place_of(id))
@@ -111,6 +116,16 @@ fn page_of_meetings(forecast: Forecast, which: WhichMeetings) -> Meetings {
 }
 
 fn show_meeting(forecast: Forecast, meeting: Meeting) -> ShownMeeting {
+  require meeting.place < forecast.timelines.size
+  claim result.catchment.id == forecast.network.catchments[meeting.place].id
+  claim position(forecast, result.from) == meeting.span.from
+  claim position(forecast, result.until) == meeting.span.until
+  claim result.is_incomplete == awaits_a_reading(forecast, meeting.place)
+
+  // Surges meet above the catchment's reservoir.
+  spec arriving = forecast.river.stretches[meeting.place].inflow
+  claim result.peak_inflow.is_peak_of(forecast, arriving, meeting.span.from, meeting.span.until)
+
   surges = meetings.surges_in(forecast, meeting).map(surge => ShownSurge {
     tributary: views.catchment(forecast, surge.place),
     m3: surge.m3,

@@ -128,3 +128,56 @@ proof fn needs_the_same_hours(a: Forecast, b: Forecast, from: Int, place: Int) {
 
   if a.river.stretches[from].link is some(link) { needs_the_same_hours(a, b, link.to, place) }
 }
+
+// If no outlet awaits a reading, then nor does any place from `first` on.
+proof fn outlets_await_everything(forecast: Forecast, first: Int) {
+  require 0 <= first <= forecast.timelines.size
+  require every place, link in forecast.network.links {
+    link is not none or not awaits_a_reading(forecast, place)
+  }
+
+  claim every place in first..forecast.timelines.size { not awaits_a_reading(forecast, place) }
+  decreases forecast.timelines.size - first
+
+  if first < forecast.timelines.size {
+    outlets_await_everything(forecast, first + 1)
+    if forecast.river.stretches[first].link is some(link) {
+      prove every from in 0..forecast.timelines.size {
+        every hour in 0..=forecast.now {
+          if is_awaited(forecast, from, hour, first) { is_awaited(forecast, from, hour, link.to) }
+        }
+      } by {
+        needs_more_downstream(forecast, from, first, link.to)
+      }
+    }
+  }
+}
+
+proof fn needs_more_downstream(forecast: Forecast, from: Int, place: Int, next: Int) {
+  require 0 <= from < forecast.timelines.size, 0 <= place < forecast.timelines.size
+  require forecast.river.stretches[place].link is some(link) and link.to == next
+  claim if needed_from(forecast, from, place) is some(first) {
+    needed_from(forecast, from, next) is some(earlier) and earlier <= first
+  }
+
+  decreases forecast.timelines.size - from
+
+  if forecast.river.stretches[from].link is some(link) {
+    needs_more_downstream(forecast, link.to, place, next)
+    last_figure_is_in_order(
+      forecast.timelines[from].space,
+      (needed_from(forecast, link.to, next) else 0) - link.hours,
+      if from == place {
+        forecast.now
+      } else {
+        (needed_from(forecast, link.to, place) else 0) - link.hours
+      },
+    )
+  }
+}
+
+proof fn last_figure_is_in_order(figures: [Volume?], earlier: Int, later: Int) {
+  claim if earlier <= later < figures.size {
+    last_figure(figures, earlier) <= last_figure(figures, later)
+  }
+}

@@ -2,7 +2,7 @@
 import ./forecast { Forecast }
 import ./hours { Span, is_rising }
 import ./routing { Volume }
-import ./sources { Origin }
+import ./sources { Origin, branch_of }
 
 // In each of these hours, surges from two or more tributaries reach the place.
 pub data Meeting { place: Size, span: Span }
@@ -135,25 +135,56 @@ fn Tributary.surges(self, forecast: Forecast, hour: Int) -> Bool {
 // All that one tributary brings during a meeting, and where it fell.
 pub data Surge { place: Size, m3: Volume, origins: List<Origin> }
 
+// It's all that its tributary brings to `place` in those hours. Its origins are all in that
+// tributary's branch, and add up to it.
+pub spec fn Surge.adds_up(self, forecast: Forecast, place: Int, during: [Int]) -> Bool {
+  @place < forecast.timelines.size
+    and @m3 == during.sum(hour => forecast.river.stretches[@place].delivery(place, hour))
+    and @m3 == @origins.sum(origin => origin.m3)
+    and every origin in @origins { branch_of(forecast.river, origin.place, place) == @place }
+}
+
 pub fn surges_in(forecast: Forecast, meeting: Meeting) -> List<Surge> {
+  claim every surge in result {
+    surge.adds_up(forecast, meeting.place, range_list(meeting.span.from, meeting.span.until))
+  }
+
   during = meeting.span.hours()
   branches = branches_into(forecast, meeting.place)
-  by_branch = sources.sources_of(forecast.river, meeting.place, :inflow, during)
-    .group_by(origin => branches[origin.place])
+  origins = sources.sources_of(forecast.river, meeting.place, :inflow, during)
+  by_branch = origins.group_by(origin => branches[origin.place])
 
-  tributaries(forecast, meeting.place)
-    .filter(each => during.any(hour => each.surges(forecast, hour)))
-    .map(each => Surge {
-      place: each.place,
-      m3: during.sum(hour => each.delivers(forecast, hour)),
-      origins: by_branch.get(each.place) else panic("a tributary is in its own branch"),
+  var surges = List<Surge>()
+  for tributary in tributaries(forecast, meeting.place) {
+    invariant every surge in surges { surge.adds_up(forecast, meeting.place, during) }
+
+    if not during.any(hour => tributary.surges(forecast, hour)) { continue }
+    branch = by_branch.get(tributary.place) else panic("a tributary is in its own branch")
+    prove branch == origins.filter(origin => branches[origin.place] == tributary.place)
+    prove branch.sum(origin => origin.m3)
+      == sources.by_way_of(origins, forecast.river, tributary.place, meeting.place)
+    surges.push(Surge {
+      place: tributary.place,
+      m3: during.sum(hour => tributary.delivers(forecast, hour)),
+      origins: branch,
     })
+  }
+
+  surges
 }
 
 // For each catchment above a place, gives the tributary by which its water gets there.
 fn branches_into(forecast: Forecast, below: Size) -> List<Size?> {
+  claim result.size == forecast.timelines.size
+  claim every from, branch in result { branch == branch_of(forecast.river, from, below) }
+
   var branches: List<Size?> = List.filled(forecast.timelines.size, none)
   for place in reverse 0..below {
+    invariant branches.size == forecast.timelines.size
+    invariant every from, branch in branches {
+      branch == if from < place { none } else { branch_of(forecast.river, from, below) }
+    }
+
     link = forecast.network.links[place] else continue
     branches[place] = if link.to == below { place } else { branches[link.to] }
   }

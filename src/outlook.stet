@@ -51,12 +51,9 @@ pub fn assess(forecast: Forecast, place: Size, level: Volume) -> Outlook {
   claim gaps.lists_awaited(forecast, result.gaps, place)
   claim result.gaps.is_empty() == not awaits_a_reading(forecast, place)
   claim will_stand(result.status, forecast, place, level)
-  claim are_hours_over(
-    result.hours_over,
-    forecast.river.stretches[place].outflow,
-    forecast.now,
-    level,
-  )
+  claim result.hours_over
+    == over_level(forecast.river.stretches[place].outflow, forecast.now, level)
+  claim is_rising(result.hours_over)
 
   hours_over = hours_above(forecast.river.stretches[place].outflow, forecast.now, level)
   missing = gaps.gaps_above(forecast, place)
@@ -73,17 +70,17 @@ pub fn assess(forecast: Forecast, place: Size, level: Volume) -> Outlook {
   Outlook { status, hours_over, gaps: missing }
 }
 
-// These are all the hours from `first` on whose flow is above the level, in order.
-pub spec fn are_hours_over(listed: [Int], flow: [Volume], first: Int, level: Int) -> Bool {
-  is_rising(listed)
-    and (every hour in listed {
-      first <= hour < flow.size and 0 <= hour and flow[hour] > level
-    })
-    and every hour, m3 in flow { hour < first or m3 <= level or listed.has(hour) }
+// The hours from `first` on whose flow is above the level.
+pub spec fn over_level(flow: [Volume], first: Size, level: Int) -> [Int] {
+  range_list(first, flow.size).filter(hour => (flow.get(hour) else 0) > level)
 }
 
 fn hours_above(flow: [Volume], first: Size, level: Volume) -> List<Int> {
-  claim are_hours_over(result, flow, first, level)
+  claim result == over_level(flow, first, level) and is_rising(result)
+  claim every hour in result { first <= hour < flow.size and flow[hour] > level }
+  claim every hour in first..flow.size {
+    if flow[hour] > level { result.has(hour) }
+  }
 
   var hours = List<Int>()
   for hour in first..flow.size {

@@ -38,6 +38,17 @@ fn water_balance(forecast: Forecast, wanted: Hour?) -> WaterBalance {
     result.runoff_m3 == result.stored_m3 + result.traveling_m3 + result.discharged_m3
   }
 
+  claim if succeeds {
+    hours = min(position(forecast, result.at), forecast.river.hours)
+    stretches = forecast.river.stretches
+    result.stored_m3 == stretches.sum(stretch => stretch.stored_after(hours))
+      and result.traveling_m3 == stretches.sum(stretch => stretch.traveling_after(hours))
+      and result.discharged_m3 == stretches.sum(stretch => stretch.discharged_after(hours))
+      and result.runoff_m3 == stretches.sum(stretch => routing.total_before(stretch.runoff, hours))
+  }
+
+  claim fails == (wanted is some(hour) and position(forecast, hour) < forecast.now)
+
   at = wanted else forecast.hour_at(forecast.now + 1)
   hours = at.since(forecast.start)
   if hours < forecast.now {
@@ -125,6 +136,7 @@ fn show_meeting(forecast: Forecast, meeting: Meeting) -> ShownMeeting {
   // Surges meet above the catchment's reservoir.
   spec arriving = forecast.river.stretches[meeting.place].inflow
   claim result.peak_inflow.is_peak_of(forecast, arriving, meeting.span.from, meeting.span.until)
+  claim every surge in result.surges { surge.fed_by.sum(source => source.m3) == surge.m3 }
 
   surges = meetings.surges_in(forecast, meeting).map(surge => ShownSurge {
     tributary: views.catchment(forecast, surge.place),

@@ -8,8 +8,8 @@ import server/verbs { Verbs }
 import ./access
 import ./forecast { Forecast }
 import ./gaps
-import ./hours { Hour, Span }
-import ./outlook { Outlook, Status, are_hours_over, lacks_a_reading, will_pass, will_stand }
+import ./hours { Hour }
+import ./outlook { Outlook, Status, lacks_a_reading, over_level, will_pass, will_stand }
 import ./replies { Paging }
 import ./routing { Volume }
 import ./snapshot
@@ -60,7 +60,12 @@ fn show_outlook(user: MaybeStaff<Text>, request: http.Request, id: Int) -> Detai
 }
 
 fn detail(forecast: Forecast, town: Town) -> Detail {
-  claim views.is_coming_flow(result.flow, forecast, place_of(forecast, town))
+  claim if forecast.network.place_of(town.settings.catchment_id) is some(at) {
+    passing = forecast.river.stretches[at].outflow
+    views.is_coming_flow(result.flow, forecast, at)
+      and result.contributors.sum(source => source.m3)
+        == water_to_share(passing, forecast.now, town.settings.level_m3_per_hour)
+  }
 
   place = place_of(forecast, town)
   (summary, assessed) = summarize(forecast, town, place)
@@ -75,6 +80,12 @@ fn detail(forecast: Forecast, town: Town) -> Detail {
 
 // In a warning, what matters is the water of the hours over the level. Otherwise it's all that's
 // still to come.
+spec fn water_to_share(flow: [Volume], now: Size, level: Int) -> Int {
+  over = over_level(flow, now, level)
+  counted = if over.is_empty() { range_list(now, flow.size) } else { over }
+  counted.sum(hour => flow.get(hour) else 0)
+}
+
 fn contributors(forecast: Forecast, place: Size, assessed: Outlook) -> List<Source> {
   ahead = forecast.ahead().hours()
   counted = if assessed.hours_over.is_empty() { ahead } else { assessed.hours_over }
@@ -109,59 +120,47 @@ fn summarize(forecast: Forecast, town: Town, place: Size) -> (Summary, Outlook) 
   // A town is below its catchment's reservoir.
   spec passing = forecast.river.stretches[place].outflow
   claim result.0.peak.is_peak_of(forecast, passing, forecast.now, forecast.river.hours)
-  claim are_spells(result.0.over_level, forecast, passing, town.settings.level_m3_per_hour)
-  claim are_hours_over(result.1.hours_over, passing, forecast.now, town.settings.level_m3_per_hour)
+  claim result.1.hours_over == over_level(passing, forecast.now, town.settings.level_m3_per_hour)
+  claim are_spells(result.0.over_level, forecast, passing, result.1.hours_over)
 
   assessed = outlook.assess(forecast, place, town.settings.level_m3_per_hour)
   flow = forecast.river.stretches[place].outflow
-  spans = hours.spans(assessed.hours_over)
-  prove every span in spans { forecast.now <= span.from and span.until <= flow.size } by {
-    prove assessed.hours_over.has(span.from) and assessed.hours_over.has(span.until - 1)
-  }
-
   summary = Summary {
     town: town.shown(),
     status: assessed.status,
     is_incomplete: not assessed.gaps.is_empty(),
     peak: views.peak(forecast, flow, forecast.ahead()),
-    over_level: spells_of(forecast, flow, spans),
+    over_level: spells_of(forecast, flow, assessed.hours_over),
   }
 
   (summary, assessed)
 }
 
-fn spells_of(forecast: Forecast, flow: [Volume], spans: [Span]) -> List<Spell> {
-  claim result.size == spans.size
-  claim every at, spell in result {
-    position(forecast, spell.from) == spans[at].from
-      and position(forecast, spell.until) == spans[at].until
-      and spell.peak.is_peak_of(forecast, flow, spans[at].from, spans[at].until)
-  }
+fn spells_of(forecast: Forecast, flow: [Volume], hours_over: [Int]) -> List<Spell> {
+  proved require hours.is_rising(hours_over)
+  claim are_spells(result, forecast, flow, hours_over)
 
-  spans.map(span => Spell {
+  hours.spans(hours_over).map(span => Spell {
     from: forecast.hour_at(span.from),
     until: forecast.hour_at(span.until),
     peak: views.peak(forecast, flow, span),
   })
 }
 
-// The spells have every hour to come that's over the level, and no other. They're in order, with a
-// break between any two, and each has its own peak.
-spec fn are_spells(spells: [Spell], forecast: Forecast, flow: [Volume], level: Int) -> Bool {
-  (every spell in spells { spell.is_over(forecast, flow, level) })
-    and (every later, spell in spells {
-      every earlier in spells[..later] { earlier.until.number < spell.from.number }
-    })
-    and every hour in forecast.now..flow.size {
-      flow[hour] <= level or any spell in spells {
+// The spells have all of these hours and no other. They're in order, with a break between any two,
+// and each has its own peak.
+spec fn are_spells(spells: [Spell], forecast: Forecast, flow: [Volume], hours_over: [Int]) -> Bool {
+  (every spell in spells {
+    (from, until) = (position(forecast, spell.from), position(forecast, spell.until))
+    spell.peak.is_peak_of(forecast, flow, from, until)
+      and every hour in from..until { hours_over.has(hour) }
+  })
+    and (every hour in hours_over {
+      any spell in spells {
         position(forecast, spell.from) <= hour < position(forecast, spell.until)
       }
+    })
+    and every later, spell in spells {
+      every earlier in spells[..later] { earlier.until.number < spell.from.number }
     }
-}
-
-spec fn Spell.is_over(self, forecast: Forecast, flow: [Volume], level: Int) -> Bool {
-  (from, until) = (position(forecast, @from), position(forecast, @until))
-  forecast.now <= from
-    and @peak.is_peak_of(forecast, flow, from, until)
-    and every hour in from..until { flow[hour] > level }
 }

@@ -81,6 +81,9 @@ pub data Source is Json { catchment: Named, m3: Volume }
 // Those that give most come first, and those that give nothing are left out.
 pub fn ranked(forecast: Forecast, origins: [Origin]) -> List<Source> {
   claim result.sum(source => source.m3) == origins.sum(origin => origin.m3)
+  claim every later, source in result {
+    every earlier in result[..later] { earlier.m3 >= source.m3 }
+  }
 
   origins
     .filter(origin => origin.m3 > 0)

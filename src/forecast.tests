@@ -1,3 +1,4 @@
+import ./model
 import ./samples { catchment, coming_flow, forecast_of, now, recent }
 
 test "runoff is rain times area times share, to the nearest cubic meter" {
@@ -40,55 +41,13 @@ test "the oldest rain that can reach a reservoir after its figure takes up space
   expect coming_flow(forecast, 1) == [15, 0, 0]
 }
 
-// ## A plain model
-// It follows each parcel of water, an hour at a time, and starts before the oldest reading.
-
-data Parcel { to: Int, due: Int, m3: Int }
-
-// A square kilometer is a million square meters, and a millimeter on each of those is a liter.
-fn model_runoff(rain: Rain, settings: Settings) -> Int {
-  square_meters = settings.area_km2.units * 10_000
-  liters = square_meters * rain.units / 10 * settings.runoff_share.units / 1_000
-  liters / 1_000 + if liters % 1_000 >= 500 { 1 } else { 0 }
-}
-
-// Gives what leaves each catchment, by its id and the hours from now.
-fn model_flows(basin: samples.Basin, last_hour: Int) -> Map<(Int, Int), Int> {
-  var parcels = List<Parcel>(), space = Map<Int, Int>(), flows = Map<(Int, Int), Int>()
-  for hour in -samples.oldest_age..=last_hour {
-    for each in basin.catchments {
-      reports = basin.observed.get(each.id) else panic("each has observations")
-      for (at, figure) in reports.space {
-        if at == now.plus(hour) and hour >= -168 { space[each.id] = figure }
-      }
-
-      var water = parcels.sum(p => if p.to == each.id and p.due == hour { p.m3 } else { 0 })
-      for (at, rain) in reports.rain {
-        if at == now.plus(hour) { water += model_runoff(rain, each.settings) }
-      }
-
-      room = space.get(each.id) else 0
-      space[each.id] = max(room - water, 0)
-      water = max(water - room, 0)
-      flows[(each.id, hour)] = water
-      if each.settings.downstream_id is some(to) and each.settings.travel_hours is some(travel) {
-        parcels.push(Parcel { to, due: hour + travel, m3: water })
-      }
-    }
-
-    parcels.retain(parcel => parcel.due > hour)
-  }
-
-  flows
-}
-
 test "every flow from now on is the plain model's" (seed: u32) {
   basin = samples.random_basin(seed)
-  (forecast, model) = (basin.forecast(), model_flows(basin, 40))
+  (forecast, plain) = (basin.forecast(), model.of(basin))
   for each in basin.catchments {
     flows = coming_flow(forecast, each.id)
-    for hour in 0..=40 {
-      expect model.get((each.id, hour)) == (flows.get(hour) else 0)
+    for hour in 0..=model.last_hour {
+      expect plain.at(each.id, hour).outflow == (flows.get(hour) else 0)
     }
   }
 }

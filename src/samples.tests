@@ -88,3 +88,14 @@ pub fn random_basin(seed: u32) -> Basin {
 }
 
 pub fn Basin.forecast(self) -> Forecast { Forecast.of(Network.of(@catchments), @observed, now) }
+
+// The same basin, with each area and each reservoir that many times as large.
+pub fn Basin.enlarged(self, factor: Int) -> Basin {
+  var basin = copy self
+  for edit each in basin.catchments { each.settings.area_km2 *= factor }
+  for _, edit reports in basin.observed {
+    for edit figure in reports.space { figure.1 *= factor }
+  }
+
+  basin
+}

@@ -1,3 +1,4 @@
+import ./model
 import ./routing { Link, Supply }
 import ./samples
 
@@ -45,6 +46,23 @@ test "no catchment is named for more than the runoff that it could have sent" (s
         could_send =
           travel_time(river, from, place).map(hours => river.stretches[from].runoff[hour - hours])
         expect m3 <= (could_send else 0)
+      }
+    }
+  }
+}
+
+// Each tributary's share is rounded down, which can move a cubic meter for each catchment. The
+// basin is enlarged so that any other mistake is far more than that.
+test "each catchment is credited with its share of the plain model's water" (seed: u32) {
+  basin = samples.random_basin(seed).enlarged(1_000)
+  (forecast, plain) = (basin.forecast(), model.of(basin))
+  for town in basin.catchments {
+    place = samples.place_of(forecast, town.id)
+    for hour in forecast.now..forecast.river.hours {
+      mix = plain.at(town.id, hour - forecast.now).mix
+      for from, m3 in volumes(forecast.river, place, :outflow, [hour]) {
+        share = mix.get(forecast.network.catchments[from].id) else 0.0
+        expect (F64(m3) - share).abs() < F64(basin.catchments.size)
       }
     }
   }

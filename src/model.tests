@@ -1,0 +1,67 @@
+// A plain model of a basin, which shares no code with the forecast. It follows each parcel of
+// water, an hour at a time, and starts before the oldest reading. Catchments go by their ids, and
+// hours are counted from now.
+import ./network { Rain, Settings }
+import ./samples { Basin, now }
+
+// All the water has left any generated basin by then.
+pub const last_hour = 40
+
+// One catchment in one hour. `mix` says how much of the outflow fell on each catchment, unrounded.
+pub data Passage { runoff: Int, inflow: Int, outflow: Int, mix: Map<Int, F64> }
+
+data Parcel { to: Int, due: Int, m3: Int, mix: Map<Int, F64> }
+
+pub type Model { basin: Basin, passages: Map<(Int, Int), Passage> }
+
+pub fn of(basin: Basin) -> Model {
+  var parcels = List<Parcel>(), space = Map<Int, Int>(), passages = Map<(Int, Int), Passage>()
+  for hour in -samples.oldest_age..=last_hour {
+    for each in basin.catchments {
+      reports = basin.observed.get(each.id) else panic("each has observations")
+      for (at, figure) in reports.space {
+        if at == now.plus(hour) and hour >= -168 { space[each.id] = figure }
+      }
+
+      var runoff = 0
+      for (at, rain) in reports.rain {
+        if at == now.plus(hour) { runoff = runoff_of(rain, each.settings) }
+      }
+
+      var inflow = runoff, mix = Map.of_pairs([(each.id, F64(runoff))])
+      for parcel in parcels {
+        if parcel.to != each.id or parcel.due != hour { continue }
+        inflow += parcel.m3
+        for origin, m3 in parcel.mix { mix[origin] = m3 }
+      }
+
+      room = space.get(each.id) else 0
+      space[each.id] = max(room - inflow, 0)
+      outflow = max(inflow - room, 0)
+      if inflow > 0 {
+        for _, edit m3 in mix { m3 *= F64(outflow) / F64(inflow) }
+      }
+
+      if each.settings.downstream_id is some(to) and each.settings.travel_hours is some(travel) {
+        parcels.push(Parcel { to, due: hour + travel, m3: outflow, mix })
+      }
+
+      passages[(each.id, hour)] = Passage { runoff, inflow, outflow, mix }
+    }
+
+    parcels.retain(parcel => parcel.due > hour)
+  }
+
+  Model { basin, passages }
+}
+
+// A square kilometer is a million square meters, and a millimeter on each of those is a liter.
+fn runoff_of(rain: Rain, settings: Settings) -> Int {
+  square_meters = settings.area_km2.units * 10_000
+  liters = square_meters * rain.units / 10 * settings.runoff_share.units / 1_000
+  liters / 1_000 + if liters % 1_000 >= 500 { 1 } else { 0 }
+}
+
+pub fn Model.at(self, id: Int, hour: Int) -> read Passage {
+  @passages.get((id, hour)) else panic("the model has no such catchment or hour")
+}

@@ -7,6 +7,8 @@ import server/db { Schema }
 import server/scenarios { Reply, TestClient, anonymous, as_user, kill, set_peer, start, wait }
 import server/test_db
 import ./hours { Hour }
+import ./model { Model }
+import ./samples { Basin }
 
 with scenarios
 
@@ -23,6 +25,11 @@ fn with_token(name: Str, token: Str) -> TestClient {
 }
 
 fn admin() -> TestClient { with_token("admin", admin_token) }
+
+// The paths of a list's items.
+fn items(reply: Reply, list: Str) -> List<Text> {
+  List.filled_by(reply.int_at("{list}.size"), at => "{list}.{at}")
+}
 
 // ## Accounts
 
@@ -125,9 +132,11 @@ test "two links that are made at once can't close a circle" {
 // ## Rainfall
 
 // The clock starts at 14:30 in India, so hour 0 is 14:00 on 2027-03-01.
-fn hour(offset: Int) -> Text {
-  "{(Hour.read("2027-03-01T14:00:00+05:30") else panic("that's an hour")).plus(offset)}"
+fn hour_zero() -> Hour {
+  Hour.read("2027-03-01T14:00:00+05:30") else panic("that's an hour")
 }
+
+fn hour(offset: Int) -> Text { "{hour_zero().plus(offset)}" }
 
 // Each reading is the hour that it ends at, and its millimeters.
 fn report(client: TestClient, id: Int, readings: [(Int, Str)]) -> Reply {
@@ -348,7 +357,7 @@ fn add_valley() -> Valley {
 fn Valley.outlook(self) -> Reply { @officer.get("/towns/{@town}/outlook") }
 
 fn hourly_flow(outlook: Reply) -> List<Int> {
-  List.filled_by(outlook.int_at("flow.size"), at => outlook.int_at("flow.{at}.m3"))
+  items(outlook, "flow").map(flow => outlook.int_at("{flow}.m3"))
 }
 
 // Both routes have to agree on it.
@@ -556,6 +565,124 @@ test "the soonest meeting is on the first page, and only its own gaps make it in
     _ = report(admin(), bay, [(0, "0")])
     expect listed_meetings("") == [(bay, hour(1), false), (valley.delta, hour(2), false)]
     expect admin().get("/meetings").json_at("is_incomplete") == "false"
+  })
+}
+
+// ## The server against the plain model
+// A generated basin numbers its catchments from 0, and the server from 1.
+
+// Each catchment gets a town with its own id.
+fn enter(basin: Basin, level: Int) {
+  district = add_district("Cuttack")
+  for each in basin.catchments.sorted_by(each => each.id) {
+    var settings = copy each.settings
+    settings.downstream_id = settings.downstream_id.map(id => id + 1)
+    id = admin().post("/catchments", json.encode(settings)).int_at("id")
+    expect id == each.id + 1 and add_town("Town", district, id, level) == id
+
+    reports = basin.observed.get(each.id) else panic("each has observations")
+    readings = reports.rain.map(((at, mm)) => (at.since(samples.now), "{mm}"))
+    expect report(admin(), id, readings.map(reading => (reading.0, reading.1[..]))).status() == 204
+    for (at, space) in reports.space {
+      expect set_space(id, at.since(samples.now), space).status() == 204
+    }
+  }
+}
+
+fn hours_from_now(reply: Reply, path: Str) -> Int {
+  (Hour.read(reply.text_at(path)) else panic("that's no hour")).since(hour_zero())
+}
+
+// Gives each missing reading's catchment, as the basin numbers it, and its hour.
+fn listed_gaps(reply: Reply) -> List<(Int, Int)> {
+  var listed = List<(Int, Int)>()
+  for gap in items(reply, "missing_readings") {
+    id = reply.int_at("{gap}.catchment.id") - 1
+    for outage in items(reply, "{gap}.outages") {
+      first = hours_from_now(reply, "{outage}.first_hour_ending")
+      for offset in first..=hours_from_now(reply, "{outage}.last_hour_ending") {
+        listed.push((id, offset))
+      }
+    }
+  }
+
+  listed
+}
+
+fn compare_outlook(plain: Model, id: Int, level: Int, overview: Reply) {
+  outlook = admin().get("/towns/{id + 1}/outlook")
+  (shown, awaited) = (hourly_flow(outlook), plain.awaited(id))
+  flow = List.filled_by(model.last_hour + 1, offset => plain.at(id, offset).outflow)
+  expect shown + List.filled(flow.size - shown.size, 0) == flow
+  expect listed_gaps(outlook) == awaited
+
+  over = flow.filter(m3 => m3 > level)
+  status = if not over.is_empty() {
+    "warning"
+  } else if awaited.is_empty() {
+    "all_clear"
+  } else {
+    "incomplete"
+  }
+
+  expect outlook.text_at("status") == status
+  expect outlook.json_at("is_incomplete") == "{not awaited.is_empty()}"
+  expect flow.max() == outlook.int_at("peak.m3")
+  expect items(outlook, "contributors").sum(source => outlook.int_at("{source}.m3"))
+    == if over.is_empty() { flow.sum() } else { over.sum() }
+
+  for field in ["town", "status", "is_incomplete", "peak", "over_level"] {
+    expect overview.json_at("items.{id}.{field}") == outlook.json_at(field)
+  }
+}
+
+fn compare_meetings(plain: Model) {
+  (listed, expected) = (admin().get("/meetings?limit=50"), plain.meetings())
+  expect listed.int_at("total") == expected.size
+  for at, meeting in expected.first_items(50) {
+    path = "items.{at}"
+    expect listed.json_at("{path}.is_incomplete") == "{not plain.awaited(meeting.id).is_empty()}"
+    expect meeting == model.Meeting {
+      id: listed.int_at("{path}.catchment.id") - 1,
+      from: hours_from_now(listed, "{path}.from"),
+      until: hours_from_now(listed, "{path}.until"),
+      peak: listed.int_at("{path}.peak_inflow.m3"),
+      surges: items(listed, "{path}.surges").map(surge => {
+        (listed.int_at("{surge}.tributary.id") - 1, listed.int_at("{surge}.m3"))
+      }),
+    }
+  }
+}
+
+fn compare_balance(plain: Model, ids: [Int]) {
+  reply = admin().get("/water-balance")
+  var runoff = 0, stored = 0
+  for id in ids {
+    for offset in hours_from_now(reply, "since")..=0 {
+      passage = plain.at(id, offset)
+      runoff += passage.runoff
+      stored += passage.inflow - passage.outflow
+    }
+  }
+
+  expect reply.int_at("runoff_m3") == runoff and reply.int_at("stored_m3") == stored
+}
+
+type Level = Int where 0 <= it <= 60
+
+test "every forecast that the server sends is the plain model's" (seed: u32, level: Level) {
+  set_time_limit(120s)
+  basin = samples.random_basin(seed)
+  (plain, ids) = (model.of(basin), basin.catchments.map(each => each.id))
+  with_server(() => {
+    enter(basin, level)
+    overview = admin().get("/outlook")
+    for id in ids { compare_outlook(plain, id, level, overview) }
+
+    awaited = Set.of(ids.flat_map(id => plain.awaited(id))).keys().sorted()
+    expect listed_gaps(admin().get("/missing-readings")) == awaited
+    compare_meetings(plain)
+    compare_balance(plain, ids)
   })
 }
 

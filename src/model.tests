@@ -1,7 +1,7 @@
 // A plain model of a basin, which shares no code with the forecast. It follows each parcel of
 // water, an hour at a time, and starts before the oldest reading. Catchments go by their ids, and
 // hours are counted from now.
-import ./network { Rain, Settings }
+import ./network { Catchment, Rain, Settings }
 import ./samples { Basin, now }
 
 // All the water has left any generated basin by then.
@@ -64,4 +64,68 @@ fn runoff_of(rain: Rain, settings: Settings) -> Int {
 
 pub fn Model.at(self, id: Int, hour: Int) -> read Passage {
   @passages.get((id, hour)) else panic("the model has no such catchment or hour")
+}
+
+// ## Meetings
+
+// The catchments that flow straight into this one, each with its travel time.
+fn Model.tributaries(self, id: Int) -> List<(Catchment, Int)> {
+  @basin.catchments.filter_map(each => {
+    if each.settings.downstream_id == id { (each, try each.settings.travel_hours) } else { none }
+  })
+}
+
+fn Model.surging(self, id: Int, hour: Int) -> List<Int> {
+  @tributaries(id)
+    .filter(
+      ((each, travel)) => @at(each.id, hour - travel).outflow
+        > each.settings.surge_above_m3_per_hour
+    )
+    .map(((each, _)) => each.id)
+}
+
+// Its surges are each a tributary and all that it brings, largest first.
+pub data Meeting { id: Int, from: Int, until: Int, peak: Int, surges: List<(Int, Int)> }
+
+pub fn Model.meetings(self) -> List<Meeting> {
+  var found = List<Meeting>()
+  for from in 0..=last_hour {
+    for id in 0..@basin.catchments.size {
+      if @surging(id, from).size < 2 or (from > 0 and @surging(id, from - 1).size >= 2) { continue }
+
+      var during = List<Int>()
+      while @surging(id, from + during.size).size >= 2 { during.push(from + during.size) }
+      surges = @tributaries(id)
+        .filter(((each, _)) => during.any(hour => @surging(id, hour).has(each.id)))
+        .map(((each, travel)) => (each.id, during.sum(hour => @at(each.id, hour - travel).outflow)))
+
+      found.push(Meeting {
+        id,
+        from,
+        until: from + during.size,
+        peak: during.map(hour => @at(id, hour).inflow).max() else 0,
+        surges: surges.sorted_by(((tributary, m3)) => (-m3, tributary)),
+      })
+    }
+  }
+
+  found
+}
+
+// ## Missing readings
+
+// Gives the catchment and hour of each missing reading that could change what leaves `id` from the
+// hour `since` on.
+pub fn Model.awaited(self, id: Int, since: Int = 0) -> List<(Int, Int)> {
+  reports = @basin.observed.get(id) else panic("each has observations")
+  figures = reports.space.map(((at, _)) => at.since(now)).filter(hour => -168 <= hour <= since)
+  first = figures.max() else since
+
+  var missing = List<(Int, Int)>()
+  for hour in first..=0 {
+    if not reports.rain.any(((at, _)) => at == now.plus(hour)) { missing.push((id, hour)) }
+  }
+
+  for (each, travel) in @tributaries(id) { missing.append(@awaited(each.id, first - travel)) }
+  missing.sorted()
 }

@@ -54,8 +54,8 @@ pub data Basin { catchments: List<Catchment>, observed: Map<Int, Observed> }
 pub const oldest_age = 230
 
 // Up to seven catchments, numbered from 0 and each flowing into an earlier one or the sea. They
-// differ in area and share, and have showers, a few missing readings, and reservoir figures that
-// are recent, old or expired.
+// differ in area, share and surge threshold, and have showers, a few missing readings, and
+// reservoir figures that are recent, old or expired.
 pub fn random_basin(seed: u32) -> Basin {
   var rng = random.new(seed), catchments = List<Catchment>(), observed = Map<Int, Observed>()
   for id in 0..1 + rng.below(7) {
@@ -63,6 +63,7 @@ pub fn random_basin(seed: u32) -> Basin {
     var added = catchment(id, downstream_id, 1 + rng.below(6))
     added.settings.area_km2 = network.SquareKm.units(1 + rng.below(3))
     added.settings.runoff_share = network.Fraction.units(rng.below(1_001))
+    added.settings.surge_above_m3_per_hour = rng.below(3)
     catchments.push(added)
 
     var reports = Observed {}

@@ -6,6 +6,7 @@ import server/access_test { Customer }
 import server/db { Schema }
 import server/scenarios { Reply, TestClient, anonymous, as_user, kill, set_peer, start, wait }
 import server/test_db
+import server/two_worlds
 import ./hours { Hour }
 import ./model { Model }
 import ./samples { Basin }
@@ -719,7 +720,7 @@ test "each write is refused to every role that it isn't for" {
   })
 }
 
-// Districts and catchments are for all to see, so only the town and the officer have the name.
+// Districts and catchments are for all to see, so only the towns and the people have the name.
 fn set_up_district(name: Str) -> Customer {
   count = admin().get("/districts").int_at("items.size")
   (district, delta) = (add_district("District {count}"), add_catchment("Delta"))
@@ -730,7 +731,24 @@ fn set_up_district(name: Str) -> Customer {
     _ = officer.get("{list}?after={officer.get("{list}?limit=1").text_at("next")}")
   }
 
-  Customer { people: [officer] }
+  observer = add_observer("{name} observer", delta)
+  _ = report(observer.client, delta, [(-1, "1"), (0, "2")])
+  _ = set_space(delta, 0, 5)
+  _ = link(add_catchment("Hills", (delta, 1)), delta, 2)
+  _ = add_person("admin {count}", :admin)
+  hydrologist = add_person("hydrologist {count}", :hydrologist).client
+
+  Customer {
+    people: [officer, observer.client],
+    staff: [admin(), hydrologist],
+    staff_only: ["/accounts/*", "POST /towns", "PATCH /towns/:id", "DELETE /towns/:id"],
+    refused: [
+      (officer, "POST PUT PATCH DELETE /*"),
+      (observer.client, "POST PUT PATCH DELETE /* except /catchments/:id/rainfall"),
+      (hydrologist, "/accounts/*"),
+      (hydrologist, "POST /districts"),
+    ],
+  }
 }
 
 // This finds each route by itself, including any that's added later.
@@ -742,11 +760,21 @@ test "each route keeps districts' towns apart" {
     :shared("/meetings"),
     :shared("/missing-readings"),
     :shared("/water-balance"),
-
-    // No officer may use these at all, which the test above checks.
-    :untested("POST /towns"),
-    :untested("PATCH /towns/:id"),
-    :untested("DELETE /towns/:id"),
-    :untested("/accounts/*"),
   ])
+}
+
+test "no reply tells an officer or an observer that another district has a town" {
+  set_time_limit(5m)
+  two_worlds.run(with_server, worlds => {
+    (valley, puri) = (add_valley(), add_district("Puri"))
+    (piya, omar) =
+      (add_person("piya", :officer, puri).client, add_observer("omar", valley.east).client)
+    _ = report(admin(), valley.east, [(0, "9")])
+    _ = worlds.secretly(
+      owner: piya,
+      outsiders: [valley.officer, omar, anonymous()],
+      () => admin().post("/towns", town_json("Gop", puri, valley.east, 10)),
+    )
+    worlds.also_get(["/towns?limit=1", "/outlook?limit=1"])
+  })
 }

@@ -37,6 +37,10 @@ fn show_catchment(_: SignedIn<Text>, id: Int) -> Shown {
 }
 
 fn add_catchment(by: Hydrologist, edit tx: Tx, new: Settings) -> Created<Added> {
+  claim if succeeds {
+    after replies.created(_, _) returned _ { check_river returned _ }
+  }
+
   added = replies.created(edit tx, """
     insert into {access.editable_catchments(by)}
       (name, area_km2, runoff_share, downstream_id, travel_hours, surge_above_m3_per_hour)
@@ -50,6 +54,10 @@ fn add_catchment(by: Hydrologist, edit tx: Tx, new: Settings) -> Created<Added> 
 }
 
 fn change_catchment(by: Hydrologist, edit tx: Tx, id: Int, patch: http.Patch<Settings>) {
+  claim if succeeds {
+    after Tx.save returned _ { check_river returned _ }
+  }
+
   before = error.found(tx.find<Catchment>(access.catchments(), id))
   after = Catchment { id, settings: patch.applied_to(before.settings) }
   tx.save(access.editable_catchments(by), before, after)
@@ -64,6 +72,8 @@ fn remove_catchment(by: Hydrologist, edit tx: Tx, id: Int) {
 // A failure here rolls the change back. Transactions are serializable, so two changes that are each
 // sound can't both be saved if they make a circle together.
 fn check_river(edit tx: Tx) {
+  claim if succeeds { Network.of returned _ }
+
   entered = tx.all<Catchment>("select * from {access.catchments()}")
   _ = Network.of(entered) catch flaw { fail refusal(flaw) }
 }

@@ -22,6 +22,13 @@ import ./snapshot { Turns }
 import ./town_reports
 import ./towns
 
+// Any other way of changing a link would have to check that it makes no circle, as these do.
+claim never uses access.editable_catchments except [
+  catchments.add_catchment,
+  catchments.change_catchment,
+  catchments.remove_catchment,
+]
+
 fn add_routes(edit router: http.Router<Text>) {
   accounts.add_routes(edit router)
   catchments.add_routes(edit router)

@@ -130,6 +130,17 @@ test "two links that are made at once can't close a circle" {
   })
 }
 
+test "of three links that would close a circle together, one is refused in any order" {
+  set_time_limit(120s)
+  with_server(() => {
+    ids = ["East", "West", "North"].map(name => add_catchment(name))
+    statuses =
+      simulate(only: [], () => tasks.map_index(3, i => link(ids[i], ids[(i + 1) % 3]).status()))
+    expect statuses.sorted() == [204, 204, 409]
+    expect admin().get("/water-balance").status() == 200
+  })
+}
+
 // ## Rainfall
 
 // The clock starts at 14:30 in India, so hour 0 is 14:00 on 2027-03-01.
@@ -499,6 +510,20 @@ test "there's no outlook while the database is down" {
     expect valley.status() == "all_clear, false"
     set_peer("sql", :down)
     expect admin().get("/outlook").status() == 503
+  })
+}
+
+test "forecasts that are stuck or refused show nothing old, and give their turns back" {
+  with_server(() => {
+    valley = add_valley()
+    expect valley.status() == "all_clear, false"
+    set_peer("sql", :stall)
+    statuses = tasks.map_index(20, _ => admin().get("/outlook").status())
+    expect statuses.all(status => status is 503 | 504)
+
+    set_peer("sql", :ok)
+    for _ in 0..=snapshot.max_at_once { expect admin().get("/towns/99/outlook").status() == 404 }
+    expect valley.status() == "all_clear, false"
   })
 }
 

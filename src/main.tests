@@ -4,6 +4,7 @@ import keys { FakeKeys }
 import tasks
 import server/access_test { Customer }
 import server/db { Schema }
+import server/request_search
 import server/scenarios { Reply, TestClient, anonymous, as_user, kill, set_peer, start, wait }
 import server/test_db
 import server/two_worlds
@@ -802,4 +803,10 @@ test "no reply tells an officer or an observer that another district has a town"
     )
     worlds.also_get(["/towns?limit=1", "/outlook?limit=1"])
   })
+}
+
+// A seed takes about 15 seconds, so this tries two of the 128.
+test "no request makes the server panic or send a 500" {
+  set_time_limit(5m)
+  request_search.run(with_server, each(0, 1), set_up_district)
 }

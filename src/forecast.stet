@@ -115,19 +115,8 @@ pub fn Forecast.of(take network: Network, observed: Map<Int, Observed>, now: Hou
   var timelines = List<Timeline>(), supplies = List<Supply>()
   for place, catchment in network.catchments {
     invariant timelines.size == place and supplies.size == place
-    invariant every timeline in timelines {
-      timeline.rain.size == hours and timeline.space.size == hours
-    }
-
     invariant every done, supply in supplies { supply.link == network.links[done] }
     invariant every done, supply in supplies { supply.space == timelines[done].space }
-    invariant every done, supply in supplies {
-      is_runoff_of(supply.runoff, timelines[done].rain, network.catchments[done].settings)
-    }
-
-    invariant every done, timeline in timelines {
-      timeline.holds(reports_for(observed, network.catchments[done].id), start, past)
-    }
 
     reports = observed.get(catchment.id) else nothing
     timeline = Timeline {
@@ -159,9 +148,7 @@ fn by_hour<T: Plain>(
   claim result.size == hours and holds_reports(result, reports, start, first, last)
 
   var series: List<T?> = List.filled(hours, none)
-  for at, (hour, value) in reports {
-    invariant series.size == hours and holds_reports(series, reports[..at], start, first, last)
-
+  for (hour, value) in reports {
     position = hour.since(start)
     if first <= position <= last { series[position] = value }
   }

@@ -214,8 +214,6 @@ pub proof fn nothing_else_matters(forecast: Forecast, fuller: Forecast, place: I
   missing_rain_only_adds(forecast, fuller, place)
   prove every from in 0..forecast.timelines.size {
     needed_from(fuller, from, place) == needed_from(forecast, from, place)
-  } by {
-    needs_the_same_hours(fuller, forecast, from, place)
   }
 
   less_rain_means_less_flow(fuller, forecast, place)

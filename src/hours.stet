@@ -70,6 +70,7 @@ pub fn spans(hours: [Int]) -> List<Span> {
 
   var joined = List<Span>()
   for at, hour in hours {
+    // The hours so far are joined, and the last span ends with the last of them.
     invariant joined.is_empty() == (at == 0)
     invariant if at > 0 { joined[joined.size - 1].until == hours[at - 1] + 1 }
     invariant if is_rising(hours) { are_runs_of(joined, hours[..at]) }

@@ -51,7 +51,6 @@ pub fn find_all(forecast: Forecast) -> List<Meeting> {
 
   var found = List<Meeting>()
   for place in 0..forecast.timelines.size {
-    invariant every meeting in found { meeting.is_real(forecast) }
     invariant every done in 0..place { has_every_meeting(found, forecast, done) }
 
     found.append(find_at(forecast, place))
@@ -180,7 +179,6 @@ fn branches_into(forecast: Forecast, below: Size) -> List<Size?> {
 
   var branches: List<Size?> = List.filled(forecast.timelines.size, none)
   for place in reverse 0..below {
-    invariant branches.size == forecast.timelines.size
     invariant every from, branch in branches {
       branch == if from < place { none } else { branch_of(forecast.river, from, below) }
     }

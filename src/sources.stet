@@ -66,7 +66,6 @@ pub fn sources_of(river: River, place: Size, side: Side, hours: [Int]) -> List<O
 
   var totals = List.filled_by(river.stretches.size, from => Origin { place: from, m3: 0 })
   for at, hour in hours {
-    invariant totals.size == river.stretches.size
     invariant every from, origin in totals {
       origin.place == from
         and origin.m3 <= hours[..at].sum(done => could_send(river, from, place, done))
@@ -82,13 +81,8 @@ pub fn sources_of(river: River, place: Size, side: Side, hours: [Int]) -> List<O
     spec before = totals
     parts = trace_back(river, place, hour, flow_at(river.stretches[place], side, hour))
     for from, part in parts {
-      invariant totals.size == before.size
       invariant totals.sum(origin => origin.m3)
         == before.sum(origin => origin.m3) + parts[..from].sum(each => each.m3)
-      invariant every each, origin in totals {
-        origin.place == each
-          and origin.m3 == before[each].m3 + if each < from { parts[each].m3 } else { 0 }
-      }
 
       invariant every tributary in 0..place {
         by_way_of(totals, river, tributary, place)

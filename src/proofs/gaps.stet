@@ -75,9 +75,6 @@ proof fn less_is_delivered(
         (needed_from(low, to, place) else 0) - link.hours,
       )
     }
-
-    prove low.river.stretches[last].delivery(to, hour)
-      <= high.river.stretches[last].delivery(to, hour)
   }
 }
 
@@ -109,24 +106,7 @@ proof fn more_space_is_left(
   claim free_space(low, figures, hour) >= free_space(high, figures, hour)
   decreases hour + 1
 
-  if hour > first and hour > 0 {
-    more_space_is_left(low, high, figures, first, hour - 1)
-  } else if hour >= 0 and figures[hour] is none {
-    is_full_without_a_figure(high, figures, hour)
-  }
-}
-
-proof fn is_full_without_a_figure(inflow: [Volume], figures: [Volume?], hour: Int) {
-  require hour < figures.size, every before in 0..=hour { figures[before] is none }
-  claim free_space(inflow, figures, hour) == 0
-}
-
-proof fn needs_the_same_hours(a: Forecast, b: Forecast, from: Int, place: Int) {
-  require 0 <= from < a.timelines.size, has_same_river(a, b)
-  claim needed_from(a, from, place) == needed_from(b, from, place)
-  decreases a.timelines.size - from
-
-  if a.river.stretches[from].link is some(link) { needs_the_same_hours(a, b, link.to, place) }
+  if hour > first and hour > 0 { more_space_is_left(low, high, figures, first, hour - 1) }
 }
 
 // If no outlet awaits a reading, then nor does any place from `first` on.
@@ -164,20 +144,5 @@ proof fn needs_more_downstream(forecast: Forecast, from: Int, place: Int, next: 
 
   if forecast.river.stretches[from].link is some(link) {
     needs_more_downstream(forecast, link.to, place, next)
-    last_figure_is_in_order(
-      forecast.timelines[from].space,
-      (needed_from(forecast, link.to, next) else 0) - link.hours,
-      if from == place {
-        forecast.now
-      } else {
-        (needed_from(forecast, link.to, place) else 0) - link.hours
-      },
-    )
-  }
-}
-
-proof fn last_figure_is_in_order(figures: [Volume?], earlier: Int, later: Int) {
-  claim if earlier <= later < figures.size {
-    last_figure(figures, earlier) <= last_figure(figures, later)
   }
 }

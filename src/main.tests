@@ -549,6 +549,10 @@ test "a meeting says when the surges arrive, and which catchments feed each" {
       == `[{"catchment":{"id":4,"name":"Peak"},"m3":250000},{"catchment":{"id":2,"name":"East"},"m3":50000}]`
     expect listed.int_at("items.0.surges.1.m3") == 200_000
 
+    _ = report(admin(), valley.west, [(0, "7")])
+    expect admin().get("/meetings").text_at("items.0.surges.0.tributary.name") == "West"
+    _ = report(admin(), valley.west, [(0, "4")])
+
     expect admin().get("/meetings?skip=5").int_at("items.size") == 0
     expect admin().get("/meetings?catchment_id={valley.delta}").int_at("total") == 1
     expect admin().get("/meetings?catchment_id=99").status() == 404
@@ -708,6 +712,10 @@ test "every forecast that the server sends is the plain model's" (seed: u32, lev
 
     awaited = Set.of(ids.flat_map(id => plain.awaited(id))).keys().sorted()
     expect listed_gaps(admin().get("/missing-readings")) == awaited
+    for path in ["/outlook", "/towns/1/outlook", "/meetings", "/missing-readings"] {
+      expect admin().get(path).text_at("as_of") == hour(0)
+    }
+
     compare_meetings(plain)
     compare_balance(plain, ids)
   })

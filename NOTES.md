@@ -22,7 +22,7 @@
 - A flow that equals a town's level doesn't pass it, and one that equals a surge threshold isn't a surge.
 - A reservoir's figure replaces its space from that hour on, and counts for 7 days. With no figure that counts, the reservoir is taken to be full.
 - The water balance covers reported rain since its `since`, which is 7 days plus the longest journey ago. Its `stored_m3` is the part of that rain that reservoirs kept, and not all that's in them.
-- In a warning, `contributors` share out the water of the hours over the level. Otherwise they share out all that's still to come. A reservoir holds back the same share of each source.
+- In a warning, `contributors` share out the water of the hours over the level. Otherwise they share out all that's still to come. A reservoir holds back the same share of each source, give or take the few cubic meters that rounding moves between them.
 - A meeting is a run of hours in which two or more tributaries surge into one catchment. That catchment's own rain isn't a surge, though it's part of `peak_inflow`.
 - A second reading or figure for the same hour replaces the first. Neither may be in the future or over 366 days old. A report has up to 744 readings of 0 to 1,000 mm, in tenths, and is saved whole or not at all.
 - A change to a catchment applies to rain that has already fallen too.

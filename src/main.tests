@@ -439,6 +439,16 @@ test "an old gap rules out an all clear for as long as it could have filled a re
   })
 }
 
+test "an old gap doesn't count above a reservoir that was reported full" {
+  with_server(() => {
+    valley = add_valley()
+    _ = set_space(valley.west, -50, 0)
+    expect valley.status() == "all_clear, false"
+    _ = set_space(valley.west, -50, 1)
+    expect valley.status() == "incomplete, true"
+  })
+}
+
 test "contributors are ranked by the hours over the level, or else by all the water to come" {
   with_server(() => {
     valley = add_valley()

@@ -219,6 +219,29 @@ pub proof fn nothing_else_matters(forecast: Forecast, fuller: Forecast, place: I
   less_rain_means_less_flow(fuller, forecast, place)
 }
 
+// Some reservoir on the way, counting both ends, has a figure that gives it space.
+spec fn passes_space(forecast: Forecast, from: Int, place: Int) -> Bool {
+  decreases forecast.timelines.size - from
+
+  timeline = forecast.timelines.get(from) else return false
+  if timeline.space.any(figure => figure is some(m3) and m3 > 0) { return true }
+  link = forecast.river.stretches[from].link else return false
+  from != place and passes_space(forecast, link.to, place)
+}
+
+// A reading whose rain has gone by is only awaited if there was some space for it to use up.
+pub proof fn only_space_prolongs_a_gap(forecast: Forecast, from: Int, place: Int) {
+  claim if needed_from(forecast, from, place) is some(first) {
+    is_on_its_way(forecast, from, first, place) or passes_space(forecast, from, place)
+  }
+
+  decreases forecast.timelines.size - from
+
+  if forecast.river.stretches.get(from) is some(stretch) and stretch.link is some(link) {
+    only_space_prolongs_a_gap(forecast, link.to, place)
+  }
+}
+
 pub spec fn flows_no_higher(low: Forecast, high: Forecast, place: Int) -> Bool {
   every hour in low.now..low.river.hours {
     low.river.stretches[place].outflow[hour] <= high.river.stretches[place].outflow[hour]

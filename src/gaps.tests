@@ -1,4 +1,5 @@
 import ./forecast { Observed }
+import ./model
 import ./samples { catchment, coming_flow, forecast_of, now, place_of, recent }
 
 // Gives each gap's catchment id, and how many hours ago its readings were due.
@@ -21,6 +22,15 @@ test "above a reservoir, readings are needed back to its latest figure" {
   dam = Observed { ..recent([0, 0]), space: [(now.plus(-9), 5), (now.plus(-2), 5)] }
   forecast = forecast_of([catchment(1), catchment(2, 1, 1)], [(1, dam), (2, recent([0, 0]))])
   expect gaps_for(forecast, 1) == [(1, [2]), (2, [3, 2])]
+}
+
+test "the gaps are the plain model's" (seed: u32) {
+  basin = samples.random_basin(seed)
+  (forecast, plain) = (basin.forecast(), model.of(basin))
+  for town in basin.catchments {
+    listed = gaps_for(forecast, town.id).flat_map(((id, ages)) => ages.map(age => (id, -age)))
+    expect listed == plain.awaited(town.id)
+  }
 }
 
 test "a cloudburst in every missing hour that isn't listed would change nothing" (seed: u32) {

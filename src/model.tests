@@ -118,8 +118,9 @@ pub fn Model.meetings(self) -> List<Meeting> {
 // hour `since` on.
 pub fn Model.awaited(self, id: Int, since: Int = 0) -> List<(Int, Int)> {
   reports = @basin.observed.get(id) else panic("each has observations")
-  figures = reports.space.map(((at, _)) => at.since(now)).filter(hour => -168 <= hour <= since)
-  first = figures.max() else since
+  figures = reports.space.map(((at, m3)) => (at.since(now), m3))
+  latest = figures.filter(((hour, _)) => -168 <= hour <= since).max()
+  first = if latest is some((hour, m3)) and m3 > 0 { hour } else { since }
 
   var missing = List<(Int, Int)>()
   for hour in first..=0 {

@@ -55,7 +55,7 @@ pub const oldest_age = 230
 
 // Up to seven catchments, numbered from 0 and each flowing into an earlier one or the sea. They
 // differ in area, share and surge threshold, and have showers, a few missing readings, and
-// reservoir figures that are recent, old or expired.
+// reservoir figures that are recent, old or expired. Some of those say that it's full.
 pub fn random_basin(seed: u32) -> Basin {
   var rng = random.new(seed), catchments = List<Catchment>(), observed = Map<Int, Observed>()
   for id in 0..1 + rng.below(7) {
@@ -78,7 +78,8 @@ pub fn random_basin(seed: u32) -> Basin {
     for youngest in [0, 4, 12, 165] {
       if rng.below(4) > 0 { continue }
       age = youngest + rng.below(if youngest == 165 { 6 } else { 4 })
-      reports.space.push((now.plus(-age), rng.below(20 * age + 40)))
+      space = if rng.below(5) == 0 { 0 } else { rng.below(20 * age + 40) }
+      reports.space.push((now.plus(-age), space))
     }
 
     observed[id] = reports

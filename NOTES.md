@@ -5,7 +5,7 @@
 - **Are releases from a dam in scope?** The spec only gives reservoirs space, so stored water stays stored. A forecast doesn't know about opened gates, which officers have to hear of some other way.
 - **What is a town's "level"?** The spec has no gauge heights, so it's a flow, in cubic meters an hour.
 - **What is a "surge"?** It's taken as a flow above a threshold that a hydrologist sets for each catchment. That is 0 until they do, so that no meeting is hidden.
-- **How long does a missing reading count?** Until its rain would have passed the town. At or above a reservoir, it also counts while it could have used up space since the figure that the forecast relies on. Otherwise one gap in June would rule out an all clear for good. There's no grace period, so a town is incomplete from the start of each hour until its observers have reported.
+- **How long does a missing reading count?** Until its rain would have passed the town. At or above a reservoir, it also counts while it could have used up space since the figure that the forecast relies on, unless that figure is 0. Otherwise one gap in June would rule out an all clear for good. There's no grace period, so a town is incomplete from the start of each hour until its observers have reported.
 
 ## What must always hold
 1. No water is lost or invented. At every hour, all runoff is stored, traveling or discharged, in whole cubic meters.

@@ -18,26 +18,28 @@ pub spec fn is_on_its_way(forecast: Forecast, from: Int, hour: Int, place: Int) 
     and hour + journey >= forecast.now
 }
 
-// The hour of the latest figure at or before `hour`, or that hour itself if there's none.
-pub spec fn last_figure(figures: [Volume?], hour: Int) -> Int {
+// The hour of the latest figure at or before `hour`, if that left any space to use up. Otherwise
+// it's `hour` itself.
+pub spec fn filling_since(figures: [Volume?], hour: Int) -> Int {
   claim result <= hour
 
   if not (0 <= hour < figures.size) { return hour }
-  figures[..hour + 1].find_last_where(figure => figure is not none) else hour
+  latest = figures[..hour + 1].find_last_where(figure => figure is not none) else return hour
+  if figures[latest] == 0 { hour } else { latest }
 }
 
 // The first hour whose inflow at `from` can change what passes `place` from now on, or none if its
-// water doesn't go there. Each link on the way adds its travel time, and each reservoir goes back
-// to its last figure. `nothing_else_matters` shows that this is far enough.
+// water doesn't go there. Each link on the way adds its travel time, and each reservoir with space
+// goes back to its last figure. `nothing_else_matters` shows that this is far enough.
 pub spec fn needed_from(forecast: Forecast, from: Int, place: Int) -> Int? {
   claim if result is some(first) { first <= forecast.now and from <= place }
   decreases forecast.timelines.size - from
 
   timeline = forecast.timelines.get(from) else return none
-  if from == place { return last_figure(timeline.space, forecast.now) }
+  if from == place { return filling_since(timeline.space, forecast.now) }
   link = forecast.river.stretches[from].link else return none
   below = needed_from(forecast, link.to, place) else return none
-  last_figure(timeline.space, below - link.hours)
+  filling_since(timeline.space, below - link.hours)
 }
 
 // That reading is due, the forecast for `place` depends on it, and it hasn't been reported.
@@ -145,12 +147,14 @@ spec fn covers_journey(forecast: Forecast, from: Int, place: Int, first: Int?) -
   first is some(hour) and hour + journey <= forecast.now
 }
 
-// What leaves a reservoir in an hour depends on all that has come in since its last figure.
+// What leaves a reservoir in an hour depends on all that has come in since its last figure, unless
+// it was full already.
 fn known_since(figures: [Volume?], hour: Int) -> Int {
   claim result <= hour
-  claim result == last_figure(figures, hour)
+  claim result == filling_since(figures, hour)
 
-  figures[..hour + 1].find_last_where(figure => figure is not none) else hour
+  latest = figures[..hour + 1].find_last_where(figure => figure is not none) else return hour
+  if figures[latest] == 0 { hour } else { latest }
 }
 
 // The gaps that any place's forecast depends on. An outlet's include those of each place above it.

@@ -81,14 +81,31 @@ proof fn less_is_delivered(
 // A reservoir that has had no more water since its last figure lets no more through.
 proof fn less_spills(low: Stretch, high: Stretch, figures: [Volume?], since: Int) {
   require low.spills_by(figures), high.spills_by(figures), figures.size == low.inflow.size
-  require is_no_higher_from(low.inflow, high.inflow, last_figure(figures, since))
+  require is_no_higher_from(low.inflow, high.inflow, filling_since(figures, since))
   claim is_no_higher_from(low.outflow, high.outflow, since)
+
+  if 0 <= since < figures.size
+      and filling_since(figures, since) == since
+      and figures[since] is none {
+    latest = figures[..since + 1].find_last_where(figure => figure is not none) else 0
+    stays_full(high.inflow, figures, latest, since)
+  }
 
   prove every hour in 0..figures.size {
     if since <= hour { low.outflow[hour] <= high.outflow[hour] }
   } by {
-    more_space_is_left(low.inflow, high.inflow, figures, last_figure(figures, since), hour)
+    more_space_is_left(low.inflow, high.inflow, figures, filling_since(figures, since), hour)
   }
+}
+
+proof fn stays_full(inflow: [Volume], figures: [Volume?], first: Int, hour: Int) {
+  require figures.size == inflow.size, 0 <= first <= hour < figures.size
+  require figures[first] == 0 or (first == 0 and figures[first] is none)
+  require every later in first + 1..=hour { figures[later] is none }
+  claim free_space(inflow, figures, hour) == 0
+  decreases hour
+
+  if hour > first { stays_full(inflow, figures, first, hour - 1) }
 }
 
 proof fn more_space_is_left(
@@ -100,9 +117,7 @@ proof fn more_space_is_left(
 ) {
   require figures.size == low.size, is_no_higher_from(low, high, first)
   require first <= hour < figures.size
-  require first < 0
-    or figures[first] is not none
-    or every before in 0..=first { figures[before] is none }
+  require first < 0 or figures[first] is not none or free_space(high, figures, first) == 0
   claim free_space(low, figures, hour) >= free_space(high, figures, hour)
   decreases hour + 1
 

@@ -424,6 +424,21 @@ test "a town is shown what gets past its own reservoir, and each spell has its o
   })
 }
 
+test "water that a reservoir kept doesn't come back when its figure is a week old" {
+  with_server(() => {
+    valley = add_valley()
+    _ = report(admin(), valley.east, List.filled_by(169, age => (-age, "0")))
+    for as_of in [-168, 0] { _ = set_space(valley.east, as_of, 9_000_000) }
+    _ = report(admin(), valley.east, [(-2, "10")])
+    expect valley.status() == "all_clear, false"
+
+    wait(1h)
+    for id in [valley.east, valley.west, valley.delta] { _ = report(admin(), id, [(1, "0")]) }
+    expect valley.status() == "all_clear, false"
+    expect balance() == [500_000, 500_000, 0, 0]
+  })
+}
+
 test "an old gap rules out an all clear for as long as it could have filled a reservoir" {
   with_server(() => {
     valley = add_valley()

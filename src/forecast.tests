@@ -52,6 +52,19 @@ test "every flow from now on is the plain model's" (seed: u32) {
   }
 }
 
+test "with regular figures, no flow is too low, and through two reservoirs it's exact" (seed: u32) {
+  basin = samples.random_basin(seed).with_regular_figures(seed)
+  (forecast, plain) = (basin.forecast(), model.of(basin))
+  for each in basin.catchments {
+    flows = coming_flow(forecast, each.id)
+    for hour in 0..=model.last_hour {
+      (shown, exact) = (flows.get(hour) else 0, plain.at(each.id, hour).outflow)
+      expect shown >= exact
+      if basin.reservoirs_in_a_row(each.id) <= 2 { expect shown == exact }
+    }
+  }
+}
+
 test "in the end, no water is traveling" (seed: u32) {
   river = samples.random_basin(seed).forecast().river
   expect river.balance_after(river.hours).traveling == 0

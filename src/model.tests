@@ -1,6 +1,7 @@
 // A plain model of a basin, which shares no code with the forecast. It follows each parcel of
 // water, an hour at a time, and starts before the oldest reading. Catchments go by their ids, and
 // hours are counted from now.
+import ./forecast { Observed }
 import ./network { Catchment, Rain, Settings }
 import ./samples { Basin, now }
 
@@ -19,8 +20,10 @@ pub fn of(basin: Basin) -> Model {
   for hour in -samples.oldest_age..=last_hour {
     for each in basin.catchments {
       reports = basin.observed.get(each.id) else panic("each has observations")
-      for (at, figure) in reports.space {
-        if at == now.plus(hour) and hour >= -168 { space[each.id] = figure }
+      if figure_for(reports, hour) is some((entered, figure)) {
+        if entered == hour { space[each.id] = figure }
+      } else {
+        space[each.id] = 0
       }
 
       var runoff = 0
@@ -53,6 +56,15 @@ pub fn of(basin: Basin) -> Model {
   }
 
   Model { basin, passages }
+}
+
+// The hour and the space of the figure that counts in an hour. Hours to come go by this one's.
+fn figure_for(reports: Observed, hour: Int) -> (Int, Int)? {
+  last = min(hour, 0)
+  reports.space
+    .map(((at, m3)) => (at.since(now), Int(m3)))
+    .filter(((entered, _)) => last - 168 <= entered <= last)
+    .max()
 }
 
 // A square kilometer is a million square meters, and a millimeter on each of those is a liter.
@@ -118,9 +130,7 @@ pub fn Model.meetings(self) -> List<Meeting> {
 // hour `since` on.
 pub fn Model.awaited(self, id: Int, since: Int = 0) -> List<(Int, Int)> {
   reports = @basin.observed.get(id) else panic("each has observations")
-  figures = reports.space.map(((at, m3)) => (at.since(now), m3))
-  latest = figures.filter(((hour, _)) => -168 <= hour <= since).max()
-  first = if latest is some((hour, m3)) and m3 > 0 { hour } else { since }
+  first = if figure_for(reports, since) is some((hour, m3)) and m3 > 0 { hour } else { since }
 
   var missing = List<(Int, Int)>()
   for hour in first..=0 {

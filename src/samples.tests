@@ -51,7 +51,7 @@ pub fn coming_flow(forecast: Forecast, id: Int) -> List<Volume> {
 pub data Basin { catchments: List<Catchment>, observed: Map<Int, Observed> }
 
 // Readings go further back than any of these basins' forecasts do.
-pub const oldest_age = 230
+pub const oldest_age = 450
 
 // Up to seven catchments, numbered from 0 and each flowing into an earlier one or the sea. They
 // differ in area, share and surge threshold, and have showers, a few missing readings, and
@@ -75,9 +75,9 @@ pub fn random_basin(seed: u32) -> Basin {
       )
     }
 
-    for youngest in [0, 4, 12, 165] {
+    for youngest in [0, 4, 12, 165, 171, 331] {
       if rng.below(4) > 0 { continue }
-      age = youngest + rng.below(if youngest == 165 { 6 } else { 4 })
+      age = youngest + rng.below(if youngest >= 165 { 6 } else { 4 })
       space = if rng.below(5) == 0 { 0 } else { rng.below(20 * age + 40) }
       reports.space.push((now.plus(-age), space))
     }
@@ -90,6 +90,33 @@ pub fn random_basin(seed: u32) -> Basin {
 }
 
 pub fn Basin.forecast(self) -> Forecast { Forecast.of(Network.of(@catchments), @observed, now) }
+
+// The same basin, but about half of its catchments have reservoirs that are measured regularly, as
+// far back as the readings go. Some are measured too seldom, so their figures lapse.
+pub fn Basin.with_regular_figures(self, seed: u32) -> Basin {
+  var basin = copy self, rng = random.new(~seed)
+  for _, edit reports in basin.observed {
+    reports.space.clear()
+    if rng.below(2) == 0 { continue }
+    interval = [24, 168, 169, 200][rng.below(4)]
+    var age = rng.below(interval)
+    while age <= oldest_age {
+      reports.space.push((now.plus(-age), rng.below(20 * interval)))
+      age += interval
+    }
+  }
+
+  basin
+}
+
+// The most reservoirs that any water passes on its way to the foot of this catchment.
+pub fn Basin.reservoirs_in_a_row(self, id: Int) -> Int {
+  reports = @observed.get(id) else panic("each has observations")
+  above = @catchments
+    .filter(each => each.settings.downstream_id == id)
+    .map(each => @reservoirs_in_a_row(each.id))
+  (above.max() else 0) + if reports.space.is_empty() { 0 } else { 1 }
+}
 
 // The same basin, with each area and each reservoir that many times as large.
 pub fn Basin.enlarged(self, factor: Int) -> Basin {

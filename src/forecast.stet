@@ -5,14 +5,20 @@ import ./hours { Hour, Span }
 import ./network { Network, Rain, Settings }
 import ./routing { River, Stretch, Supply, Volume }
 
-// After this long a reservoir's figure is ignored, which counts the reservoir as full.
-pub const figure_lifetime_hours = 7 * 24
+// This long after a reservoir's figure it lapses, and the reservoir is taken to be full from then
+// on.
+const figure_lifetime_hours = 7 * 24
+
+// A forecast follows all the water that could have left the network this long ago, or since. That's
+// enough for water that has passed two reservoirs, even if each figure was about to lapse.
+const memory_hours = 2 * figure_lifetime_hours
 
 // What's been reported for one catchment, in any order. A reading goes by the hour that it ends
 // at, and that's also the hour in which its runoff enters the river.
 pub data Observed { rain: List<(Hour, Rain)> = [], space: List<(Hour, Volume)> = [] }
 
-// One catchment's observations, for each of the forecast's hours.
+// One catchment's observations, for each of the forecast's hours. A figure that lapses is followed
+// by one of 0.
 pub data Timeline { rain: List<Rain?>, space: List<Volume?> }
 
 // Its hours are counted from `start`, and its lists are in the network's order.
@@ -55,10 +61,19 @@ pub spec fn is_runoff_of(volumes: [Volume], rain: [Rain?], settings: Settings) -
     and every hour, m3 in volumes { m3 == exact_runoff(rain[hour], settings) }
 }
 
-// Nothing in it is from the future, and no figure is over seven days old.
+// Nothing in it is from the future, and up to now no figure has counted for over seven days.
 pub spec fn Timeline.is_current(self, now: Int) -> Bool {
   (every hour, reading in @rain { reading is none or hour <= now })
-    and every hour, figure in @space { figure is none or now - 168 <= hour <= now }
+    and every hour, figure in @space {
+      if figure is none { hour > now or not lapses_at(@space, hour) } else { hour <= now }
+    }
+}
+
+// The last figure before this hour has just had its seven days.
+pub spec fn lapses_at(figures: [Volume?], hour: Int) -> Bool {
+  169 <= hour <= figures.size
+    and figures[hour - 169] is not none
+    and every between in hour - 168..hour { figures[between] is none }
 }
 
 // The series has a report for each hour from `first` to `last` that has one, and nothing else.
@@ -83,28 +98,50 @@ pub spec fn holds_reports<T: Exact>(
     }
 }
 
-pub spec fn Timeline.holds(self, reports: Observed, start: Hour, now: Int) -> Bool {
+// The same for a reservoir, but an hour with no report has a 0 if the last figure lapses then.
+pub spec fn holds_figures(
+  series: [Volume?],
+  reports: [(Hour, Volume)],
+  start: Hour,
+  first: Int,
+  last: Int,
+) -> Bool {
+  every position, entry in series {
+    number = start.number + position
+    if first <= position <= last and (any report in reports { report.0.number == number }) {
+      any report in reports { report.0.number == number and entry == report.1 }
+    } else if position <= last and lapses_at(series, position) {
+      entry == 0
+    } else {
+      entry is none
+    }
+  }
+}
+
+// Its figures go back 14 days, and as much further as its water takes to leave the network.
+pub spec fn Timeline.holds(self, reports: Observed, start: Hour, now: Int, to_outlet: Int) -> Bool {
   holds_reports(@rain, reports.rain, start, 0, now)
-    and holds_reports(@space, reports.space, start, now - 168, now)
+    and holds_figures(@space, reports.space, start, now - 336 - to_outlet, now)
 }
 
 pub spec fn reports_for(observed: Map<Int, Observed>, id: Int) -> Observed {
   observed.get(id) else Observed {}
 }
 
-// Rain from before this hour had left the river, or was stored, before the oldest figure that still
-// counts. So starting with an empty river changes no flow from now on.
+// Rain from before this hour had passed each reservoir before the oldest of its figures that's
+// used. So starting with an empty river never credits a reservoir with space that it didn't have.
 pub fn first_hour(network: Network, now: Hour) -> Hour {
-  now.plus(-(figure_lifetime_hours + network.longest_journey))
+  now.plus(-(memory_hours + network.longest_journey))
 }
 
 // `observed` is by catchment id. A missing reading adds no water, so each flow is a lower bound.
 pub fn Forecast.of(take network: Network, observed: Map<Int, Observed>, now: Hour) -> Forecast {
   claim result.network == network and result.start.number + result.now == now.number
-  claim result.now == 168 + network.longest_journey
+  claim result.now == 336 + network.longest_journey
   claim result.river.hours == result.now + network.longest_journey + 1
   claim every place, timeline in result.timelines {
-    timeline.holds(reports_for(observed, network.catchments[place].id), result.start, result.now)
+    reports = reports_for(observed, network.catchments[place].id)
+    timeline.holds(reports, result.start, result.now, network.hours_to_outlet[place])
   }
 
   start = first_hour(network, now)
@@ -119,9 +156,10 @@ pub fn Forecast.of(take network: Network, observed: Map<Int, Observed>, now: Hou
     invariant every done, supply in supplies { supply.space == timelines[done].space }
 
     reports = observed.get(catchment.id) else nothing
+    oldest_figure = past - memory_hours - network.hours_to_outlet[place]
     timeline = Timeline {
       rain: by_hour(reports.rain, start, 0, past, hours),
-      space: by_hour(reports.space, start, past - figure_lifetime_hours, past, hours),
+      space: figures_by_hour(reports.space, start, oldest_figure, past, hours),
     }
 
     supplies.push(Supply {
@@ -151,6 +189,43 @@ fn by_hour<T: Plain>(
   for (hour, value) in reports {
     position = hour.since(start)
     if first <= position <= last { series[position] = value }
+  }
+
+  series
+}
+
+// A figure that counts at `last` doesn't lapse, so the hours to come go by it.
+fn figures_by_hour(
+  reports: [(Hour, Volume)],
+  start: Hour,
+  first: Size,
+  last: Size,
+  hours: Size,
+) -> List<Volume?> {
+  require last < hours
+  claim result.size == hours and holds_figures(result, reports, start, first, last)
+
+  var series = by_hour(reports, start, first, last, hours)
+  spec reported = series
+  var latest: Size? = none
+  for hour in 0..last + 1 {
+    invariant series.size == hours
+    invariant if latest is some(at) { at < hour and series[at] is not none }
+    invariant every since in (latest else -1) + 1..hour { series[since] is none }
+    invariant every at, entry in series {
+      entry
+        == if at < hour and reported[at] is none and lapses_at(series, at) {
+          0
+        } else {
+          reported[at]
+        }
+    }
+
+    if series[hour] is none and latest is some(at) and hour - at == figure_lifetime_hours + 1 {
+      series[hour] = 0
+    }
+
+    if series[hour] is not none { latest = hour }
   }
 
   series

@@ -34,6 +34,35 @@ test "a reservoir's figure counts for seven days" {
   }
 }
 
+test "a figure that has lapsed still counts for its own hours" {
+  dam = Observed { ..recent([10, 20, 30, 40]), space: [(now.plus(-170), 1_000)] }
+  forecast = forecast_of([catchment(1), catchment(2, 1, 3)], [(2, dam)])
+  expect coming_flow(forecast, 1) == [0, 0, 30, 40]
+}
+
+test "water stays in a reservoir that's the longest journey above a town" {
+  dam = Observed {
+    rain: [(now.plus(-336), samples.rain_making(50))],
+    space: [(now.plus(-504), 30)],
+  }
+
+  expect coming_flow(forecast_of([catchment(1), catchment(2, 1, 336)], [(2, dam)]), 1)[0] == 20
+}
+
+test "rain from the forecast's first hour can still count, by way of two reservoirs" {
+  // The flood fills the upper one, so a shower a week later gets past it and fills the lower one.
+  hills = Observed { rain: [(now.plus(-339), samples.rain_making(60))] }
+  upper = Observed {
+    rain: [(now.plus(-169), samples.rain_making(60))],
+    space: [(now.plus(-337), 60)],
+  }
+
+  lower = Observed { ..recent([50]), space: [(now.plus(-168), 60)] }
+  river = [catchment(1), catchment(2, 1, 1), catchment(3, 2, 2)]
+  expect coming_flow(forecast_of(river, [(1, lower), (2, upper), (3, hills)]), 1)[0] == 50
+  expect coming_flow(forecast_of(river, [(1, lower), (2, upper)]), 1)[0] == 0
+}
+
 test "the oldest rain that can reach a reservoir after its figure takes up space" {
   dam = Observed { ..recent([50]), space: [(now.plus(-168), 60)] }
   hills = Observed { rain: [(now.plus(-170), samples.rain_making(25))] }

@@ -36,31 +36,39 @@ pub fn report<T: Owned, R: Copy + Owned>(
 
 type Snapshot { network: Network, observed: Map<Int, Observed>, now: Hour }
 
-// A row for each catchment is much quicker to read than a row for each reading.
+// A row for each catchment is much quicker to read than a row for each report, and smaller.
 data RainRow is Row { catchment_id: Int, hours: List<Moment>, rain: List<Rain> }
-data SpaceRow is Row { catchment_id: Int, as_of: Moment, space_m3: Volume }
+data SpaceRow is Row { catchment_id: Int, hours: List<Moment>, space: List<Volume> }
 
 fn load(edit tx: Tx) -> Snapshot {
   now = Hour.current()
   entered = tx.all<Catchment>("select * from {access.catchments()} order by id")
   network = Network.of(entered) catch _ { panic("each change to the network was checked") }
-  since = forecast.first_hour(network, now).start()
+  (ids, since) = (entered.map(each => each.id), forecast.first_hour(network, now).start())
 
   var observed = Map<Int, Observed>()
   for row in tx.all<RainRow>("""
     select catchment_id, array_agg(hour_ending) as hours, array_agg(mm) as rain
     from {access.readings()}
-    where catchment_id = any({entered.map(each => each.id)}) and hour_ending >= {since}
+    where catchment_id = any({ids}) and hour_ending >= {since}
     group by catchment_id
     """) {
-    rain = List.filled_by(row.hours.size, at => (Hour.containing(row.hours[at]), row.rain[at]))
-    observed[row.catchment_id] = Observed { rain }
+    observed[row.catchment_id] = Observed { rain: with_hours(row.hours, row.rain) }
   }
 
-  for row in tx.all<SpaceRow>("select * from {access.space_figures()} where as_of >= {since}") {
+  for row in tx.all<SpaceRow>("""
+    select catchment_id, array_agg(as_of) as hours, array_agg(space_m3) as space
+    from {access.space_figures()}
+    where catchment_id = any({ids}) and as_of >= {since}
+    group by catchment_id
+    """) {
     edit reports = observed.get_or_insert(row.catchment_id, Observed {})
-    reports.space.push((Hour.containing(row.as_of), row.space_m3))
+    reports.space = with_hours(row.hours, row.space)
   }
 
   Snapshot { network, observed, now }
+}
+
+fn with_hours<T: Plain>(moments: [Moment], values: [T]) -> List<(Hour, T)> {
+  List.filled_by(moments.size, at => (Hour.containing(moments[at]), values[at]))
 }

@@ -10,7 +10,7 @@ from concurrent.futures import ThreadPoolExecutor
 from datetime import datetime, timedelta, timezone
 
 CATCHMENTS, LONGEST_JOURNEY, TOWNS = 2000, 336, 200
-PAST_HOURS = 168 + LONGEST_JOURNEY
+PAST_HOURS = 336 + LONGEST_JOURNEY
 TOKEN = "a token for the largest river"
 INDIA = timezone(timedelta(hours=5, minutes=30))
 
@@ -105,6 +105,13 @@ def check():
         outlooks = pool.map(timed, ["/outlook", "/towns/1/outlook"] * 6)
         call("POST", f"/catchments/{ids[0]}/rainfall", report, 204)
         list(outlooks)
+
+    # A forecast needs most memory if each catchment has a figure for every hour. It would take
+    # too long to send those one at a time.
+    fill = "insert into space_figure select catchment_id, hour_ending, 1 from reading on conflict do nothing"
+    subprocess.run(["psql", "-q", os.environ["DATABASE_URL"], "-c", fill], check=True)
+    for path in ["/water-balance", "/outlook", "/towns/1/outlook", "/meetings?limit=50"]:
+        timed(path)
 
 
 server = subprocess.Popen([os.environ["PROGRAM"]], env={**os.environ, "ADMIN_TOKEN": TOKEN})

@@ -274,6 +274,17 @@ test "a storm is followed from a reservoir to the sea, through a restart" {
   })
 }
 
+test "nothing is discharged from a reservoir that has always had room" {
+  with_server(() => {
+    dam = add_catchment("Dam", (add_catchment("Delta"), 3))
+    _ = report(admin(), dam, List.filled_by(400, age => (-age, "1")))
+    for day in 0..20 { _ = set_space(dam, -24 * day - 1, 9_000_000) }
+    [runoff, stored, traveling, discharged] = balance() else panic("it has four amounts")
+    expect discharged == 0 and traveling == 0
+    expect stored == runoff and runoff > 0
+  })
+}
+
 // ## Missing readings
 
 test "missing readings are listed by catchment until they're reported" {

@@ -78,6 +78,28 @@ pub fn Model.at(self, id: Int, hour: Int) -> read Passage {
   @passages.get((id, hour)) else panic("the model has no such catchment or hour")
 }
 
+// ## The water balance
+
+// What fell, was kept and left in the hours `since..until`, and what's traveling after them.
+pub data Balance { fallen: Int = 0, stored: Int = 0, traveling: Int = 0, discharged: Int = 0 }
+
+pub fn Model.balance(self, since: Int, until: Int) -> Balance {
+  var balance = Balance {}
+  for each in @basin.catchments {
+    for hour in since..until {
+      passage = @at(each.id, hour)
+      balance.fallen += passage.runoff
+      balance.stored += passage.inflow - passage.outflow
+      if each.settings.downstream_id is none { balance.discharged += passage.outflow }
+    }
+
+    travel = each.settings.travel_hours else continue
+    for hour in until - travel..until { balance.traveling += @at(each.id, hour).outflow }
+  }
+
+  balance
+}
+
 // ## Meetings
 
 // The catchments that flow straight into this one, each with its travel time.

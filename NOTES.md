@@ -6,7 +6,7 @@
 - **What is a town's "level"?** The spec has no gauge heights, so it's a flow, in cubic meters an hour.
 - **What is a "surge"?** It's taken as a flow above a threshold that a hydrologist sets for each catchment. That is 0 until they do, so that no meeting is hidden.
 - **How long does a missing reading count?** Until its rain would have passed the town. At or above a reservoir, it also counts while it could have used up space since the figure that the forecast relies on, unless that figure is 0. Otherwise one gap in June would rule out an all clear for good. There's no grace period, so a town is incomplete from the start of each hour until its observers have reported.
-- **Are 14 days of reservoir figures enough?** A reservoir's figures are used back to 14 days plus its journey to the outlet, and before that it's taken to be full. Flows are exact through any two reservoirs in a row, or through 14 with daily figures. Through more, a flow may be too high, but is never too low. Going further back makes every forecast slower.
+- **Are 14 days of reservoir figures enough?** A reservoir's figures are used back to 14 days plus its journey to the outlet, and before that it's taken to be full. Flows are exact through any two reservoirs in a row, or through 14 with daily figures. The balance looks back a week, so it's exact for half as many. Beyond that, a flow may be too high, but is never too low. Going further back makes every forecast slower.
 
 ## What must always hold
 1. No water is lost or invented. At every hour, all runoff is stored, traveling or discharged, in whole cubic meters. What's stored stays stored.
@@ -22,7 +22,7 @@
 - Runoff is rounded once for each reading, with halves going up. A missing reading adds no water.
 - A flow that equals a town's level doesn't pass it, and one that equals a surge threshold isn't a surge.
 - A reservoir's figure replaces its space from that hour on, and counts for the 7 days that follow. In an hour with no figure that counts, the reservoir is taken to be full. Hours that are still to come go by the figure that counts now.
-- The water balance covers reported rain since its `since`, which is 14 days plus the longest journey ago. Its `stored_m3` is the part of that rain that reservoirs kept, and not all that's in them.
+- The water balance covers the 7 days from its `since`. Its `runoff_m3` is that of the rain reported for them, plus `carried_over_m3`, which was already traveling. Its `stored_m3` is the part of that water that reservoirs kept, and not all that's in them.
 - In a warning, `contributors` share out the water of the hours over the level. Otherwise they share out all that's still to come. A reservoir holds back the same share of each source, give or take the few cubic meters that rounding moves between them.
 - A meeting is a run of hours in which two or more tributaries surge into one catchment. That catchment's own rain isn't a surge, though it's part of `peak_inflow`.
 - A second reading or figure for the same hour replaces the first. Neither may be in the future or over 366 days old. A report has up to 744 readings of 0 to 1,000 mm, in tenths, and is saved whole or not at all.

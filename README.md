@@ -40,7 +40,7 @@ Each takes `Authorization: Bearer TOKEN`, apart from `GET /healthz`. The admin m
 | `GET /towns`, `/towns/:id` | The same | Towns' settings |
 | `GET /meetings` | All roles | Where and when surges meet, soonest first, and which catchments feed each. Takes `catchment_id`, `skip` and `limit` (up to 50) |
 | `GET /missing-readings` | All roles | The readings that some forecast is waiting for |
-| `GET /water-balance` | All roles | Runoff, and how much is stored, traveling and discharged at the end of this hour, or `at` a later one |
+| `GET /water-balance` | All roles | The last week's runoff, and how much is stored, traveling and discharged at the end of this hour, or `at` a later one |
 | `GET /catchments`, `/catchments/:id`, `/catchments/:id/rainfall`, `/catchments/:id/reservoir-space`, `/districts` | All roles | What has been entered |
 | `POST /catchments/:id/rainfall` | Its observers, hydrologists | `readings`, each with `hour_ending` and `mm` |
 | `POST /catchments`, `PATCH` or `DELETE /catchments/:id` | Hydrologists | `name`, `area_km2`, `runoff_share` (0 to 1), and optionally `downstream_id` with `travel_hours`, and `surge_above_m3_per_hour` |

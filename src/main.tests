@@ -721,18 +721,14 @@ fn compare_meetings(plain: Model) {
   }
 }
 
-fn compare_balance(plain: Model, ids: [Int]) {
+fn compare_balance(plain: Model) {
   reply = admin().get("/water-balance")
-  var runoff = 0, stored = 0
-  for id in ids {
-    for offset in hours_from_now(reply, "since")..=0 {
-      passage = plain.at(id, offset)
-      runoff += passage.runoff
-      stored += passage.inflow - passage.outflow
-    }
+  expect plain.balance(hours_from_now(reply, "since"), 1) == model.Balance {
+    fallen: reply.int_at("runoff_m3") - reply.int_at("carried_over_m3"),
+    stored: reply.int_at("stored_m3"),
+    traveling: reply.int_at("traveling_m3"),
+    discharged: reply.int_at("discharged_m3"),
   }
-
-  expect reply.int_at("runoff_m3") == runoff and reply.int_at("stored_m3") == stored
 }
 
 type Level = Int where 0 <= it <= 60
@@ -753,7 +749,7 @@ test "every forecast that the server sends is the plain model's" (seed: u32, lev
     }
 
     compare_meetings(plain)
-    compare_balance(plain, ids)
+    compare_balance(plain)
   })
 }
 

@@ -23,6 +23,7 @@ data WaterBalance is Json {
   since: Hour,
   at: Hour,
   runoff_m3: Int,
+  carried_over_m3: Int,  // The part of the runoff that was already traveling at `since`.
   stored_m3: Int,
   traveling_m3: Int,
   discharged_m3: Int,
@@ -32,19 +33,40 @@ fn show_balance(_: SignedIn<Text>, request: http.Request, when: When) -> WaterBa
   snapshot.report(request, _ => (), (forecast, _) => water_balance(forecast, when.at))
 }
 
-// By default it's at the end of the current hour, when the latest readings have entered the river.
+// The forecast starts early enough to have the figure that each reservoir went by this long ago.
+const balance_hours = 7 * 24
+
+// Accounts for the water that has been in the river in the last week. By default it's at the end of
+// the current hour, when the latest readings have entered the river.
 fn water_balance(forecast: Forecast, wanted: Hour?) -> WaterBalance {
   claim if succeeds {
     result.runoff_m3 == result.stored_m3 + result.traveling_m3 + result.discharged_m3
   }
 
   claim if succeeds {
-    hours = min(position(forecast, result.at), forecast.river.hours)
+    position(forecast, result.since) == forecast.now - 168
+      and if wanted is some(hour) {
+        result.at == hour
+      } else {
+        position(forecast, result.at) == forecast.now + 1
+      }
+  }
+
+  claim if succeeds {
+    from = position(forecast, result.since)
+    until = min(position(forecast, result.at), forecast.river.hours)
     stretches = forecast.river.stretches
-    result.stored_m3 == stretches.sum(stretch => stretch.stored_after(hours))
-      and result.traveling_m3 == stretches.sum(stretch => stretch.traveling_after(hours))
-      and result.discharged_m3 == stretches.sum(stretch => stretch.discharged_after(hours))
-      and result.runoff_m3 == stretches.sum(stretch => routing.total_before(stretch.runoff, hours))
+    result.carried_over_m3 == stretches.sum(stretch => stretch.traveling_after(from))
+      and result.traveling_m3 == stretches.sum(stretch => stretch.traveling_after(until))
+      and result.stored_m3
+        == stretches.sum(stretch => stretch.stored_after(until))
+          - stretches.sum(stretch => stretch.stored_after(from))
+      and result.discharged_m3
+        == stretches.sum(stretch => stretch.discharged_after(until))
+          - stretches.sum(stretch => stretch.discharged_after(from))
+      and result.runoff_m3 - result.carried_over_m3
+        == stretches.sum(stretch => routing.total_before(stretch.runoff, until))
+          - stretches.sum(stretch => routing.total_before(stretch.runoff, from))
   }
 
   claim fails == (wanted is some(hour) and position(forecast, hour) < forecast.now)
@@ -55,15 +77,19 @@ fn water_balance(forecast: Forecast, wanted: Hour?) -> WaterBalance {
     fail error.bad_request("that hour is over", code: "past_hour")
   }
 
+  since = forecast.now - balance_hours
+  opening = forecast.river.balance_after(since)
+
   // Nothing moves after the forecast's last hour.
-  balance = forecast.river.balance_after(min(hours, forecast.river.hours))
+  closing = forecast.river.balance_after(min(hours, forecast.river.hours))
   WaterBalance {
-    since: forecast.start,
+    since: forecast.hour_at(since),
     at,
-    runoff_m3: balance.runoff,
-    stored_m3: balance.stored,
-    traveling_m3: balance.traveling,
-    discharged_m3: balance.discharged,
+    runoff_m3: opening.traveling + closing.runoff - opening.runoff,
+    carried_over_m3: opening.traveling,
+    stored_m3: closing.stored - opening.stored,
+    traveling_m3: closing.traveling,
+    discharged_m3: closing.discharged - opening.discharged,
   }
 }
 

@@ -85,7 +85,7 @@ def check():
     # An hour may have ended since `now`, so count the readings from where the balance starts.
     balance = timed("/water-balance")
     counted = (now - datetime.fromisoformat(balance["since"])) // timedelta(hours=1) + 1
-    assert balance["runoff_m3"] == CATCHMENTS * counted * 10**11
+    assert balance["runoff_m3"] - balance["carried_over_m3"] == CATCHMENTS * counted * 10**11
     assert balance["stored_m3"] == 100 * 10**12
     assert balance["runoff_m3"] == sum(balance[f"{p}_m3"] for p in ["stored", "traveling", "discharged"])
 

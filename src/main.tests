@@ -564,6 +564,24 @@ test "forecasts that are stuck or refused show nothing old, and give their turns
   })
 }
 
+test "an officer doesn't wait behind all that another account has asked for" {
+  with_server(() => {
+    valley = add_valley()
+    omar = add_observer("omar", valley.east).client
+    set_peer("sql", :slow(100ms))
+    waits = tasks.map_index(61, i => {
+      if i == 60 { wait(2s) }
+      began = Clock.monotonic()
+      reply = if i == 60 { valley.outlook() } else { omar.get("/meetings") }
+      expect reply.status() == 200
+      Clock.monotonic() - began
+    })
+
+    // Omar's last has waited for the 59 others, which take 15 turns.
+    expect waits[60] < (waits.max() else 0s) / 4
+  })
+}
+
 // ## Meetings
 
 test "a meeting says when the surges arrive, and which catchments feed each" {

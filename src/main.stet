@@ -4,12 +4,12 @@
 
 import cores
 import keys
-import semaphore
 import settings
 import system
 import server/config
 import server/db { Db, Tx }
 import server/http
+import server/slots { SlotTable, Slots }
 import ./access { Role }
 import ./accounts
 import ./catchments
@@ -18,7 +18,7 @@ import ./districts
 import ./rainfall
 import ./reservoirs
 import ./river_reports
-import ./snapshot { Turns }
+import ./snapshot
 import ./town_reports
 import ./towns
 
@@ -67,7 +67,7 @@ fn main() {
   // Up to four cores serve requests. They share what's created above, and the database's
   // connections. Each has its own copy of anything that's created inside this call
   // (`stet doc SERVICE.cores`).
-  with Turns = semaphore.Semaphore.new(snapshot.max_at_once) {
+  with Slots = SlotTable.new() {
     cores.each(config.core_count(port), _ => {
       with Db = opened {
         http.serve(

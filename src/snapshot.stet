@@ -1,10 +1,9 @@
 // Makes a request's forecast, from all that the database had at one moment.
 import error
-import semaphore
 import sql { Row }
-import tasks
 import server/db { Tx }
 import server/http
+import server/slots
 import ./access
 import ./forecast { Forecast, Observed }
 import ./hours { Hour }
@@ -14,24 +13,23 @@ import ./routing { Volume }
 // In a flood everyone asks at once. Only a few forecasts are made at a time, which bounds their
 // memory and leaves the other database connections for observers' reports.
 pub const max_at_once = 4
-pub locked port Turns = semaphore.Semaphore
+const longest_wait = 60s
 
 // For routes that call `report`. With a time limit, a request that's waiting for its turn doesn't
 // use one of the slots that short requests need.
-pub const route_options = http.Options { time_limit: 60s, cpu: 2s }
+pub const route_options = http.Options { time_limit: longest_wait, cpu: 2s }
 
-// Gives `show` the forecast, and whatever else `fetch` read at the same moment.
+// Gives `show` the forecast, and whatever else `fetch` read at the same moment. Accounts that are
+// waiting take turns, so one that asks for many can't hold up the others.
 pub fn report<T: Owned, R: Copy + Owned>(
   request: http.Request,
   fetch: fn(edit Tx) -> T fails error.Error,
   show: pure fn(Forecast, T) -> R fails error.Error,
 ) -> R {
-  semaphore.with_permit(Turns, () => {
+  slots.run_when_free("forecasts", () => max_at_once, longest_wait, () => {
     (fetched, data) = db.snapshot(tx => (fetch(edit tx), load(edit tx)))
     request.compute(() => show(Forecast.of(data.network, data.observed, data.now), fetched))
-  }) catch tasks.CancelReason(_) {
-    fail error.unavailable("too many forecasts are waiting")
-  }
+  }) else fail error.unavailable("too many forecasts are waiting")
 }
 
 type Snapshot { network: Network, observed: Map<Int, Observed>, now: Hour }

@@ -59,6 +59,14 @@ test "only the admin hands out tokens, and a replaced or revoked one stops worki
   })
 }
 
+test "revoking the first admin's token isn't reported as done while it still works" {
+  with_server(() => {
+    expect admin().delete("/accounts/1/token").status() == 409
+    expect admin().post("/accounts/1/token", "").status() == 409
+    expect admin().get("/accounts").status() == 200
+  })
+}
+
 // ## The river network
 
 // It has 100 km², and half of its rain runs off, so 1 mm makes 50,000 m³.

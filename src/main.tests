@@ -59,6 +59,24 @@ test "only the admin hands out tokens, and a replaced or revoked one stops worki
   })
 }
 
+test "any account's old token stops working exactly when it's said to be revoked or replaced" {
+  with_server(() => {
+    district = add_district("Puri")
+    var people: List<Person> = [Person { id: 1, client: admin() }]
+    for role in Role.all {
+      people.push(add_person("{role}", role, if role is :officer { district } else { none }))
+    }
+
+    (boss, method) = (add_person("boss", :admin).client, each("POST", "DELETE"))
+    for person in people {
+      path = "/accounts/{person.id}/token"
+      reply = if method == "POST" { boss.post(path, "") } else { boss.delete(path) }
+      expect person.client.get("/districts").status()
+        == if reply.status() < 300 { 401 } else { 200 }
+    }
+  })
+}
+
 test "revoking the first admin's token isn't reported as done while it still works" {
   with_server(() => {
     expect admin().delete("/accounts/1/token").status() == 409

@@ -30,4 +30,5 @@
 - A catchment can't be deleted while it has a town or a tributary. Deleting it deletes its readings, figures and assignments.
 - There may be 2,000 catchments, each of up to 100,000 km². A link takes at least an hour, and water has to leave the network within 336 hours.
 - An account's role and district are fixed. To move someone, revoke their token and add a new account.
+- Account 1's only token is `ADMIN_TOKEN`, so issuing or revoking one for it is refused. To withdraw it, change that setting and restart.
 - Four forecasts are made at a time, and the accounts that are waiting take turns. A request that can't get its turn within a minute fails, and is never sent an older forecast.

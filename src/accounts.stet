@@ -45,13 +45,21 @@ fn add_account(admin: Admin, edit tx: Tx, new: NewAccount) -> Created<Added> {
 
 // The account's last token stops working.
 fn replace_token(admin: Admin, edit tx: Tx, id: Int) -> http.Response {
+  check_has_stored_token(id)
   token = auth.new_token()
   tx.must_change("update {access.accounts(admin)} set token_hash = {token.hash} where id = {id}")
   http.json_with_token(201, "token", token)
 }
 
 fn revoke_token(admin: Admin, edit tx: Tx, id: Int) {
+  check_has_stored_token(id)
   tx.must_change("update {access.accounts(admin)} set token_hash = null where id = {id}")
+}
+
+fn check_has_stored_token(id: Int) {
+  if id == access.first_admin_id {
+    fail error.conflict("change ADMIN_TOKEN and restart instead", code: "token_is_a_setting")
+  }
 }
 
 data Assignment is Json, Row { catchment_id: Int }

@@ -87,5 +87,6 @@ pub Migrations is db.Schema {
           check (surge_above_m3_per_hour >= 0)
         """,
     ),
+    db.step("clear_first_admins_token", "update account set token_hash = null where id = 1"),
   ]
 }

@@ -1,6 +1,7 @@
 // These tests run the real server beside an empty database, on a simulated network and clock.
 import json
 import keys { FakeKeys }
+import sql
 import tasks
 import server/access_test { Customer }
 import server/db { Schema }
@@ -82,6 +83,13 @@ test "revoking the first admin's token isn't reported as done while it still wor
     expect admin().delete("/accounts/1/token").status() == 409
     expect admin().post("/accounts/1/token", "").status() == 409
     expect admin().get("/accounts").status() == 200
+  })
+}
+
+test "a token that an older build issued to the first admin is dropped" {
+  issued: Sql = "update account set token_hash = 'hash' where id = 1"
+  test_db.run(main, database.Migrations.steps[..8], inserts: [issued], () => {
+    expect test_db.rows("select id from account where token_hash is not null").is_empty()
   })
 }
 

@@ -232,6 +232,22 @@ test "a report with one bad reading saves none" {
   })
 }
 
+test "a report may have 744 readings and no more, even if it's indented" {
+  with_server(() => {
+    id = add_catchment("Hills")
+    for (count, status) in [(744, 204), (745, 400)] {
+      readings = List.filled_by(count, age => """
+        \{
+            "hour_ending": "{hour(-age)}",
+            "mm": 1000.0
+        }
+        """)
+      body = "\{\"readings\": [\n{readings.join(",\n")}]}".replace("\n", "\r\n        ")
+      expect admin().post("/catchments/{id}/rainfall", body).status() == status
+    }
+  })
+}
+
 test "of two reports for the same hours at once, one is kept whole" {
   with_server(() => {
     id = add_catchment("Hills")

@@ -25,7 +25,7 @@
 - The water balance covers the 7 days from its `since`. Its `runoff_m3` is that of the rain reported for them, plus `carried_over_m3`, which was already traveling. Its `stored_m3` is the part of that water that reservoirs kept, and not all that's in them.
 - In a warning, `contributors` share out the water of the hours over the level. Otherwise they share out all that's still to come. A reservoir holds back the same share of each source, give or take the few cubic meters that rounding moves between them.
 - A meeting is a run of hours in which two or more tributaries surge into one catchment. That catchment's own rain isn't a surge, though it's part of `peak_inflow`.
-- A second reading or figure for the same hour replaces the first. Neither may be in the future or over 366 days old. A report has up to 744 readings of 0 to 1,000 mm, in tenths, and is saved whole or not at all.
+- A second reading or figure for the same hour replaces the first. Neither may be in the future or over 366 days old. A report has up to 744 readings of 0 to 1,000 mm, in tenths, may take 256 KiB, and is saved whole or not at all.
 - A change to a catchment applies to rain that has already fallen too.
 - A catchment can't be deleted while it has a town or a tributary. Deleting it deletes its readings, figures and assignments.
 - There may be 2,000 catchments, each of up to 100,000 km². A link takes at least an hour, and water has to leave the network within 336 hours.

@@ -12,7 +12,11 @@ import ./network { Rain }
 import ./replies { Paging }
 
 pub fn add_routes(edit router: http.Router<Text>) {
-  router.change("POST /catchments/:id/rainfall", report)
+  // That's room for the most readings that a report may have, with generous indenting.
+  router.with(http.Options { max_body: 256 << 10 }, group => {
+    group.change("POST /catchments/:id/rainfall", report)
+  })
+
   router.query("GET /catchments/:id/rainfall", list_readings)
 }
 

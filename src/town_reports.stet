@@ -32,6 +32,16 @@ data Summary is Json {
   over_level: List<Spell>,
 }
 
+// It's about that town, and goes by the town's own catchment and level.
+spec fn Summary.is_for(self, town: Town, forecast: Forecast) -> Bool {
+  place = forecast.network.place_of(town.settings.catchment_id) else return false
+  @town.id == town.id
+    and @town.settings.value == town.settings
+    and (@status is :warning) == will_pass(forecast, place, town.settings.level_m3_per_hour)
+    and @is_incomplete == gaps.awaits_a_reading(forecast, place)
+    and not (@is_incomplete and @status is :all_clear)
+}
+
 data Overview is Json { as_of: Hour, items: List<Summary>, next: Text? }
 
 fn list_outlooks(user: MaybeStaff<Text>, request: http.Request, paging: Paging) -> Overview {
@@ -43,6 +53,9 @@ fn list_outlooks(user: MaybeStaff<Text>, request: http.Request, paging: Paging) 
 }
 
 fn overview(forecast: Forecast, page: db.Page<Town>) -> Overview {
+  claim result.items.size == page.items.size
+  claim every at, summary in result.items { summary.is_for(page.items[at], forecast) }
+
   items = page.items.map(town => summarize(forecast, town, place_of(forecast, town)).0)
   Overview { as_of: forecast.hour_at(forecast.now), items, next: page.next }
 }
@@ -60,6 +73,7 @@ fn show_outlook(user: MaybeStaff<Text>, request: http.Request, id: Int) -> Detai
 }
 
 fn detail(forecast: Forecast, town: Town) -> Detail {
+  claim result.summary.value.is_for(town, forecast)
   claim if forecast.network.place_of(town.settings.catchment_id) is some(at) {
     passing = forecast.river.stretches[at].outflow
     views.is_coming_flow(result.flow, forecast, at)

@@ -48,7 +48,7 @@ Each takes `Authorization: Bearer TOKEN`, apart from `GET /healthz`. The admin m
 | `POST /towns`, `PATCH` or `DELETE /towns/:id` | Hydrologists | `name`, `district_id`, `catchment_id`, `level_m3_per_hour` |
 | `POST /districts` | Admin | `name` |
 | `GET` or `POST /accounts` | Admin | `name`, `role` (`observer`, `officer`, `hydrologist` or `admin`), and an officer's `district_id` |
-| `POST` or `DELETE /accounts/:id/token` | Admin | Issues a token in place of the last, or revokes it |
+| `POST` or `DELETE /accounts/:id/token` | Admin | Issues a token in place of the last, or revokes it. Account 1 only has `ADMIN_TOKEN` |
 | `GET /accounts/:id/catchments`, `PUT` or `DELETE /accounts/:id/catchments/:catchment_id` | Admin | An observer's catchments |
 
 Times are whole hours of India's clocks, such as `2027-07-01T14:00:00+05:30`. A spell or a meeting lasts `from` one hour `until` the start of another. Other lists with `items` have up to 200, and give a `next` to pass as `after`. A write that's repeated with the same `Idempotency-Key` header is done once, apart from issuing a token.
@@ -63,10 +63,10 @@ Times are whole hours of India's clocks, such as `2027-07-01T14:00:00+05:30`. A 
 - Whatever the missing readings turn out to say, they can't turn an all clear into a warning, or take a warning away.
 - A town is warned exactly when its forecast flow goes above its level, now or later. The forecast is long enough for every journey.
 - A town's hourly flow and its peak are of what gets past its catchment's reservoir. Its spells have just the hours over its level, and each has its own peak.
-- Every meeting is found, with its start and end, soonest first, and none is made up. Its peak is of what flows in, and it's marked incomplete exactly when a town there would be.
+- Every meeting from now on is found, with its start and end, soonest first, and none is made up. Its peak is of what flows in, and it's marked incomplete exactly when a town there would be.
 - A town's contributors add up to its water, and a surge's sources to that surge. Tracing credits no catchment with more than the runoff that it could have sent.
 
-**Where the proofs stop.** They start from the sorted network, and the readings and figures that were loaded for it, which go back 14 days plus the longest journey. They end at the records for one town, one meeting and the balance, before those are put in pages and written as JSON. They cover the calls that return, so they don't rule out a panic, which fails that request.
+**Where the proofs stop.** They start from the sorted network, and the readings and figures that were loaded for it, which go back 14 days plus the longest journey. They end at the records for towns, one meeting and the balance, before meetings are put in pages and anything is written as JSON. They cover the calls that return, so they don't rule out a panic, which fails that request.
 
 **Checked at run time:** each change to the network is refused if it makes a circle, and each forecast checks that again. It's proved that adding or changing a catchment makes that check after its write, and the compiler keeps any other route but deleting one from writing to the network.
 
@@ -75,7 +75,7 @@ Times are whole hours of India's clocks, such as `2027-07-01T14:00:00+05:30`. A 
 - That a reservoir holds back the same share of each source, the names given to sources, and which tributaries a meeting lists as its surges.
 - The lists of missing readings in replies, paging, and choosing meetings by catchment.
 - Who may see and change what, on every route, and that no reply tells an officer or an observer of another district's town.
-- Simultaneous edits and reports, retries, and a database that's down or stalled.
+- Simultaneous edits and reports, accounts' turns at forecasts, retries, and a database that's down or stalled.
 - The largest river, of 2,000 catchments and over a million readings. A forecast of that takes about two seconds.
 
 src/routing.stet moves the water, src/forecast.stet feeds it, and src/gaps.stet, src/outlook.stet, src/sources.stet and src/meetings.stet read the result. src/access.stet says who may reach which rows. src/model.tests is the plain model.

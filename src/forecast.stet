@@ -209,7 +209,6 @@ fn figures_by_hour(
   spec reported = series
   var latest: Size? = none
   for hour in 0..last + 1 {
-    invariant series.size == hours
     invariant if latest is some(at) { at < hour and series[at] is not none }
     invariant every since in (latest else -1) + 1..hour { series[since] is none }
     invariant every at, entry in series {

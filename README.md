@@ -41,10 +41,11 @@ Each takes `Authorization: Bearer TOKEN`, apart from `GET /healthz`. The admin m
 | `GET /meetings` | All roles | Where and when surges meet, soonest first, and which catchments feed each. Takes `catchment_id`, `skip` and `limit` (up to 50) |
 | `GET /missing-readings` | All roles | The readings that some forecast is waiting for |
 | `GET /water-balance` | All roles | The last week's runoff, and how much is stored, traveling and discharged at the end of this hour, or `at` a later one |
-| `GET /catchments`, `/catchments/:id`, `/catchments/:id/rainfall`, `/catchments/:id/reservoir-space`, `/districts` | All roles | What has been entered |
+| `GET /catchments`, `/catchments/:id`, `/catchments/:id/rainfall`, `/catchments/:id/reservoir-space`, `/catchments/:id/releases`, `/districts` | All roles | What has been entered. Releases are listed by the `hour`, latest first, with their `m3` |
 | `POST /catchments/:id/rainfall` | Its observers, hydrologists | `readings`, each with `hour_ending` and `mm` |
 | `POST /catchments`, `PATCH` or `DELETE /catchments/:id` | Hydrologists | `name`, `area_km2`, `runoff_share` (0 to 1), and optionally `downstream_id` with `travel_hours`, and `surge_above_m3_per_hour` |
 | `POST /catchments/:id/reservoir-space` | Hydrologists | `space_m3`, as the current hour or the hour `as_of` began |
+| `POST /catchments/:id/releases` | Hydrologists | `m3_per_hour`, for each hour `from` one `until` the start of another, past or planned. 0 cancels |
 | `POST /towns`, `PATCH` or `DELETE /towns/:id` | Hydrologists | `name`, `district_id`, `catchment_id`, `level_m3_per_hour` |
 | `POST /districts` | Admin | `name` |
 | `GET` or `POST /accounts` | Admin | `name`, `role` (`observer`, `officer`, `hydrologist` or `admin`), and an officer's `district_id` |

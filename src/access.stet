@@ -103,6 +103,13 @@ pub fn editable_space_figures(_: Hydrologist) -> sql.Writable<SpaceFigures, sql.
   SpaceFigures.rows()
 }
 
+pub type Releases {}
+Releases is tables.Shared { name = "release" }
+
+pub fn releases() -> sql.Rows<Releases> { Releases.rows().read_only() }
+
+pub fn editable_releases(_: Hydrologist) -> sql.Writable<Releases, sql.Everyone> { Releases.rows() }
+
 pub type Districts {}
 Districts is tables.Shared { name = "district" }
 

@@ -88,5 +88,15 @@ pub Migrations is db.Schema {
         """,
     ),
     db.step("clear_first_admins_token", "update account set token_hash = null where id = 1"),
+    db.step(
+      "create_release",
+      """
+        create table release (
+          catchment_id bigint not null references catchment on delete cascade,
+          hour timestamptz not null,
+          m3 bigint not null check (m3 between 1 and 1000000000),
+          primary key (catchment_id, hour))
+        """,
+    ),
   ]
 }

@@ -16,6 +16,7 @@ import ./catchments
 import ./database
 import ./districts
 import ./rainfall
+import ./releases
 import ./reservoirs
 import ./river_reports
 import ./snapshot
@@ -34,6 +35,7 @@ fn add_routes(edit router: http.Router<Text>) {
   catchments.add_routes(edit router)
   rainfall.add_routes(edit router)
   reservoirs.add_routes(edit router)
+  releases.add_routes(edit router)
   districts.add_routes(edit router)
   towns.add_routes(edit router)
   router.with(snapshot.route_options, group => {

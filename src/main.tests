@@ -298,6 +298,98 @@ test "a reservoir's figures are kept by the hour, which is the current one unles
   })
 }
 
+// ## Entering releases
+
+fn release_json(from: Str, until: Str, m3: Str) -> Text {
+  "\{\"from\": \"{from}\", \"until\": \"{until}\", \"m3_per_hour\": {m3}}"
+}
+
+fn release(id: Int, from: Int, until: Int, m3: Int, by: TestClient = admin()) -> Reply {
+  by.post("/catchments/{id}/releases", release_json(hour(from), hour(until), "{m3}"))
+}
+
+// Gives each hour and its cubic meters, from all of the list's pages.
+fn listed_releases(id: Int, by: TestClient = admin()) -> List<(Int, Int)> {
+  var listed = List<(Int, Int)>(), after = ""
+  loop {
+    page = by.get("/catchments/{id}/releases?after={after}")
+    for item in items(page, "items") {
+      listed.push((hours_from_now(page, "{item}.hour"), page.int_at("{item}.m3")))
+    }
+
+    after = json.parse(page.body).at("next").opt_text() else return listed
+  }
+}
+
+test "a release replaces what its hours had, and 0 cancels, through a restart" {
+  with_server(() => {
+    (dam, other) = (add_catchment("Dam"), add_catchment("Other"))
+    hema = add_person("hema", :hydrologist).client
+    expect release(other, 2, 3, 7).status() == 204
+    for (from, until, m3) in [(0, 4, 100), (1, 2, 300), (2, 3, 0)] {
+      expect release(dam, from, until, m3, hema).status() == 204
+    }
+
+    expect listed_releases(dam) == [(3, 100), (1, 300), (0, 100)]
+    expect admin().get("/catchments/{dam}/releases?limit=1").json_at("items")
+      == `[{"hour":"2027-03-01T17:00:00+05:30","m3":100}]`
+
+    kill()
+    start([])
+    officer = add_person("dev", :officer, add_district("Puri")).client
+    for client in [officer, add_observer("omar", dam).client] {
+      expect release(dam, 0, 1, 5, client).status() == 403
+      expect listed_releases(dam, client) == [(3, 100), (1, 300), (0, 100)]
+    }
+
+    expect release(99, 0, 1, 5).status() == 404 and release(99, 0, 1, 0).status() == 404
+    expect admin().get("/catchments/99/releases").status() == 404
+
+    expect admin().delete("/catchments/{dam}").status() == 204
+    expect test_db.rows("select hour from release").size == 1
+    expect listed_releases(other) == [(2, 7)]
+  })
+}
+
+test "a release that's past any limit changes nothing, and one that's at the limits is saved" {
+  with_server(() => {
+    dam = add_catchment("Dam")
+    _ = release(dam, -1, 3, 9)
+    for (from, until) in [(2, 2), (3, 2), (160, 169), (-745, 0), (-8_785, -8_784)] {
+      for m3 in [0, 5] { expect release(dam, from, until, m3).status() == 400 }
+    }
+
+    for bad in [
+      release_json("2027-03-01T14:30:00+05:30", hour(2), "5"),
+      release_json(hour(0), "2027-03-01T15:30:00+05:30", "5"),
+      release_json("0001-01-01T00:30:00Z", "9999-12-31T23:30:00Z", "5"),
+      release_json(hour(0), hour(2), "-1"),
+      release_json(hour(0), hour(2), "1.5"),
+      release_json(hour(0), hour(2), "1000000001"),
+      release_json(hour(0), hour(2), "null"),
+    ] {
+      expect admin().post("/catchments/{dam}/releases", bad).status() == 400
+    }
+
+    expect listed_releases(dam) == [(2, 9), (1, 9), (0, 9), (-1, 9)]
+    expect release(dam, -576, 168, 1_000_000_000).status() == 204
+    expect release(dam, -8_784, -8_783, 1).status() == 204
+    expect listed_releases(dam)
+      == List.filled_by(744, at => (167 - at, 1_000_000_000)) + [(-8_784, 1)]
+  })
+}
+
+test "releases that are entered and canceled at once are each saved whole" {
+  set_time_limit(120s)
+  with_server(() => {
+    dam = add_catchment("Dam")
+    _ = release(dam, 1, 2, 9)
+    statuses = simulate(only: [], () => tasks.map_index(3, m3 => release(dam, 0, 3, m3).status()))
+    expect statuses == [204, 204, 204]
+    expect listed_releases(dam).map(((_, m3)) => m3) is [] | [1, 1, 1] | [2, 2, 2]
+  })
+}
+
 // ## The water balance
 
 fn balance(query: Str = "") -> List<Int> {
@@ -833,6 +925,7 @@ test "each write is refused to every role that it isn't for" {
       expect client.patch(east, `{"runoff_share": 0}`).status() == 403
       expect client.delete(east).status() == 403
       expect client.post("{east}/reservoir-space", `{"space_m3": 9}`).status() == 403
+      expect release(valley.east, 0, 1, 9, client).status() == 403
       expect client.post("/towns", town_json("New", 1, valley.east, 1)).status() == 403
       expect client.patch(town, `{"level_m3_per_hour": 9}`).status() == 403
       expect client.delete(town).status() == 403
@@ -868,6 +961,7 @@ fn set_up_district(name: Str) -> Customer {
   observer = add_observer("{name} observer", delta)
   _ = report(observer.client, delta, [(-1, "1"), (0, "2")])
   _ = set_space(delta, 0, 5)
+  _ = release(delta, 0, 2, 5)
   _ = link(add_catchment("Hills", (delta, 1)), delta, 2)
   _ = add_person("admin {count}", :admin)
   hydrologist = add_person("hydrologist {count}", :hydrologist).client

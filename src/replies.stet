@@ -22,14 +22,19 @@ pub type Name = Text
   where 1 <= it.char_count() <= 100 and not it.is_blank(),
     "must have 1 to 100 characters, and not be blank"
 
-// For the hour of something that was measured. One that's over a year old is taken for a slip.
+// For the hour of something that was measured.
 pub fn check_is_past(hour: Hour) {
-  age = Hour.current().since(hour)
-  if age < 0 {
+  now = Hour.current()
+  if hour.since(now) > 0 {
     fail error.bad_request("that hour is in the future", code: "future_hour")
   }
 
-  if age > 366 * 24 {
+  check_is_recent(hour, now)
+}
+
+// An hour that's over a year old is taken for a slip.
+pub fn check_is_recent(hour: Hour, now: Hour) {
+  if now.since(hour) > 366 * 24 {
     fail error.bad_request("that hour is over a year ago", code: "old_hour")
   }
 }

@@ -17,8 +17,8 @@ const memory_hours = 2 * figure_lifetime_hours
 // at, and that's also the hour in which its runoff enters the river.
 pub data Observed { rain: List<(Hour, Rain)> = [], space: List<(Hour, Volume)> = [] }
 
-// One catchment's observations, for each of the forecast's hours. A figure that lapses is followed
-// by one of 0.
+// One catchment's observations, for each of the forecast's hours. An hour in which no figure counts
+// has one of 0, so that it begins full whatever came before.
 pub data Timeline { rain: List<Rain?>, space: List<Volume?> }
 
 // Its hours are counted from `start`, and its lists are in the network's order.
@@ -61,11 +61,16 @@ pub spec fn is_runoff_of(volumes: [Volume], rain: [Rain?], settings: Settings) -
     and every hour, m3 in volumes { m3 == exact_runoff(rain[hour], settings) }
 }
 
-// Nothing in it is from the future, and up to now no figure has counted for over seven days.
+// No rain or space in it is from the future, and up to now no figure has counted for over seven
+// days.
 pub spec fn Timeline.is_current(self, now: Int) -> Bool {
   (every hour, reading in @rain { reading is none or hour <= now })
     and every hour, figure in @space {
-      if figure is none { hour > now or not lapses_at(@space, hour) } else { hour <= now }
+      if figure is none {
+        hour > now or not lapses_at(@space, hour)
+      } else {
+        hour <= now or figure == 0
+      }
     }
 }
 
@@ -98,7 +103,8 @@ pub spec fn holds_reports<T: Exact>(
     }
 }
 
-// The same for a reservoir, but an hour with no report has a 0 if the last figure lapses then.
+// The same for a reservoir, but an hour has a 0 if there's no report for it or the 168 before it.
+// The hours after `last` go by the reports that count then.
 pub spec fn holds_figures(
   series: [Volume?],
   reports: [(Hour, Volume)],
@@ -110,10 +116,12 @@ pub spec fn holds_figures(
     number = start.number + position
     if first <= position <= last and (any report in reports { report.0.number == number }) {
       any report in reports { report.0.number == number and entry == report.1 }
-    } else if position <= last and lapses_at(series, position) {
-      entry == 0
-    } else {
+    } else if any report in reports {
+      max(first, min(position, last) - 168) <= report.0.number - start.number <= min(position, last)
+    } {
       entry is none
+    } else {
+      entry == 0
     }
   }
 }
@@ -208,23 +216,13 @@ fn figures_by_hour(
   var series = by_hour(reports, start, first, last, hours)
   spec reported = series
   var latest: Size? = none
-  for hour in 0..last + 1 {
-    invariant if latest is some(at) { at < hour and series[at] is not none }
-    invariant every since in (latest else -1) + 1..hour { series[since] is none }
-    invariant every at, entry in series {
-      entry
-        == if at < hour and reported[at] is none and lapses_at(series, at) {
-          0
-        } else {
-          reported[at]
-        }
-    }
-
-    if series[hour] is none and latest is some(at) and hour - at == figure_lifetime_hours + 1 {
-      series[hour] = 0
-    }
+  for hour in 0..hours {
+    invariant if latest is some(at) { at < hour and reported[at] is not none }
+    invariant every since in (latest else -1) + 1..hour { reported[since] is none }
 
     if series[hour] is not none { latest = hour }
+    counts = latest is some(at) and min(hour, last) - at <= figure_lifetime_hours
+    if not counts { series[hour] = 0 }
   }
 
   series

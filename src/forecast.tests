@@ -34,6 +34,13 @@ test "a reservoir's figure counts for seven days" {
   }
 }
 
+test "each hour in which no figure counts begins full, and hours to come go by the current one" {
+  figure = [(now.plus(1), Volume(5))]
+  counting = figures_by_hour(figure, now, 0, 169, 172)
+  expect counting[..2] == [0, 5] and counting[2..].all(space => space is none)
+  expect figures_by_hour(figure, now, 0, 170, 172)[169..] == [none, 0, 0]
+}
+
 test "a figure that has lapsed still counts for its own hours" {
   dam = Observed { ..recent([10, 20, 30, 40]), space: [(now.plus(-170), 1_000)] }
   forecast = forecast_of([catchment(1), catchment(2, 1, 3)], [(2, dam)])

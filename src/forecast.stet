@@ -174,6 +174,7 @@ pub fn Forecast.of(take network: Network, observed: Map<Int, Observed>, now: Hou
       link: network.links[place],
       runoff: hourly_runoff(timeline.rain, catchment.settings),
       space: timeline.space,
+      release: List.filled(hours, 0),
     })
 
     timelines.push(timeline)

@@ -15,11 +15,19 @@ pub data Link { to: Size, hours: TravelHours }
 pub data Supply {
   link: Link?,
   runoff: List<Volume>,
-  space: List<Volume?>,  // The reservoir's free space, in each hour that begins with a figure.
+  space: List<Volume?>,   // The reservoir's free space, in each hour that begins with a figure.
+  release: List<Volume>,  // What its dam lets out.
 }
 
-// One catchment's stretch of river. Its reservoir keeps the difference between the two flows.
-pub data Stretch { link: Link?, runoff: List<Volume>, inflow: List<Volume>, outflow: List<Volume> }
+// One catchment's stretch of river. Its reservoir gains or loses the difference between the two
+// flows.
+pub data Stretch {
+  link: Link?,
+  runoff: List<Volume>,
+  inflow: List<Volume>,
+  release: List<Volume>,
+  outflow: List<Volume>,  // The release and the spill together.
+}
 
 // What this stretch brings to the catchment `to` in an hour.
 pub spec fn Stretch.delivery(self, to: Int, hour: Int) -> Int {
@@ -31,7 +39,10 @@ pub spec fn Stretch.delivery(self, to: Int, hour: Int) -> Int {
 }
 
 pub spec fn Stretch.spans(self, hours: Int) -> Bool {
-  @runoff.size == hours and @inflow.size == hours and @outflow.size == hours
+  @runoff.size == hours
+    and @inflow.size == hours
+    and @release.size == hours
+    and @outflow.size == hours
 }
 
 pub type River { pub readonly hours: Size, pub readonly stretches: List<Stretch> }
@@ -48,14 +59,19 @@ pub type River { pub readonly hours: Size, pub readonly stretches: List<Stretch>
     }
   }
 
-  // No more leaves a stretch in an hour than came into it.
+  // All of an hour's release leaves in that hour, and no more leaves with it than came in.
   claim every stretch in @stretches {
-    every hour in 0..@hours { stretch.outflow[hour] <= stretch.inflow[hour] }
+    every hour in 0..@hours {
+      0 <= stretch.outflow[hour] - stretch.release[hour] <= stretch.inflow[hour]
+    }
   }
 
 // The river is empty when hour 0 begins.
 pub fn route(supplies: [Supply], hours: Size) -> River {
-  require every supply in supplies { supply.runoff.size == hours and supply.space.size == hours }
+  require every supply in supplies {
+    supply.runoff.size == hours and supply.space.size == hours and supply.release.size == hours
+  }
+
   require every at, supply in supplies {
     if supply.link is some(link) { at < link.to < supplies.size }
   }
@@ -68,8 +84,14 @@ pub fn route(supplies: [Supply], hours: Size) -> River {
     invariant stretches.size == at
 
     inflow = gather(supply.runoff, stretches, at)
-    outflow = spill(inflow, supply.space)
-    stretches.push(Stretch { link: supply.link, runoff: supply.runoff, inflow, outflow })
+    outflow = let_through(inflow, supply.space, supply.release)
+    stretches.push(Stretch {
+      link: supply.link,
+      runoff: supply.runoff,
+      inflow,
+      release: supply.release,
+      outflow,
+    })
   }
 
   River { hours, stretches }
@@ -78,13 +100,15 @@ pub fn route(supplies: [Supply], hours: Size) -> River {
 pub spec fn follows(stretch: Stretch, supply: Supply) -> Bool {
   stretch.link == supply.link
     and stretch.runoff == supply.runoff
+    and stretch.release == supply.release
     and stretch.spills_by(supply.space)
 }
 
-// Its reservoir, which has these figures, lets through just what doesn't fit.
+// Its reservoir, which has these figures, lets out its release, and just what doesn't then fit.
 pub spec fn Stretch.spills_by(self, figures: [Volume?]) -> Bool {
-  @outflow.size == @inflow.size and every hour, out in @outflow {
-    out == max(@inflow[hour] - free_space(@inflow, figures, hour), 0)
+  @outflow.size == @inflow.size and @release.size == @inflow.size and every hour, out in @outflow {
+    room = free_space(@inflow, figures, @release, hour) + @release[hour]
+    out == @release[hour] + max(@inflow[hour] - room, 0)
   }
 }
 
@@ -115,60 +139,83 @@ fn add_delayed(edit inflow: [Volume], sent: [Volume], delay: TravelHours) {
   for hour in delay..inflow.size { inflow[hour] += sent[hour - delay] }
 }
 
-// A reservoir's space as an hour begins. It has none until its first figure.
-pub spec fn free_space(inflow: [Volume], figures: [Volume?], hour: Int) -> Int {
+// A reservoir's space as an hour begins, before that hour's release.
+pub spec fn free_space(inflow: [Volume], figures: [Volume?], release: [Volume], hour: Int) -> Int {
   claim result >= 0
 
-  if not (0 <= hour < figures.size and hour < inflow.size) { return 0 }
+  if not (0 <= hour < figures.size and hour < inflow.size and hour < release.size) { return 0 }
   if figures[hour] is some(figure) { return figure }
   if hour == 0 { return 0 }
-  max(free_space(inflow, figures, hour - 1) - inflow[hour - 1], 0)
+  max(free_space(inflow, figures, release, hour - 1) + release[hour - 1] - inflow[hour - 1], 0)
 }
 
-// What gets past a reservoir, which keeps all that it has room for.
-fn spill(inflow: [Volume], figures: [Volume?]) -> List<Volume> {
-  proved require figures.size == inflow.size
+// What gets past a reservoir. Its release leaves first, and then it keeps all that it has room for.
+fn let_through(inflow: [Volume], figures: [Volume?], release: [Volume]) -> List<Volume> {
+  proved require figures.size == inflow.size and release.size == inflow.size
   claim result.size == inflow.size
   claim every hour, out in result {
-    out == max(inflow[hour] - free_space(inflow, figures, hour), 0)
+    room = free_space(inflow, figures, release, hour) + release[hour]
+    out == release[hour] + max(inflow[hour] - room, 0)
   }
 
-  var outflow = List<Volume>(), space = 0
+  // A figure may be as large as any Int, and releases add to it.
+  var outflow = List<Volume>(), space: i128 = 0
   for hour, arriving in inflow {
     invariant space
       == if hour == 0 {
         0
       } else {
-        max(free_space(inflow, figures, hour - 1) - inflow[hour - 1], 0)
+        max(
+          free_space(inflow, figures, release, hour - 1) + release[hour - 1] - inflow[hour - 1],
+          0,
+        )
       }
 
     if figures[hour] is some(figure) { space = figure }
-    kept = min(arriving, space)
+    space += release[hour]
+    kept = if space < arriving { Int(space) } else { arriving }
     space -= kept
-    outflow.push(arriving - kept)
+    outflow.push(release[hour] + (arriving - kept))
   }
 
   outflow
 }
 
+// Until a figure replaces it, the space grows by all that leaves and shrinks by all that comes in.
+// So each cubic meter that's released makes exactly that much space, which is only used once.
+pub proof fn space_is_what_has_left(stretch: Stretch, figures: [Volume?], from: Int, until: Int) {
+  require stretch.spills_by(figures), figures.size == stretch.inflow.size
+  require 0 <= from <= until < figures.size,
+    every hour in from + 1..=until { figures[hour] is none }
+  claim free_space(stretch.inflow, figures, stretch.release, until)
+    == free_space(stretch.inflow, figures, stretch.release, from)
+      + stretch.outflow[from..until].sum()
+      - stretch.inflow[from..until].sum()
+  decreases until
+
+  if from < until { space_is_what_has_left(stretch, figures, from, until - 1) }
+}
+
 // ## Accounting for the water
 
-// Where all of the runoff so far is.
-pub data Balance { runoff: Int, stored: Int, traveling: Int, discharged: Int }
+// Where all of the runoff so far is. What's `released` has been taken out of what's `stored`.
+pub data Balance { runoff: Int, released: Int, stored: Int, traveling: Int, discharged: Int }
 
-// Each of the four amounts is measured where it is, and none is worked out from the others.
+// Each of the amounts is measured where it is, and none is worked out from the others.
 pub fn River.balance_after(self, hours: Size) -> Balance {
   require hours <= @hours
   claim result.runoff == result.stored + result.traveling + result.discharged
   claim result.runoff == @stretches.sum(stretch => total_before(stretch.runoff, hours))
+  claim result.released == @stretches.sum(stretch => total_before(stretch.release, hours))
   claim result.stored == @stretches.sum(stretch => stretch.stored_after(hours))
   claim result.traveling == @stretches.sum(stretch => stretch.traveling_after(hours))
   claim result.discharged == @stretches.sum(stretch => stretch.discharged_after(hours))
-  claim result.stored >= 0 and result.traveling >= 0 and result.discharged >= 0
+  claim result.stored + result.released >= 0 and result.traveling >= 0 and result.discharged >= 0
 
-  var runoff = 0, stored = 0, traveling = 0, discharged = 0
+  var runoff = 0, released = 0, stored = 0, traveling = 0, discharged = 0
   for at, stretch in @stretches {
     invariant runoff == @stretches[..at].sum(each => total_before(each.runoff, hours))
+    invariant released == @stretches[..at].sum(each => total_before(each.release, hours))
     invariant stored == @stretches[..at].sum(each => each.stored_after(hours))
     invariant traveling == @stretches[..at].sum(each => each.traveling_after(hours))
     invariant stored + traveling + discharged
@@ -176,29 +223,32 @@ pub fn River.balance_after(self, hours: Size) -> Balance {
 
     balance = stretch.balance_after(hours)
     runoff += balance.runoff
+    released += balance.released
     stored += balance.stored
     traveling += balance.traveling
     discharged += balance.discharged
   }
 
   proof all_water_is_somewhere(self, hours)
-  Balance { runoff, stored, traveling, discharged }
+  Balance { runoff, released, stored, traveling, discharged }
 }
 
 // A stretch's own figures don't add up, since it also holds water from upstream.
 fn Stretch.balance_after(self, hours: Size) -> Balance {
   proved require @spans(@inflow.size) and hours <= @inflow.size
-  proved require every hour, out in @outflow { out <= @inflow[hour] }
+  proved require every hour, out in @outflow { out <= @inflow[hour] + @release[hour] }
   claim result.runoff == total_before(@runoff, hours)
+  claim result.released == total_before(@release, hours)
   claim result.stored == @stored_after(hours)
   claim result.traveling == @traveling_after(hours)
   claim result.discharged == @discharged_after(hours)
   claim result.stored + result.traveling + result.discharged == @held_after(hours)
-  claim result.stored >= 0 and result.traveling >= 0 and result.discharged >= 0
+  claim result.stored + result.released >= 0 and result.traveling >= 0 and result.discharged >= 0
 
   sent = @outflow[..hours]
   Balance {
     runoff: @runoff[..hours].sum(),
+    released: @release[..hours].sum(),
     stored: @inflow[..hours].sum() - sent.sum(),
     traveling: if @link is some(link) { sent.last_items(link.hours).sum() } else { 0 },
     discharged: if @link is none { sent.sum() } else { 0 },
@@ -209,7 +259,7 @@ pub spec fn total_before(series: [Volume], hours: Int) -> Int {
   if 0 <= hours <= series.size { series[..hours].sum() } else { 0 }
 }
 
-// It came in and didn't leave.
+// What came in, less what left.
 pub spec fn Stretch.stored_after(self, hours: Int) -> Int {
   total_before(@inflow, hours) - total_before(@outflow, hours)
 }
@@ -240,13 +290,13 @@ pub spec fn River.journey(self, from: Int, to: Int) -> Int? {
   link.hours + rest
 }
 
-// Water never arrives too soon: a place is dry unless some runoff upstream began its journey just
-// long enough ago to be there.
+// Water never arrives too soon: a place is dry unless some runoff or release upstream began its
+// journey just long enough ago to be there.
 pub proof fn dry_until_water_can_arrive(river: River, place: Int, hour: Int) {
   require 0 <= place < river.stretches.size, 0 <= hour < river.hours
   require every from, stretch in river.stretches {
     if river.journey(from, place) is some(hours) and hours <= hour {
-      stretch.runoff[hour - hours] == 0
+      stretch.runoff[hour - hours] == 0 and stretch.release[hour - hours] == 0
     }
   }
 

@@ -9,9 +9,19 @@ fn volumes(river: River, place: Size, side: Side, hours: [Int]) -> List<Volume> 
 test "a filling reservoir holds back the same share of each source" {
   river = routing.route(
     [
-      Supply { link: Link { to: 2, hours: 1 }, runoff: [600, 0], space: [none, none] },
-      Supply { link: Link { to: 2, hours: 1 }, runoff: [300, 0], space: [none, none] },
-      Supply { link: none, runoff: [0, 100], space: [500, none] },
+      Supply {
+        link: Link { to: 2, hours: 1 },
+        runoff: [600, 0],
+        space: [none, none],
+        release: [0, 0],
+      },
+      Supply {
+        link: Link { to: 2, hours: 1 },
+        runoff: [300, 0],
+        space: [none, none],
+        release: [0, 0],
+      },
+      Supply { link: none, runoff: [0, 100], space: [500, none], release: [0, 0] },
     ],
     2,
   )
@@ -23,8 +33,13 @@ test "shares of a huge flow don't overflow" {
   huge = 100_000_000_000_000
   river = routing.route(
     [
-      Supply { link: Link { to: 1, hours: 1 }, runoff: [huge, 0], space: [none, none] },
-      Supply { link: none, runoff: [0, huge], space: [none, 2] },
+      Supply {
+        link: Link { to: 1, hours: 1 },
+        runoff: [huge, 0],
+        space: [none, none],
+        release: [0, 0],
+      },
+      Supply { link: none, runoff: [0, huge], space: [none, 2], release: [0, 0] },
     ],
     2,
   )

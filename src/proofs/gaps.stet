@@ -88,40 +88,56 @@ proof fn less_spills(low: Stretch, high: Stretch, figures: [Volume?], since: Int
       and filling_since(figures, since) == since
       and figures[since] is none {
     latest = figures[..since + 1].find_last_where(figure => figure is not none) else 0
-    stays_full(high.inflow, figures, latest, since)
+    stays_full(high.inflow, figures, high.release, latest, since)
   }
 
   prove every hour in 0..figures.size {
     if since <= hour { low.outflow[hour] <= high.outflow[hour] }
   } by {
-    more_space_is_left(low.inflow, high.inflow, figures, filling_since(figures, since), hour)
+    more_space_is_left(
+      low.inflow,
+      high.inflow,
+      figures,
+      low.release,
+      filling_since(figures, since),
+      hour,
+    )
   }
 }
 
-proof fn stays_full(inflow: [Volume], figures: [Volume?], first: Int, hour: Int) {
+proof fn stays_full(
+  inflow: [Volume],
+  figures: [Volume?],
+  release: [Volume],
+  first: Int,
+  hour: Int,
+) {
   require figures.size == inflow.size, 0 <= first <= hour < figures.size
   require figures[first] == 0 or (first == 0 and figures[first] is none)
   require every later in first + 1..=hour { figures[later] is none }
-  claim free_space(inflow, figures, hour) == 0
+  claim free_space(inflow, figures, release, hour) == 0
   decreases hour
 
-  if hour > first { stays_full(inflow, figures, first, hour - 1) }
+  if hour > first { stays_full(inflow, figures, release, first, hour - 1) }
 }
 
 proof fn more_space_is_left(
   low: [Volume],
   high: [Volume],
   figures: [Volume?],
+  release: [Volume],
   first: Int,
   hour: Int,
 ) {
   require figures.size == low.size, is_no_higher_from(low, high, first)
   require first <= hour < figures.size
-  require first < 0 or figures[first] is not none or free_space(high, figures, first) == 0
-  claim free_space(low, figures, hour) >= free_space(high, figures, hour)
+  require first < 0 or figures[first] is not none or free_space(high, figures, release, first) == 0
+  claim free_space(low, figures, release, hour) >= free_space(high, figures, release, hour)
   decreases hour + 1
 
-  if hour > first and hour > 0 { more_space_is_left(low, high, figures, first, hour - 1) }
+  if hour > first and hour > 0 {
+    more_space_is_left(low, high, figures, release, first, hour - 1)
+  }
 }
 
 // If no outlet awaits a reading, then nor does any place from `first` on.

@@ -60,7 +60,7 @@ proof fn dry_above(river: River, place: Int, hour: Int, count: Int) {
   require 0 <= place < river.stretches.size, 0 <= hour < river.hours, 0 <= count <= place + 1
   require every from, stretch in river.stretches {
     if river.journey(from, place) is some(hours) and hours <= hour {
-      stretch.runoff[hour - hours] == 0
+      stretch.runoff[hour - hours] == 0 and stretch.release[hour - hours] == 0
     }
   }
 

@@ -52,6 +52,8 @@ Each takes `Authorization: Bearer TOKEN`, apart from `GET /healthz`. The admin m
 | `POST` or `DELETE /accounts/:id/token` | Admin | Issues a token in place of the last, or revokes it. Account 1 only has `ADMIN_TOKEN` |
 | `GET /accounts/:id/catchments`, `PUT` or `DELETE /accounts/:id/catchments/:catchment_id` | Admin | An observer's catchments |
 
+Each entry in `contributors` and `fed_by` has a `catchment`, its `m3`, and the `released_m3` of that which its dam let out.
+
 Times are whole hours of India's clocks, such as `2027-07-01T14:00:00+05:30`. A spell or a meeting lasts `from` one hour `until` the start of another. Other lists with `items` have up to 200, and give a `next` to pass as `after`. A write that's repeated with the same `Idempotency-Key` header is done once, apart from issuing a token.
 
 ## How sure it is

@@ -623,11 +623,11 @@ test "contributors are ranked by the hours over the level, or else by all the wa
     _ = report(admin(), valley.east, [(-3, "2"), (0, "7")])
     _ = report(admin(), valley.west, [(0, "6")])
     expect valley.outlook().json_at("contributors")
-      == `[{"catchment":{"id":2,"name":"East"},"m3":450000},{"catchment":{"id":3,"name":"West"},"m3":300000}]`
+      == `[{"catchment":{"id":2,"name":"East"},"m3":450000,"released_m3":0},{"catchment":{"id":3,"name":"West"},"m3":300000,"released_m3":0}]`
 
     _ = report(admin(), valley.west, [(0, "6.2")])
     expect valley.outlook().json_at("contributors")
-      == `[{"catchment":{"id":3,"name":"West"},"m3":310000},{"catchment":{"id":2,"name":"East"},"m3":100000}]`
+      == `[{"catchment":{"id":3,"name":"West"},"m3":310000,"released_m3":0},{"catchment":{"id":2,"name":"East"},"m3":100000,"released_m3":0}]`
   })
 }
 
@@ -742,7 +742,7 @@ test "a meeting says when the surges arrive, and which catchments feed each" {
       and listed.json_at("items.0.is_incomplete") == "true"
     expect listed.text_at("items.0.surges.0.tributary.name") == "East"
     expect listed.json_at("items.0.surges.0.fed_by")
-      == `[{"catchment":{"id":4,"name":"Peak"},"m3":250000},{"catchment":{"id":2,"name":"East"},"m3":50000}]`
+      == `[{"catchment":{"id":4,"name":"Peak"},"m3":250000,"released_m3":0},{"catchment":{"id":2,"name":"East"},"m3":50000,"released_m3":0}]`
     expect listed.int_at("items.0.surges.1.m3") == 200_000
 
     _ = report(admin(), valley.west, [(0, "7")])

@@ -131,7 +131,7 @@ fn Tributary.surges(self, forecast: Forecast, hour: Int) -> Bool {
   @delivers(forecast, hour) > @threshold
 }
 
-// All that one tributary brings during a meeting, and where it fell.
+// All that one tributary brings during a meeting, and where it began.
 pub data Surge { place: Size, m3: Volume, origins: List<Origin> }
 
 // It's all that its tributary brings to `place` in those hours. Its origins are all in that

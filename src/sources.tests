@@ -29,6 +29,32 @@ test "a filling reservoir holds back the same share of each source" {
   expect volumes(river, 2, :outflow, [0, 1]) == [300, 150, 50]
 }
 
+test "a release is its dam's, and a lower reservoir holds it back like any other source" {
+  river = routing.route(
+    [
+      Supply {
+        link: Link { to: 1, hours: 1 },
+        runoff: [800, 0, 0],
+        space: [0, 0, 0],
+        release: [0, 0, 0],
+      },
+      Supply {
+        link: Link { to: 2, hours: 1 },
+        runoff: [0, 200, 0],
+        space: [0, 100, 0],
+        release: [0, 400, 0],
+      },
+      Supply { link: none, runoff: [0, 0, 100], space: [0, 0, 450], release: [0, 0, 50] },
+    ],
+    3,
+  )
+
+  expect sources_of(river, 2, :inflow, [2]).map(origin => (origin.m3, origin.released))
+    == [(400, 0), (500, 400), (100, 0)]
+  expect sources_of(river, 2, :outflow, [2]).map(origin => (origin.m3, origin.released))
+    == [(200, 0), (250, 200), (100, 50)]
+}
+
 test "shares of a huge flow don't overflow" {
   huge = 100_000_000_000_000
   river = routing.route(

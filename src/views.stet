@@ -76,17 +76,24 @@ pub fn peak(forecast: Forecast, flow: [Volume], span: Span) -> Flow {
   Flow { hour: forecast.hour_at(span.from + at), m3: flow[span.from + at] }
 }
 
-pub data Source is Json { catchment: Named, m3: Volume }
+// `released_m3` is the part of `m3` that the catchment's dam let out.
+pub data Source is Json { catchment: Named, m3: Volume, released_m3: Volume }
 
 // Those that give most come first, and those that give nothing are left out.
 pub fn ranked(forecast: Forecast, origins: [Origin]) -> List<Source> {
   claim result.sum(source => source.m3) == origins.sum(origin => origin.m3)
+  claim result.sum(source => source.released_m3)
+    == origins.sum(origin => if origin.m3 > 0 { origin.released } else { 0 })
   claim every later, source in result {
     every earlier in result[..later] { earlier.m3 >= source.m3 }
   }
 
   origins
     .filter(origin => origin.m3 > 0)
-    .map(origin => Source { catchment: catchment(forecast, origin.place), m3: origin.m3 })
+    .map(origin => Source {
+      catchment: catchment(forecast, origin.place),
+      m3: origin.m3,
+      released_m3: origin.released,
+    })
     .sorted_by(source => (-source.m3, source.catchment.id))
 }

@@ -1,6 +1,6 @@
 // The river as it follows from all that's been observed, from some days ago until the last of the
-// rain that has fallen has left it. It's worked out afresh for each request, so a late reading or
-// a correction counts at once.
+// rain that has fallen, and of the planned releases, has left it. It's worked out afresh for each
+// request, so a late reading or a correction counts at once.
 import ./hours { Hour, Span }
 import ./network { Network, Rain, Settings }
 import ./routing { River, Stretch, Supply, Volume }
@@ -14,8 +14,13 @@ const figure_lifetime_hours = 7 * 24
 const memory_hours = 2 * figure_lifetime_hours
 
 // What's been reported for one catchment, in any order. A reading goes by the hour that it ends
-// at, and that's also the hour in which its runoff enters the river.
-pub data Observed { rain: List<(Hour, Rain)> = [], space: List<(Hour, Volume)> = [] }
+// at, and that's also the hour in which its runoff enters the river. Only the hours that release
+// some water are in `releases`.
+pub data Observed {
+  rain: List<(Hour, Rain)> = [],
+  space: List<(Hour, Volume)> = [],
+  releases: List<(Hour, Volume)> = [],
+}
 
 // One catchment's observations, for each of the forecast's hours. An hour in which no figure counts
 // has one of 0, so that it begins full whatever came before.
@@ -33,6 +38,11 @@ pub type Forecast {
 
   // It reaches back to all the rain that's still on its way, and forward until that has arrived.
   claim @network.longest_journey <= @now and @now + @network.longest_journey < @river.hours
+
+  // It also lasts until each release has arrived.
+  claim every stretch in @river.stretches {
+    every hour, m3 in stretch.release { m3 == 0 or hour + @network.longest_journey < @river.hours }
+  }
 
   claim every timeline in @timelines {
     timeline.rain.size == @river.hours and timeline.space.size == @river.hours
@@ -132,11 +142,43 @@ pub spec fn Timeline.holds(self, reports: Observed, start: Hour, now: Int, to_ou
     and holds_figures(@space, reports.space, start, now - 336 - to_outlet, now)
 }
 
+// Each hour of the series has its own release, or 0 if none was entered.
+pub spec fn holds_releases(series: [Volume], reports: [(Hour, Volume)], start: Hour) -> Bool {
+  every position, m3 in series {
+    number = start.number + position
+    if any report in reports { report.0.number == number } {
+      any report in reports { report.0.number == number and m3 == report.1 }
+    } else {
+      m3 == 0
+    }
+  }
+}
+
+// The last release in the network is that many hours after `now`. It's 0 if none is planned.
+pub spec fn is_last_release(
+  ahead: Int,
+  network: Network,
+  observed: Map<Int, Observed>,
+  now: Hour,
+) -> Bool {
+  ahead >= 0
+    and (every catchment in network.catchments {
+      every report in reports_for(observed, catchment.id).releases {
+        report.0.number <= now.number + ahead
+      }
+    })
+    and (ahead == 0 or any catchment in network.catchments {
+      any report in reports_for(observed, catchment.id).releases {
+        report.0.number == now.number + ahead
+      }
+    })
+}
+
 pub spec fn reports_for(observed: Map<Int, Observed>, id: Int) -> Observed {
   observed.get(id) else Observed {}
 }
 
-// Rain from before this hour had passed each reservoir before the oldest of its figures that's
+// Water from before this hour had passed each reservoir before the oldest of its figures that's
 // used. So starting with an empty river never credits a reservoir with space that it didn't have.
 pub fn first_hour(network: Network, now: Hour) -> Hour {
   now.plus(-(memory_hours + network.longest_journey))
@@ -146,15 +188,25 @@ pub fn first_hour(network: Network, now: Hour) -> Hour {
 pub fn Forecast.of(take network: Network, observed: Map<Int, Observed>, now: Hour) -> Forecast {
   claim result.network == network and result.start.number + result.now == now.number
   claim result.now == 336 + network.longest_journey
-  claim result.river.hours == result.now + network.longest_journey + 1
+  claim is_last_release(
+    result.river.hours - (result.now + network.longest_journey + 1),
+    network,
+    observed,
+    now,
+  )
   claim every place, timeline in result.timelines {
     reports = reports_for(observed, network.catchments[place].id)
     timeline.holds(reports, result.start, result.now, network.hours_to_outlet[place])
   }
 
+  claim every place, stretch in result.river.stretches {
+    reports = reports_for(observed, network.catchments[place].id)
+    holds_releases(stretch.release, reports.releases, result.start)
+  }
+
   start = first_hour(network, now)
   past = now.since(start)
-  hours = past + network.longest_journey + 1
+  hours = past + hours_to_last_release(network, observed, now) + network.longest_journey + 1
 
   nothing = Observed {}
   var timelines = List<Timeline>(), supplies = List<Supply>()
@@ -174,13 +226,25 @@ pub fn Forecast.of(take network: Network, observed: Map<Int, Observed>, now: Hou
       link: network.links[place],
       runoff: hourly_runoff(timeline.rain, catchment.settings),
       space: timeline.space,
-      release: List.filled(hours, 0),
+      release: releases_by_hour(reports.releases, start, hours),
     })
 
     timelines.push(timeline)
   }
 
   Forecast { network, start, now: past, timelines, river: routing.route(supplies, hours) }
+}
+
+fn hours_to_last_release(network: Network, observed: Map<Int, Observed>, now: Hour) -> Size {
+  claim is_last_release(result, network, observed, now)
+
+  var ahead = 0
+  for catchment in network.catchments {
+    reports = observed.get(catchment.id) else continue
+    for (hour, _) in reports.releases { ahead = max(ahead, hour.since(now)) }
+  }
+
+  ahead
 }
 
 // Puts each report in its hour, counted from `start`, unless that's outside `first..=last`.
@@ -224,6 +288,18 @@ fn figures_by_hour(
     if series[hour] is not none { latest = hour }
     counts = latest is some(at) and min(hour, last) - at <= figure_lifetime_hours
     if not counts { series[hour] = 0 }
+  }
+
+  series
+}
+
+fn releases_by_hour(reports: [(Hour, Volume)], start: Hour, hours: Size) -> List<Volume> {
+  claim result.size == hours and holds_releases(result, reports, start)
+
+  var series: List<Volume> = List.filled(hours, 0)
+  for (hour, m3) in reports {
+    position = hour.since(start)
+    if 0 <= position < hours { series[position] = m3 }
   }
 
   series

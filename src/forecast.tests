@@ -77,6 +77,23 @@ test "the oldest rain that can reach a reservoir after its figure takes up space
   expect coming_flow(forecast, 1) == [15, 0, 0]
 }
 
+test "a forecast lasts until the last release in the network has left the river" {
+  river = [catchment(1), catchment(2, 1, 2), catchment(3)]
+  past = Observed { releases: [(now.plus(-1), 7), (now.plus(-9_000), 9)] }
+  expect coming_flow(forecast_of(river, [(2, past)]), 1) == [0, 7, 0]
+
+  planned = Observed { releases: [(now.plus(2), 5), (now.plus(1), 4)] }
+  expect coming_flow(forecast_of(river, [(2, planned)]), 1) == [0, 0, 0, 4, 5]
+  expect coming_flow(forecast_of(river, [(2, past), (3, planned)]), 1) == [0, 7, 0, 0, 0]
+}
+
+test "a release's space only lasts while a figure counts, and doesn't renew it" {
+  for (age, flow) in [(168, 20), (169, 50)] {
+    dam = Observed { ..recent([50]), space: [(now.plus(-age), 0)], releases: [(now.plus(-1), 30)] }
+    expect coming_flow(forecast_of([catchment(1)], [(1, dam)]), 1) == [flow]
+  }
+}
+
 test "every flow from now on is the plain model's" (seed: u32) {
   basin = samples.random_basin(seed)
   (forecast, plain) = (basin.forecast(), model.of(basin))

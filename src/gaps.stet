@@ -18,28 +18,34 @@ pub spec fn is_on_its_way(forecast: Forecast, from: Int, hour: Int, place: Int) 
     and hour + journey >= forecast.now
 }
 
-// The hour of the latest figure at or before `hour`, if that left any space to use up. Otherwise
-// it's `hour` itself.
-pub spec fn filling_since(figures: [Volume?], hour: Int) -> Int {
+// The hour of the latest figure at or before `hour`, if that left any space to use up. After a
+// figure of 0 it's the hour of the first release, and if there's been none it's `hour` itself.
+pub spec fn filling_since(figures: [Volume?], release: [Volume], hour: Int) -> Int {
   claim result <= hour
 
-  if not (0 <= hour < figures.size) { return hour }
+  if not (0 <= hour < figures.size and hour < release.size) { return hour }
   latest = figures[..hour + 1].find_last_where(figure => figure is not none) else return hour
-  if figures[latest] == 0 { hour } else { latest }
+  if figures[latest] != 0 { return latest }
+  hours_full = release[latest..hour].find_where(m3 => m3 > 0) else return hour
+  latest + hours_full
 }
 
 // The first hour whose inflow at `from` can change what passes `place` from now on, or none if its
 // water doesn't go there. Each link on the way adds its travel time, and each reservoir with space
-// goes back to its last figure. `nothing_else_matters` shows that this is far enough.
+// goes back to when it got that. `nothing_else_matters` shows that this is far enough.
 pub spec fn needed_from(forecast: Forecast, from: Int, place: Int) -> Int? {
   claim if result is some(first) { first <= forecast.now and from <= place }
   decreases forecast.timelines.size - from
 
   timeline = forecast.timelines.get(from) else return none
-  if from == place { return filling_since(timeline.space, forecast.now) }
-  link = forecast.river.stretches[from].link else return none
+  stretch = forecast.river.stretches[from]
+  if from == place {
+    return filling_since(timeline.space, stretch.release, forecast.now)
+  }
+
+  link = stretch.link else return none
   below = needed_from(forecast, link.to, place) else return none
-  filling_since(timeline.space, below - link.hours)
+  filling_since(timeline.space, stretch.release, below - link.hours)
 }
 
 // That reading is due, the forecast for `place` depends on it, and it hasn't been reported.
@@ -130,12 +136,18 @@ fn first_hours_needed(forecast: Forecast, place: Size) -> List<Int?> {
   claim every from, first in result { first == needed_from(forecast, from, place) }
 
   var first_hours: List<Int?> = List.filled(forecast.timelines.size, none)
-  first_hours[place] = known_since(forecast.timelines[place].space, forecast.now)
+  first_hours[place] = known_since(
+    forecast.timelines[place].space,
+    forecast.river.stretches[place].release,
+    forecast.now,
+  )
   for from in reverse 0..place {
     invariant every left in 0..from { first_hours[left] is none }
 
-    if forecast.river.stretches[from].link is some(link) and first_hours[link.to] is some(below) {
-      first_hours[from] = known_since(forecast.timelines[from].space, below - link.hours)
+    stretch = forecast.river.stretches[from]
+    if stretch.link is some(link) and first_hours[link.to] is some(below) {
+      first_hours[from] =
+        known_since(forecast.timelines[from].space, stretch.release, below - link.hours)
     }
   }
 
@@ -147,14 +159,17 @@ spec fn covers_journey(forecast: Forecast, from: Int, place: Int, first: Int?) -
   first is some(hour) and hour + journey <= forecast.now
 }
 
-// What leaves a reservoir in an hour depends on all that has come in since its last figure, unless
-// it was full already.
-fn known_since(figures: [Volume?], hour: Int) -> Int {
+// What leaves a reservoir in an hour depends on all that has come in since its last figure. If that
+// said that it was full, it stayed so until its first release.
+fn known_since(figures: [Volume?], release: [Volume], hour: Int) -> Int {
+  proved require release.size == figures.size
   claim result <= hour
-  claim result == filling_since(figures, hour)
+  claim result == filling_since(figures, release, hour)
 
   latest = figures[..hour + 1].find_last_where(figure => figure is not none) else return hour
-  if figures[latest] == 0 { hour } else { latest }
+  if figures[latest] != 0 { return latest }
+  hours_full = release[latest..hour].find_where(m3 => m3 > 0) else return hour
+  latest + hours_full
 }
 
 // The gaps that any place's forecast depends on. An outlet's include those of each place above it.
@@ -196,7 +211,10 @@ pub spec fn has_same_river(a: Forecast, b: Forecast) -> Bool {
   a.network == b.network
     and a.now == b.now
     and a.river.hours == b.river.hours
-    and every place, timeline in a.timelines { timeline.space == b.timelines[place].space }
+    and every place, timeline in a.timelines {
+      timeline.space == b.timelines[place].space
+        and a.river.stretches[place].release == b.river.stretches[place].release
+    }
 }
 
 // Each flow is a lower bound: a reading that turns up never lowers it.
@@ -223,13 +241,19 @@ pub proof fn nothing_else_matters(forecast: Forecast, fuller: Forecast, place: I
   less_rain_means_less_flow(fuller, forecast, place)
 }
 
-// Some reservoir on the way, counting both ends, has a figure that gives it space.
+// Some reservoir on the way, counting both ends, has a figure that gives it space, or a release
+// whose space carries into the next hour.
 spec fn passes_space(forecast: Forecast, from: Int, place: Int) -> Bool {
   decreases forecast.timelines.size - from
 
   timeline = forecast.timelines.get(from) else return false
   if timeline.space.any(figure => figure is some(m3) and m3 > 0) { return true }
-  link = forecast.river.stretches[from].link else return false
+  stretch = forecast.river.stretches[from]
+  if any hour, m3 in stretch.release { m3 > 0 and timeline.space.get(hour + 1) is some(none) } {
+    return true
+  }
+
+  link = stretch.link else return false
   from != place and passes_space(forecast, link.to, place)
 }
 

@@ -24,6 +24,33 @@ test "above a reservoir, readings are needed back to its latest figure" {
   expect gaps_for(forecast, 1) == [(1, [2]), (2, [3, 2])]
 }
 
+test "after a figure of 0, readings are needed from the first release under it" {
+  // Each has the hours of the releases, and the ages of the readings that are then needed.
+  cases: List<(List<Int>, List<Int>)> = [
+    ([-5], [1]),
+    ([-4], [4, 3, 2, 1]),
+    ([-5, -3, -2], [3, 2, 1]),
+    ([0, 1], [1]),
+  ]
+  for (releases, needed) in cases {
+    dam = Observed {
+      ..recent([0]),
+      space: [(now.plus(-9), 5), (now.plus(-4), 0)],
+      releases: releases.map(hour => (now.plus(hour), Volume(1))),
+    }
+
+    expect gaps_for(
+      forecast_of([catchment(1), catchment(2, 1, 1)], [(1, recent([0])), (2, dam)]),
+      1,
+    ) == [(2, needed)]
+  }
+}
+
+test "a release with no figure that counts keeps no old gap alive" {
+  dam = Observed { ..recent([0]), space: [(now.plus(-169), 0)], releases: [(now.plus(-1), 5)] }
+  expect gaps_for(forecast_of([catchment(1)], [(1, dam)]), 1).is_empty()
+}
+
 test "the gaps are the plain model's" (seed: u32) {
   basin = samples.random_basin(seed)
   (forecast, plain) = (basin.forecast(), model.of(basin))

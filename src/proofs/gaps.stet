@@ -81,14 +81,14 @@ proof fn less_is_delivered(
 // A reservoir that has had no more water since its last figure lets no more through.
 proof fn less_spills(low: Stretch, high: Stretch, figures: [Volume?], since: Int) {
   require low.spills_by(figures), high.spills_by(figures), figures.size == low.inflow.size
-  require is_no_higher_from(low.inflow, high.inflow, filling_since(figures, since))
+  require low.release == high.release
+  require is_no_higher_from(low.inflow, high.inflow, filling_since(figures, low.release, since))
   claim is_no_higher_from(low.outflow, high.outflow, since)
 
-  if 0 <= since < figures.size
-      and filling_since(figures, since) == since
-      and figures[since] is none {
-    latest = figures[..since + 1].find_last_where(figure => figure is not none) else 0
-    stays_full(high.inflow, figures, high.release, latest, since)
+  first = filling_since(figures, low.release, since)
+  if 0 <= first < figures.size and figures[first] is none {
+    latest = figures[..since + 1].find_last_where(figure => figure is not none)
+    if latest is some(at) { stays_full(high.inflow, figures, high.release, at, first) }
   }
 
   prove every hour in 0..figures.size {
@@ -99,7 +99,7 @@ proof fn less_spills(low: Stretch, high: Stretch, figures: [Volume?], since: Int
       high.inflow,
       figures,
       low.release,
-      filling_since(figures, since),
+      filling_since(figures, low.release, since),
       hour,
     )
   }

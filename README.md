@@ -1,8 +1,8 @@
 # Rain Moving Downriver
 
-A monsoon service that carries reported rainfall down a river network, hour by hour. Observers report rain, and hydrologists describe the rivers. District officers see when their towns may pass a set level, which catchments contribute most, where surges will meet and which readings are missing. It's an HTTP service, with its data in Postgres 14 or later.
+A monsoon service that carries reported rainfall down a river network, hour by hour. Observers report rain, and hydrologists describe the rivers and enter what dams release. District officers see when their towns may pass a set level, which catchments contribute most, where surges will meet and which readings are missing. It's an HTTP service, with its data in Postgres 14 or later.
 
-It forecasts only from rain that has fallen, and knows nothing of releases from dams. NOTES.md has the open questions and the finer rules.
+It forecasts only from rain that has fallen, and from the releases that have been entered, past or planned. NOTES.md has the finer rules.
 
 ## Running it
 
@@ -40,7 +40,7 @@ Each takes `Authorization: Bearer TOKEN`, apart from `GET /healthz`. The admin m
 | `GET /towns`, `/towns/:id` | The same | Towns' settings |
 | `GET /meetings` | All roles | Where and when surges meet, soonest first, and which catchments feed each. Takes `catchment_id`, `skip` and `limit` (up to 50) |
 | `GET /missing-readings` | All roles | The readings that some forecast is waiting for |
-| `GET /water-balance` | All roles | The last week's runoff, and how much is stored, traveling and discharged at the end of this hour, or `at` a later one |
+| `GET /water-balance` | All roles | The last week's runoff and releases, and how much is stored, traveling and discharged at the end of this hour, or `at` a later one |
 | `GET /catchments`, `/catchments/:id`, `/catchments/:id/rainfall`, `/catchments/:id/reservoir-space`, `/catchments/:id/releases`, `/districts` | All roles | What has been entered. Releases are listed by the `hour`, latest first, with their `m3` |
 | `POST /catchments/:id/rainfall` | Its observers, hydrologists | `readings`, each with `hour_ending` and `mm` |
 | `POST /catchments`, `PATCH` or `DELETE /catchments/:id` | Hydrologists | `name`, `area_km2`, `runoff_share` (0 to 1), and optionally `downstream_id` with `travel_hours`, and `surge_above_m3_per_hour` |

@@ -795,6 +795,164 @@ test "the soonest meeting is on the first page, and only its own gaps make it in
   })
 }
 
+// ## Releases on their way down
+
+// Hill flows into Dam in 2 hours, Dam into Plain in 3, and Side into Plain in 1. The town is in
+// Plain, and its level is 400,000 m³ an hour.
+const plain_id = 1
+const dam_id = 2
+const hill_id = 3
+const side_id = 4
+
+// Every reading of the last 400 hours is 0, apart from those that Hill hasn't reported.
+fn with_dam(unreported: [Int] = [], scene: fn()) {
+  with_server(() => {
+    expect add_catchment("Plain") == plain_id
+    expect add_catchment("Dam", (plain_id, 3)) == dam_id
+    expect add_catchment("Hill", (dam_id, 2)) == hill_id
+    expect add_catchment("Side", (plain_id, 1)) == side_id
+    for id in [plain_id, dam_id, hill_id, side_id] {
+      var dry: List<(Int, Str)> = List.filled_by(400, age => (-age, "0"))
+      if id == hill_id { dry.retain(((at, _)) => not unreported.has(at)) }
+      expect report(admin(), id, dry).status() == 204
+    }
+
+    _ = add_town("Banki", add_district("Cuttack"), plain_id, 400_000)
+    scene()
+  })
+}
+
+fn town_outlook() -> Reply { admin().get("/towns/1/outlook") }
+
+fn town_status() -> Text {
+  status = town_outlook().text_at("status")
+  expect admin().get("/outlook").text_at("items.0.status") == status
+  status
+}
+
+fn town_spells() -> List<(Int, Int)> {
+  outlook = town_outlook()
+  items(outlook, "over_level").map(spell => {
+    (hours_from_now(outlook, "{spell}.from"), hours_from_now(outlook, "{spell}.until"))
+  })
+}
+
+// Gives each source's catchment, its water and the part of that which it released.
+fn listed_sources(reply: Reply, list: Str = "contributors") -> List<(Int, Int, Int)> {
+  items(reply, list).map(
+    source => (
+      reply.int_at("{source}.catchment.id"),
+      reply.int_at("{source}.m3"),
+      reply.int_at("{source}.released_m3"),
+    )
+  )
+}
+
+// Gives the runoff, and what's released, stored, traveling and discharged.
+fn balance_at(offset: Int? = none) -> List<Int> {
+  query = if offset is some(at) { "?at={hour(at).percent_encode()}" } else { "" }
+  reply = admin().get("/water-balance{query}")
+  ["runoff", "released", "stored", "traveling", "discharged"].map(part => reply.int_at("{part}_m3"))
+}
+
+test "a release alone warns the town below, and is taken out of what's stored" {
+  with_dam(() => {
+    _ = release(dam_id, 0, 2, 500_000)
+    expect town_status() == "warning" and town_spells() == [(3, 5)]
+    expect hourly_flow(town_outlook()) == [0, 0, 0, 500_000, 500_000, 0, 0]
+    expect listed_sources(town_outlook()) == [(dam_id, 1_000_000, 1_000_000)]
+    expect balance_at() == [0, 500_000, -500_000, 500_000, 0]
+    expect balance_at(10) == [0, 1_000_000, -1_000_000, 0, 1_000_000]
+  })
+}
+
+test "the forecast reaches as far as a planned release, until that's canceled" {
+  with_dam(() => {
+    _ = release(dam_id, 167, 168, 500_000)
+    expect town_status() == "warning" and town_spells() == [(170, 171)]
+    expect hourly_flow(town_outlook()).size == 173
+    expect town_outlook().text_at("flow.172.hour") == hour(172)
+
+    _ = release(dam_id, 167, 168, 0)
+    expect town_status() == "all_clear" and hourly_flow(town_outlook()) == [0, 0, 0, 0, 0, 0]
+  })
+}
+
+test "a release makes room for a flood that's on its way" {
+  with_dam(() => {
+    _ = set_space(dam_id, 0, 100_000)
+    _ = report(admin(), hill_id, [(0, "12")])
+    expect town_status() == "warning" and hourly_flow(town_outlook()) == [0, 0, 0, 0, 0, 500_000]
+
+    _ = release(dam_id, 0, 2, 150_000)
+    expect town_status() == "all_clear"
+    expect hourly_flow(town_outlook()) == [0, 0, 0, 150_000, 150_000, 200_000, 0]
+    expect listed_sources(town_outlook()) == [(dam_id, 300_000, 300_000), (hill_id, 200_000, 0)]
+    expect balance_at(10) == [600_000, 300_000, 100_000, 0, 500_000]
+  })
+}
+
+test "with no figure that counts, a release only makes room in its own hour" {
+  with_dam(() => {
+    _ = report(admin(), hill_id, [(0, "12")])
+    _ = release(dam_id, 0, 3, 150_000)
+    without_figure = town_outlook()
+    expect town_status() == "warning"
+    expect hourly_flow(without_figure) == [0, 0, 0, 150_000, 150_000, 600_000, 0, 0]
+    expect listed_sources(without_figure) == [(hill_id, 450_000, 0), (dam_id, 150_000, 150_000)]
+
+    _ = set_space(dam_id, -169, 0)
+    expect town_outlook().body == without_figure.body
+    _ = set_space(dam_id, -168, 0)
+    expect hourly_flow(town_outlook()) == [0, 0, 0, 150_000, 150_000, 300_000, 0, 0]
+  })
+}
+
+test "a release from a full reservoir makes the readings since then count" {
+  with_dam([-13, -12], () => {
+    _ = set_space(dam_id, -20, 0)
+    expect town_status() == "all_clear"
+
+    _ = release(dam_id, -10, -9, 1_000)
+    expect town_status() == "incomplete"
+    for reply in [town_outlook(), admin().get("/missing-readings")] {
+      expect listed_gaps(reply) == [(hill_id - 1, -12)]
+    }
+  })
+}
+
+test "a release is a surge like any other, and a lower reservoir holds back its share" {
+  with_dam(() => {
+    _ = report(admin(), side_id, [(0, "6")])
+    _ = release(dam_id, -2, -1, 200_000)
+    listed = admin().get("/meetings")
+    expect listed.int_at("total") == 1 and listed.int_at("items.0.catchment.id") == plain_id
+    expect listed.text_at("items.0.from") == hour(1) and listed.text_at("items.0.until") == hour(2)
+    expect listed.int_at("items.0.peak_inflow.m3") == 500_000
+    expect items(listed, "items.0.surges").map(surge => {
+      (listed.int_at("{surge}.tributary.id"), listed.int_at("{surge}.m3"))
+    }) == [(side_id, 300_000), (dam_id, 200_000)]
+
+    expect listed_sources(listed, "items.0.surges.0.fed_by") == [(side_id, 300_000, 0)]
+    expect listed_sources(listed, "items.0.surges.1.fed_by") == [(dam_id, 200_000, 200_000)]
+    expect town_status() == "warning"
+
+    _ = set_space(plain_id, 0, 250_000)
+    expect town_status() == "all_clear" and hourly_flow(town_outlook())[1] == 250_000
+    expect listed_sources(town_outlook()) == [(side_id, 150_000, 0), (dam_id, 100_000, 100_000)]
+  })
+}
+
+test "a dam with the largest figure can release, and has one entry for that and its own rain" {
+  with_dam(() => {
+    expect set_space(dam_id, -1, Int.max_value()).status() == 204
+    _ = release(dam_id, -1, 1, 1_000)
+    _ = set_space(dam_id, 0, 0)
+    _ = report(admin(), dam_id, [(0, "1")])
+    expect listed_sources(town_outlook()) == [(dam_id, 51_000, 2_000)]
+  })
+}
+
 // ## The server against the plain model
 // A generated basin numbers its catchments from 0, and the server from 1.
 

@@ -24,7 +24,8 @@ data WaterBalance is Json {
   at: Hour,
   runoff_m3: Int,
   carried_over_m3: Int,  // The part of the runoff that was already traveling at `since`.
-  stored_m3: Int,
+  released_m3: Int,
+  stored_m3: Int,  // What reservoirs kept less what they released, so it may be negative.
   traveling_m3: Int,
   discharged_m3: Int,
 }
@@ -58,6 +59,9 @@ fn water_balance(forecast: Forecast, wanted: Hour?) -> WaterBalance {
     stretches = forecast.river.stretches
     result.carried_over_m3 == stretches.sum(stretch => stretch.traveling_after(from))
       and result.traveling_m3 == stretches.sum(stretch => stretch.traveling_after(until))
+      and result.released_m3
+        == stretches.sum(stretch => routing.total_before(stretch.release, until))
+          - stretches.sum(stretch => routing.total_before(stretch.release, from))
       and result.stored_m3
         == stretches.sum(stretch => stretch.stored_after(until))
           - stretches.sum(stretch => stretch.stored_after(from))
@@ -87,6 +91,7 @@ fn water_balance(forecast: Forecast, wanted: Hour?) -> WaterBalance {
     at,
     runoff_m3: opening.traveling + closing.runoff - opening.runoff,
     carried_over_m3: opening.traveling,
+    released_m3: closing.released - opening.released,
     stored_m3: closing.stored - opening.stored,
     traveling_m3: closing.traveling,
     discharged_m3: closing.discharged - opening.discharged,

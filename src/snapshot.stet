@@ -37,6 +37,7 @@ type Snapshot { network: Network, observed: Map<Int, Observed>, now: Hour }
 // A row for each catchment is much quicker to read than a row for each report, and smaller.
 data RainRow is Row { catchment_id: Int, hours: List<Moment>, rain: List<Rain> }
 data SpaceRow is Row { catchment_id: Int, hours: List<Moment>, space: List<Volume> }
+data ReleaseRow is Row { catchment_id: Int, hours: List<Moment>, m3: List<Volume> }
 
 fn load(edit tx: Tx) -> Snapshot {
   now = Hour.current()
@@ -62,6 +63,16 @@ fn load(edit tx: Tx) -> Snapshot {
     """) {
     edit reports = observed.get_or_insert(row.catchment_id, Observed {})
     reports.space = with_hours(row.hours, row.space)
+  }
+
+  for row in tx.all<ReleaseRow>("""
+    select catchment_id, array_agg(hour) as hours, array_agg(m3) as m3
+    from {access.releases()}
+    where catchment_id = any({ids}) and hour >= {since}
+    group by catchment_id
+    """) {
+    edit reports = observed.get_or_insert(row.catchment_id, Observed {})
+    reports.releases = with_hours(row.hours, row.m3)
   }
 
   Snapshot { network, observed, now }

@@ -971,6 +971,10 @@ fn enter(basin: Basin, level: Int) {
     for (at, space) in reports.space {
       expect set_space(id, at.since(samples.now), space).status() == 204
     }
+
+    for (at, m3) in reports.releases {
+      expect release(id, at.since(samples.now), at.since(samples.now) + 1, m3).status() == 204
+    }
   }
 }
 
@@ -1043,6 +1047,7 @@ fn compare_balance(plain: Model) {
   reply = admin().get("/water-balance")
   expect plain.balance(hours_from_now(reply, "since"), 1) == model.Balance {
     fallen: reply.int_at("runoff_m3") - reply.int_at("carried_over_m3"),
+    released: reply.int_at("released_m3"),
     stored: reply.int_at("stored_m3"),
     traveling: reply.int_at("traveling_m3"),
     discharged: reply.int_at("discharged_m3"),

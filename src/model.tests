@@ -6,12 +6,15 @@ import ./network { Catchment, Rain, Settings }
 import ./samples { Basin, now }
 
 // All the water has left any generated basin by then.
-pub const last_hour = 40
+pub const last_hour = 60
 
-// One catchment in one hour. `mix` says how much of the outflow fell on each catchment, unrounded.
-pub data Passage { runoff: Int, inflow: Int, outflow: Int, mix: Map<Int, F64> }
+// A catchment's rain or its dam.
+pub type Source = rain(Int) | dam(Int)
 
-data Parcel { to: Int, due: Int, m3: Int, mix: Map<Int, F64> }
+// One catchment in one hour. `mix` says how much of the outflow is from each source, unrounded.
+pub data Passage { runoff: Int, inflow: Int, release: Int, outflow: Int, mix: Map<Source, F64> }
+
+data Parcel { to: Int, due: Int, m3: Int, mix: Map<Source, F64> }
 
 pub type Model { basin: Basin, passages: Map<(Int, Int), Passage> }
 
@@ -31,31 +34,38 @@ pub fn of(basin: Basin) -> Model {
         if at == now.plus(hour) { runoff = runoff_of(rain, each.settings) }
       }
 
-      var inflow = runoff, mix = Map.of_pairs([(each.id, F64(runoff))])
+      var inflow = runoff, mix = Map.of_pairs([(Source.rain(each.id), F64(runoff))])
       for parcel in parcels {
         if parcel.to != each.id or parcel.due != hour { continue }
         inflow += parcel.m3
         for origin, m3 in parcel.mix { mix[origin] = m3 }
       }
 
-      room = space.get(each.id) else 0
+      release = release_in(reports, hour)
+      room = (space.get(each.id) else 0) + release
       space[each.id] = max(room - inflow, 0)
-      outflow = max(inflow - room, 0)
+      spill = max(inflow - room, 0)
       if inflow > 0 {
-        for _, edit m3 in mix { m3 *= F64(outflow) / F64(inflow) }
+        for _, edit m3 in mix { m3 *= F64(spill) / F64(inflow) }
       }
 
+      mix[Source.dam(each.id)] = F64(release)
+      outflow = release + spill
       if each.settings.downstream_id is some(to) and each.settings.travel_hours is some(travel) {
         parcels.push(Parcel { to, due: hour + travel, m3: outflow, mix })
       }
 
-      passages[(each.id, hour)] = Passage { runoff, inflow, outflow, mix }
+      passages[(each.id, hour)] = Passage { runoff, inflow, release, outflow, mix }
     }
 
     parcels.retain(parcel => parcel.due > hour)
   }
 
   Model { basin, passages }
+}
+
+fn release_in(reports: Observed, hour: Int) -> Int {
+  reports.releases.sum(((at, m3)) => if at == now.plus(hour) { m3 } else { 0 })
 }
 
 // The hour and the space of the figure that counts in an hour. Hours to come go by this one's.
@@ -80,8 +90,15 @@ pub fn Model.at(self, id: Int, hour: Int) -> read Passage {
 
 // ## The water balance
 
-// What fell, was kept and left in the hours `since..until`, and what's traveling after them.
-pub data Balance { fallen: Int = 0, stored: Int = 0, traveling: Int = 0, discharged: Int = 0 }
+// What fell, was released, was stored and left in the hours `since..until`, and what's traveling
+// after them.
+pub data Balance {
+  fallen: Int = 0,
+  released: Int = 0,
+  stored: Int = 0,
+  traveling: Int = 0,
+  discharged: Int = 0,
+}
 
 pub fn Model.balance(self, since: Int, until: Int) -> Balance {
   var balance = Balance {}
@@ -89,6 +106,7 @@ pub fn Model.balance(self, since: Int, until: Int) -> Balance {
     for hour in since..until {
       passage = @at(each.id, hour)
       balance.fallen += passage.runoff
+      balance.released += passage.release
       balance.stored += passage.inflow - passage.outflow
       if each.settings.downstream_id is none { balance.discharged += passage.outflow }
     }
@@ -152,7 +170,12 @@ pub fn Model.meetings(self) -> List<Meeting> {
 // hour `since` on.
 pub fn Model.awaited(self, id: Int, since: Int = 0) -> List<(Int, Int)> {
   reports = @basin.observed.get(id) else panic("each has observations")
-  first = if figure_for(reports, since) is some((hour, m3)) and m3 > 0 { hour } else { since }
+  var first = since
+  if figure_for(reports, since) is some((entered, m3)) {
+    for hour in reverse entered..since {
+      if m3 > 0 or release_in(reports, hour) > 0 { first = hour }
+    }
+  }
 
   var missing = List<(Int, Int)>()
   for hour in first..=0 {

@@ -22,6 +22,7 @@ test "the balance has all the water where the plain model has it" (seed: u32, ah
   shown = water_balance(forecast, now.plus(until))
   exact = plain.balance(shown.since.since(now), until)
   expect shown.runoff_m3 - shown.carried_over_m3 == exact.fallen
+  expect shown.released_m3 == exact.released
 
   // Only the figures for one reservoir in a row are sure to go back far enough.
   expect shown.traveling_m3 >= exact.traveling and shown.discharged_m3 >= exact.discharged

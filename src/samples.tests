@@ -55,7 +55,8 @@ pub const oldest_age = 450
 
 // Up to seven catchments, numbered from 0 and each flowing into an earlier one or the sea. They
 // differ in area, share and surge threshold, and have showers, a few missing readings, and
-// reservoir figures that are recent, old or expired. Some of those say that it's full.
+// reservoir figures that are recent, old or expired. Some of those say that it's full. In most
+// basins, some catchments have releases too.
 pub fn random_basin(seed: u32) -> Basin {
   var rng = random.new(seed), catchments = List<Catchment>(), observed = Map<Int, Observed>()
   for id in 0..1 + rng.below(7) {
@@ -86,7 +87,25 @@ pub fn random_basin(seed: u32) -> Basin {
   }
 
   rng.shuffle(edit catchments)
+  if rng.below(4) > 0 {
+    for _, edit reports in observed {
+      if rng.below(2) == 0 { reports.releases = random_releases(edit rng) }
+    }
+  }
+
   Basin { catchments, observed }
+}
+
+// Short runs of hours, up to 20 hours from now. Most are near the hours that may have figures.
+fn random_releases(edit rng: random.Rng) -> List<(Hour, Volume)> {
+  var releases = List<(Hour, Volume)>()
+  for earliest in [-oldest_age, -345, -337, -176, -170, -164, -100, -16, -10, -4, 2, 15] {
+    if rng.below(3) > 0 { continue }
+    (from, m3) = (earliest + rng.below(4), 1 + rng.below([10, 100][rng.below(2)]))
+    for hour in from..=from + rng.below(3) { releases.push((now.plus(hour), m3)) }
+  }
+
+  releases
 }
 
 pub fn Basin.forecast(self) -> Forecast { Forecast.of(Network.of(@catchments), @observed, now) }
@@ -118,12 +137,13 @@ pub fn Basin.reservoirs_in_a_row(self, id: Int) -> Int {
   (above.max() else 0) + if reports.space.is_empty() { 0 } else { 1 }
 }
 
-// The same basin, with each area and each reservoir that many times as large.
+// The same basin, with each area, reservoir and release that many times as large.
 pub fn Basin.enlarged(self, factor: Int) -> Basin {
   var basin = copy self
   for edit each in basin.catchments { each.settings.area_km2 *= factor }
   for _, edit reports in basin.observed {
     for edit figure in reports.space { figure.1 *= factor }
+    for edit release in reports.releases { release.1 *= factor }
   }
 
   basin

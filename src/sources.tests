@@ -78,15 +78,16 @@ fn travel_time(river: River, from: Size, to: Size) -> Int? {
   link.hours + try travel_time(river, link.to, to)
 }
 
-test "no catchment is named for more than the runoff that it could have sent" (seed: u32) {
+test "no catchment is named for more runoff or release than it could have sent" (seed: u32) {
   forecast = samples.random_basin(seed).forecast()
   river = forecast.river
   for place in 0..river.stretches.size {
     for hour in forecast.now..river.hours {
-      for from, m3 in volumes(river, place, :outflow, [hour]) {
-        could_send =
-          travel_time(river, from, place).map(hours => river.stretches[from].runoff[hour - hours])
-        expect m3 <= (could_send else 0)
+      for from, origin in sources_of(river, place, :outflow, [hour]) {
+        (stretch, journey) = (river.stretches[from], travel_time(river, from, place))
+        runoff = journey.map(hours => stretch.runoff[hour - hours]) else 0
+        release = journey.map(hours => stretch.release[hour - hours]) else 0
+        expect 0 <= origin.m3 - origin.released <= runoff and origin.released <= release
       }
     }
   }
@@ -101,9 +102,12 @@ test "each catchment is credited with its share of the plain model's water" (see
     place = samples.place_of(forecast, town.id)
     for hour in forecast.now..forecast.river.hours {
       mix = plain.at(town.id, hour - forecast.now).mix
-      for from, m3 in volumes(forecast.river, place, :outflow, [hour]) {
-        share = mix.get(forecast.network.catchments[from].id) else 0.0
-        expect (F64(m3) - share).abs() < F64(basin.catchments.size)
+      for from, origin in sources_of(forecast.river, place, :outflow, [hour]) {
+        id = forecast.network.catchments[from].id
+        fallen = mix.get(model.Source.rain(id)) else 0.0
+        released = mix.get(model.Source.dam(id)) else 0.0
+        expect (F64(origin.m3) - (fallen + released)).abs() < F64(basin.catchments.size)
+        expect (F64(origin.released) - released).abs() < F64(basin.catchments.size)
       }
     }
   }

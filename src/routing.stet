@@ -66,8 +66,9 @@ pub type River { pub readonly hours: Size, pub readonly stretches: List<Stretch>
     }
   }
 
-// The river is empty when hour 0 begins.
-pub fn route(supplies: [Supply], hours: Size) -> River {
+// The river is empty when hour 0 begins. It takes the supplies, since their series are too large to
+// copy.
+pub fn route(take supplies: List<Supply>, hours: Size) -> River {
   require every supply in supplies {
     supply.runoff.size == hours and supply.space.size == hours and supply.release.size == hours
   }
@@ -76,11 +77,11 @@ pub fn route(supplies: [Supply], hours: Size) -> River {
     if supply.link is some(link) { at < link.to < supplies.size }
   }
 
-  claim result.hours == hours and result.stretches.size == supplies.size
-  claim every at, stretch in result.stretches { follows(stretch, supplies[at]) }
+  claim result.hours == hours and result.stretches.size == (old supplies).size
+  claim every at, stretch in result.stretches { follows(stretch, (old supplies)[at]) }
 
   var stretches = List<Stretch>()
-  for at, supply in supplies {
+  for at, supply in take supplies {
     invariant stretches.size == at
 
     inflow = gather(supply.runoff, stretches, at)

@@ -71,24 +71,20 @@ pub spec fn is_runoff_of(volumes: [Volume], rain: [Rain?], settings: Settings) -
     and every hour, m3 in volumes { m3 == exact_runoff(rain[hour], settings) }
 }
 
-// No rain or space in it is from the future, and up to now no figure has counted for over seven
-// days.
+// Nothing in it is from the future, or out of date.
 pub spec fn Timeline.is_current(self, now: Int) -> Bool {
-  (every hour, reading in @rain { reading is none or hour <= now })
-    and every hour, figure in @space {
-      if figure is none {
-        hour > now or not lapses_at(@space, hour)
-      } else {
-        hour <= now or figure == 0
-      }
-    }
+  (every hour, reading in @rain { reading is none or hour <= now }) and are_current(@space, now)
 }
 
-// The last figure before this hour has just had its seven days.
-pub spec fn lapses_at(figures: [Volume?], hour: Int) -> Bool {
-  169 <= hour <= figures.size
-    and figures[hour - 169] is not none
-    and every between in hour - 168..hour { figures[between] is none }
+// No figure gives space from the future, and up to now none has counted for over seven days.
+pub spec fn are_current(figures: [Volume?], now: Int) -> Bool {
+  every hour, figure in figures {
+    if figure is none {
+      any earlier in max(min(hour, now) - 168, 0)..hour { figures[earlier] is not none }
+    } else {
+      hour <= now or figure == 0
+    }
+  }
 }
 
 // The series has a report for each hour from `first` to `last` that has one, and nothing else.
@@ -277,6 +273,7 @@ fn figures_by_hour(
 ) -> List<Volume?> {
   require last < hours
   claim result.size == hours and holds_figures(result, reports, start, first, last)
+  claim are_current(result, last)
 
   var series = by_hour(reports, start, first, last, hours)
   spec reported = series

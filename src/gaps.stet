@@ -24,8 +24,8 @@ pub spec fn filling_since(figures: [Volume?], release: [Volume], hour: Int) -> I
   claim result <= hour
 
   if not (0 <= hour < figures.size and hour < release.size) { return hour }
-  latest = figures[..hour + 1].find_last_where(figure => figure is not none) else return hour
-  if figures[latest] != 0 { return latest }
+  latest = figures[..hour + 1].find_last_where(figure => figure is not none) else 0
+  if figures[latest] is some(space) and space > 0 { return latest }
   hours_full = release[latest..hour].find_where(m3 => m3 > 0) else return hour
   latest + hours_full
 }
@@ -161,13 +161,13 @@ spec fn covers_journey(forecast: Forecast, from: Int, place: Int, first: Int?) -
 
 // What leaves a reservoir in an hour depends on all that has come in since its last figure. If that
 // said that it was full, it stayed so until its first release.
-fn known_since(figures: [Volume?], release: [Volume], hour: Int) -> Int {
+fn known_since(figures: [Volume?], release: [Volume], hour: Size) -> Int {
   proved require release.size == figures.size
   claim result <= hour
   claim result == filling_since(figures, release, hour)
 
-  latest = figures[..hour + 1].find_last_where(figure => figure is not none) else return hour
-  if figures[latest] != 0 { return latest }
+  latest = figures[..hour + 1].find_last_where(figure => figure is not none) else 0
+  if figures[latest] is some(space) and space > 0 { return latest }
   hours_full = release[latest..hour].find_where(m3 => m3 > 0) else return hour
   latest + hours_full
 }

@@ -145,7 +145,11 @@ fn trace_back(river: River, place: Size, side: Side, hour: Int) -> List<Part> {
     invariant parts.size == river.stretches.size and parts.sum(part => part.m3) == m3
     invariant every left in 0..from { parts[left].m3 == 0 }
     invariant every at, part in parts { part.place == at and part.released <= part.m3 }
-    invariant every part in parts { part.m3 == 0 or part.is_on_course(river, place, hour, from) }
+    invariant every part in parts {
+      part.m3 == part.released or part.is_on_course(river, place, hour, from)
+    }
+
+    invariant every at, part in parts { part.released <= could_release(river, at, place, hour) }
     invariant parts[place].hour == hour
     invariant if side is :inflow {
       parts[place].m3 == parts[place].pool
@@ -178,6 +182,15 @@ fn trace_back(river: River, place: Size, side: Side, hour: Int) -> List<Part> {
 
 // Any part of an hour's outflow has the same share of the release as the whole has.
 fn part_of_outflow(stretch: Stretch, place: Size, hour: Int, m3: Volume) -> Part {
+  proved require stretch.spans(stretch.inflow.size) and 0 <= hour < stretch.inflow.size
+  proved require m3 <= stretch.outflow[hour] and stretch.release[hour] <= stretch.outflow[hour]
+  claim result.place == place
+    and result.hour == hour
+    and result.m3 == m3
+    and result.pool == stretch.inflow[hour]
+  claim result.released <= m3 and result.released <= stretch.release[hour]
+  claim m3 - result.released <= stretch.outflow[hour] - stretch.release[hour]
+
   release = stretch.release[hour]
   released = if m3 == 0 or release == 0 { 0 } else { share_of(m3, release, stretch.outflow[hour]) }
   Part { place, hour, m3, released, pool: stretch.inflow[hour] }

@@ -87,8 +87,8 @@ proof fn less_spills(low: Stretch, high: Stretch, figures: [Volume?], since: Int
 
   first = filling_since(figures, low.release, since)
   if 0 <= first < figures.size and figures[first] is none {
-    latest = figures[..since + 1].find_last_where(figure => figure is not none)
-    if latest is some(at) { stays_full(high.inflow, figures, high.release, at, first) }
+    latest = figures[..since + 1].find_last_where(figure => figure is not none) else 0
+    stays_full(high.inflow, figures, high.release, latest, first)
   }
 
   prove every hour in 0..figures.size {
@@ -115,6 +115,7 @@ proof fn stays_full(
   require figures.size == inflow.size, 0 <= first <= hour < figures.size
   require figures[first] == 0 or (first == 0 and figures[first] is none)
   require every later in first + 1..=hour { figures[later] is none }
+  require release.size == inflow.size, every earlier in first..hour { release[earlier] == 0 }
   claim free_space(inflow, figures, release, hour) == 0
   decreases hour
 

@@ -12,7 +12,6 @@ spec fn Part.is_on_course(self, river: River, place: Int, hour: Int, left: Int) 
     and 0 <= left <= @place
     and 0 <= @hour < river.hours
     and river.journey(@place, place) == hour - @hour
-    and @released <= river.stretches[@place].release[@hour]
     and @m3 - @released <= @pool
     and @pool
       == river.stretches[@place].runoff[@hour]

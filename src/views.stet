@@ -82,8 +82,15 @@ pub data Source is Json { catchment: Named, m3: Volume, released_m3: Volume }
 // Those that give most come first, and those that give nothing are left out.
 pub fn ranked(forecast: Forecast, origins: [Origin]) -> List<Source> {
   claim result.sum(source => source.m3) == origins.sum(origin => origin.m3)
-  claim result.sum(source => source.released_m3)
-    == origins.sum(origin => if origin.m3 > 0 { origin.released } else { 0 })
+  claim every source in result {
+    any origin in origins {
+      forecast.network.catchments.get(origin.place) is some(entry)
+        and source.catchment.id == entry.id
+        and source.m3 == origin.m3
+        and source.released_m3 == origin.released
+    }
+  }
+
   claim every later, source in result {
     every earlier in result[..later] { earlier.m3 >= source.m3 }
   }

@@ -10,7 +10,7 @@ from concurrent.futures import ThreadPoolExecutor
 from datetime import datetime, timedelta, timezone
 
 CATCHMENTS, LONGEST_JOURNEY, TOWNS = 2000, 336, 200
-PAST_HOURS = 336 + LONGEST_JOURNEY
+PAST_HOURS, PLANNED_HOURS = 336 + LONGEST_JOURNEY, 168
 TOKEN = "a token for the largest river"
 INDIA = timezone(timedelta(hours=5, minutes=30))
 
@@ -113,11 +113,24 @@ def check():
     for path in ["/water-balance", "/outlook", "/towns/1/outlook", "/meetings?limit=50"]:
         timed(path)
 
+    # The largest release, from the top of the main stem, makes the longest forecast.
+    start, until = now - timedelta(hours=576), now + timedelta(hours=PLANNED_HOURS)
+    release = {"from": start.isoformat(), "until": until.isoformat(), "m3_per_hour": 10**9}
+    call("POST", f"/catchments/{ids[LONGEST_JOURNEY]}/releases", release, 204)
+    assert len(timed(f"/catchments/{ids[LONGEST_JOURNEY]}/releases")["items"]) == 200
+    last_hour = until + timedelta(hours=LONGEST_JOURNEY - 1)
+    assert timed("/towns/1/outlook")["flow"][-1] == {"hour": last_hour.isoformat(), "m3": 10**9}
 
-server = subprocess.Popen([os.environ["PROGRAM"]], env={**os.environ, "ADMIN_TOKEN": TOKEN})
-try:
-    wait_until_up()
-    check()
-finally:
-    server.terminate()
-    server.wait()
+
+def with_server(work):
+    server = subprocess.Popen([os.environ["PROGRAM"]], env={**os.environ, "ADMIN_TOKEN": TOKEN})
+    try:
+        wait_until_up()
+        work()
+    finally:
+        server.terminate()
+        server.wait()
+
+
+if __name__ == "__main__":
+    with_server(check)

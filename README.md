@@ -58,27 +58,29 @@ Times are whole hours of India's clocks, such as `2027-07-01T14:00:00+05:30`. A 
 
 ## How sure it is
 
-**Proved,** for any river and any rain:
-- Each reading and reservoir figure that counts is put in its own hour and catchment, and nothing else is, apart from a 0 where a figure has had its 7 days. Runoff is that rain × the catchment's area × its share, to the nearest cubic meter.
-- At every hour, all runoff is stored, traveling or discharged, and the water balance gives each of those amounts.
-- A stretch of river gets its own runoff, and what left each tributary exactly one travel time ago. It stays dry until some runoff has had time for the whole journey. A reservoir lets through just what doesn't fit in the space that's left since its last figure.
-- A town is marked incomplete exactly when a reading is missing whose rain would still be on its way there, or could have used up a reservoir's space on the way. It then gets no all clear.
+**Proved,** for any river, any rain and any releases:
+- Each reading, reservoir figure and release that counts is put in its own hour and catchment, and nothing else is, apart from a figure of 0 in each hour where none counts. Runoff is that rain × the catchment's area × its share, to the nearest cubic meter.
+- At every hour, all runoff is stored, traveling or discharged, and the water balance gives each of those amounts, and what was released.
+- A stretch of river gets its own runoff, and what left each tributary exactly one travel time ago. It stays dry until some runoff or release has had time for the whole journey.
+- Each hour's release leaves its reservoir in that hour, once, and makes exactly that much space. With it goes just the inflow that doesn't then fit in the space that's left since the last figure.
+- A town is marked incomplete exactly when a reading is missing whose rain would still be on its way there, or could have used up a reservoir's space on the way, whether a figure or a release gave it that. It then gets no all clear.
 - Whatever the missing readings turn out to say, they can't turn an all clear into a warning, or take a warning away.
-- A town is warned exactly when its forecast flow goes above its level, now or later. The forecast is long enough for every journey.
+- A town is warned exactly when its forecast flow goes above its level, now or later. The forecast is long enough for every journey, and runs on by just the hours until the last release that's planned.
 - A town's hourly flow and its peak are of what gets past its catchment's reservoir. Its spells have just the hours over its level, and each has its own peak.
 - Every meeting from now on is found, with its start and end, soonest first, and none is made up. Its peak is of what flows in, and it's marked incomplete exactly when a town there would be.
-- A town's contributors add up to its water, and a surge's sources to that surge. Tracing credits no catchment with more than the runoff that it could have sent.
+- A town's contributors add up to its water, and a surge's sources to that surge. Tracing credits no catchment with more runoff, or more released water, than it could have sent, and each source is shown with its own catchment's id and amounts.
 
-**Where the proofs stop.** They start from the sorted network, and the readings and figures that were loaded for it, which go back 14 days plus the longest journey. They end at the records for towns, one meeting and the balance, before meetings are put in pages and anything is written as JSON. They cover the calls that return, so they don't rule out a panic, which fails that request.
+**Where the proofs stop.** They start from the sorted network, and the readings, figures and releases that were loaded for it, which go back 14 days plus the longest journey. They end at the records for towns, one meeting and the balance, before meetings are put in pages and anything is written as JSON. They cover the calls that return, so they don't rule out a panic, which fails that request.
 
 **Checked at run time:** each change to the network is refused if it makes a circle, and each forecast checks that again. It's proved that adding or changing a catchment makes that check after its write, and the compiler keeps any other route but deleting one from writing to the network.
 
 **Only tested:**
 - Reading the database, that sorting the network loses no catchment, and that the forecast starts early enough (NOTES.md says for how many reservoirs). On generated basins, both the forecast and the server's replies are compared with a plain model.
-- That a reservoir holds back the same share of each source, the names given to sources, and which tributaries a meeting lists as its surges.
+- That a reservoir holds back the same share of each source, released water included, the names given to sources, and which tributaries a meeting lists as its surges.
+- That a release is saved whole and replaces what its hours had, and the limits on it.
 - The lists of missing readings in replies, paging, and choosing meetings by catchment.
 - Who may see and change what, on every route, and that no reply tells an officer or an observer of another district's town.
 - Simultaneous edits and reports, accounts' turns at forecasts, retries, and a database that's down or stalled.
-- The largest river, of 2,000 catchments and over a million readings. A forecast of that takes about two seconds.
+- The largest river, of 2,000 catchments and over a million readings. A forecast of that takes about two seconds, or up to five if every catchment also has a figure and a release in every hour. slow/largest_releases.py tries that, and is run by hand.
 
 src/routing.stet moves the water, src/forecast.stet feeds it, and src/gaps.stet, src/outlook.stet, src/sources.stet and src/meetings.stet read the result. src/access.stet says who may reach which rows. src/model.tests is the plain model.

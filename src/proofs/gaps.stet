@@ -85,6 +85,8 @@ proof fn less_spills(low: Stretch, high: Stretch, figures: [Volume?], since: Int
   require is_no_higher_from(low.inflow, high.inflow, filling_since(figures, low.release, since))
   claim is_no_higher_from(low.outflow, high.outflow, since)
 
+  // Earlier rain can't matter after a figure of 0, as the reservoir is full until its first
+  // release.
   first = filling_since(figures, low.release, since)
   if 0 <= first < figures.size and figures[first] is none {
     latest = figures[..since + 1].find_last_where(figure => figure is not none) else 0

@@ -1,7 +1,7 @@
 # Notes
 
 ## Open questions
-None.
+- Should `hours` narrow a town's `status` too? The ticket calls the reply "the outlook for just that many hours", but names neither `status`, `is_incomplete` nor `missing_readings`. Narrowing them would give an all clear to a town that floods an hour later, or whose upstream reading is missing, against rules 3, 4 and 9. So they go by the whole forecast, and a reply may have a `warning` with no spell and a `peak` under the level. Asking without `hours` shows why.
 
 ## What must always hold
 1. No water is lost or invented. At every hour, all runoff is stored, traveling or discharged, in whole cubic meters. What's stored stays stored until it's released, and a release is taken out of what's stored.
@@ -13,6 +13,7 @@ None.
 7. Only hydrologists and admins change the network or enter releases, observers report only for their own catchments, and officers see only their own district's towns.
 8. Every cubic meter released leaves its reservoir in its hour, exactly once, and makes exactly that much space.
 9. A missing reading that turns up never takes a warning away, or turns an all clear into a warning.
+10. An hour that's shown has the same flow, whatever `hours` is. Nor does `hours` change a town's `status`, `is_incomplete` or `missing_readings`.
 
 ## Other rules
 - A runoff share is the part of a catchment's rain that reaches the river. Each catchment has one downstream link at most, so rivers join but never split.
@@ -26,11 +27,12 @@ None.
 - In each hour, the release leaves first and adds that much space, on top of any figure for that hour. The reservoir then keeps what fits of the inflow, and the rest spills and flows on with the release. Space that's left carries into the next hour, until a new figure replaces it.
 - A release is taken at its word, in any catchment, since nobody says how much a reservoir holds. A planned one counts as made unless it's changed.
 - If the last release in the network is N hours after the current hour, the forecast and every town's `flow` run N hours longer.
+- With `hours`, an outlook's `flow` and `peak` are of just that many hours, beginning with the current one, or of the whole forecast if that's shorter. `over_level` has the spells that begin in them, each with its true `until` and its own peak. An `hours` that isn't a whole number from 1 to 1,000 gets 400, even an empty one.
 - A missing reading counts until its rain would have passed the town. At or above a reservoir, it also counts while it could have used up space: from the hour of the figure that the forecast relies on, or if that figure is 0, from the first release under it. An hour with no release entered is never a missing reading.
 - There's no grace period, so a town is incomplete from the start of each hour until its observers have reported.
 - An edit to the river applies to water that's already on its way. So shortening a travel time, or deleting a catchment that has no tributary, can turn a warning into an all clear, and nobody is told.
 - The water balance covers the 7 days from its `since`. Its `runoff_m3` is that of the rain reported for them, plus `carried_over_m3`, which was already traveling, whether it fell or was released. Its `released_m3` is for the hours from `since` until `at`. Its `stored_m3` is what reservoirs kept in those hours less what they released, so it may be negative, and isn't all that's in them.
-- In a warning, `contributors` share out the water of the hours over the level. Otherwise they share out all that's still to come. A release is credited to the dam's catchment, and a spill to the sources of its hour's inflow. A reservoir holds back the same share of each source, including a release from further up, apart from rounding. In each hour that can move up to a cubic meter for each source, which may all go to one of them.
+- `contributors` share out the water of those hours in `flow` that are over the level, or of them all if none is. A release is credited to the dam's catchment, and a spill to the sources of its hour's inflow. A reservoir holds back the same share of each source, including a release from further up, apart from rounding. In each hour that can move up to a cubic meter for each source, which may all go to one of them.
 - A meeting is a run of hours in which two or more tributaries surge into one catchment. That catchment's own rain isn't a surge, though it's part of `peak_inflow`. Its own release leaves below the meeting, and so is in neither.
 - A second reading or figure for the same hour replaces the first. Neither may be in the future or over 366 days old. A report has up to 744 readings of 0 to 1,000 mm, in tenths, may take 256 KiB, and is saved whole or not at all.
 - A release is 0 to 1,000,000,000 m³ an hour, for 1 to 744 hours, and is saved whole or not at all. It replaces what those hours had, and 0 cancels. It may begin up to 366 days before the current hour, and end up to 168 hours after that hour's start.

@@ -321,8 +321,10 @@ fn runoff(rain: Rain, settings: Settings) -> Volume {
 
 pub fn Forecast.hour_at(self, position: Int) -> Hour { @start.plus(position) }
 
-// The current hour, and all that follow it.
-pub fn Forecast.ahead(self) -> Span { Span { from: @now, until: @river.hours } }
+// The current hour and those that follow it, up to `most` hours in all.
+pub fn Forecast.ahead(self, most: Size?) -> Span {
+  Span { from: @now, until: min(@now + (most else @river.hours), @river.hours) }
+}
 
 // No journey is so long that the forecast starts too late for it, or ends too soon.
 pub proof fn covers_every_journey(forecast: Forecast, from: Int, to: Int) {

@@ -679,6 +679,7 @@ test "another district's officer isn't shown the outlook" {
     valley = add_valley()
     other = add_person("piya", :officer, add_district("Puri")).client
     expect other.get("/towns/{valley.town}/outlook").status() == 404
+    expect other.get("/towns/{valley.town}/outlook?hours=1").status() == 404
     expect other.get("/outlook").int_at("items.size") == 0
   })
 }
@@ -804,8 +805,8 @@ const dam_id = 2
 const hill_id = 3
 const side_id = 4
 
-// Every reading of the last 400 hours is 0, apart from those that Hill hasn't reported.
-fn with_dam(unreported: [Int] = [], scene: fn()) {
+// Every reading of the last 400 hours is 0, apart from the `unreported` catchments' hours.
+fn with_dam(unreported: [(Int, Int)] = [], scene: fn()) {
   with_server(() => {
     expect add_catchment("Plain") == plain_id
     expect add_catchment("Dam", (plain_id, 3)) == dam_id
@@ -813,7 +814,7 @@ fn with_dam(unreported: [Int] = [], scene: fn()) {
     expect add_catchment("Side", (plain_id, 1)) == side_id
     for id in [plain_id, dam_id, hill_id, side_id] {
       var dry: List<(Int, Str)> = List.filled_by(400, age => (-age, "0"))
-      if id == hill_id { dry.retain(((at, _)) => not unreported.has(at)) }
+      dry.retain(((at, _)) => not unreported.has((id, at)))
       expect report(admin(), id, dry).status() == 204
     }
 
@@ -822,7 +823,7 @@ fn with_dam(unreported: [Int] = [], scene: fn()) {
   })
 }
 
-fn town_outlook() -> Reply { admin().get("/towns/1/outlook") }
+fn town_outlook(query: Str = "") -> Reply { admin().get("/towns/1/outlook{query}") }
 
 fn town_status() -> Text {
   status = town_outlook().text_at("status")
@@ -909,7 +910,7 @@ test "with no figure that counts, a release only makes room in its own hour" {
 }
 
 test "a release from a full reservoir makes the readings since then count" {
-  with_dam([-13, -12], () => {
+  with_dam([(hill_id, -13), (hill_id, -12)], () => {
     _ = set_space(dam_id, -20, 0)
     expect town_status() == "all_clear"
 
@@ -950,6 +951,118 @@ test "a dam with the largest figure can release, and has one entry for that and 
     _ = set_space(dam_id, 0, 0)
     _ = report(admin(), dam_id, [(0, "1")])
     expect listed_sources(town_outlook()) == [(dam_id, 51_000, 2_000)]
+  })
+}
+
+// ## Just the next few hours
+
+// Gives its hour and its cubic meters.
+fn listed_peak(reply: Reply, path: Str = "peak") -> (Int, Int) {
+  (hours_from_now(reply, "{path}.hour"), reply.int_at("{path}.m3"))
+}
+
+// Gives each spell's `from`, `until` and peak.
+fn listed_spells(outlook: Reply) -> List<(Int, Int, (Int, Int))> {
+  items(outlook, "over_level").map(
+    spell => (
+      hours_from_now(outlook, "{spell}.from"),
+      hours_from_now(outlook, "{spell}.until"),
+      listed_peak(outlook, "{spell}.peak"),
+    )
+  )
+}
+
+fn listed_hours(outlook: Reply) -> List<Int> {
+  items(outlook, "flow").map(flow => hours_from_now(outlook, "{flow}.hour"))
+}
+
+fn first_hours(count: Int) -> List<Int> { List.filled_by(count, at => at) }
+
+fn add_rain_tonight_and_a_later_release() {
+  expect report(admin(), side_id, [(0, "10")]).status() == 204
+  expect release(dam_id, 100, 110, 600_000).status() == 204
+}
+
+test "a large release next week doesn't hide tonight's water" {
+  with_dam(() => {
+    add_rain_tonight_and_a_later_release()
+    whole = town_outlook()
+    expect listed_peak(whole) == (103, 600_000) and listed_hours(whole) == first_hours(115)
+    expect listed_spells(whole) == [(1, 2, (1, 500_000)), (103, 113, (103, 600_000))]
+
+    for count in [24, 103] {
+      outlook = town_outlook("?hours={count}")
+      expect outlook.text_at("status") == "warning" and listed_hours(outlook) == first_hours(count)
+      expect listed_peak(outlook) == (1, 500_000)
+      expect listed_spells(outlook) == [(1, 2, (1, 500_000))]
+      expect listed_sources(outlook) == [(side_id, 500_000, 0)]
+    }
+  })
+}
+
+test "a spell that begins in the hours is shown whole, but only its water in them is shared out" {
+  with_dam(() => {
+    add_rain_tonight_and_a_later_release()
+    outlook = town_outlook("?hours=105")
+    expect listed_hours(outlook) == first_hours(105) and listed_peak(outlook) == (103, 600_000)
+    expect listed_spells(outlook) == [(1, 2, (1, 500_000)), (103, 113, (103, 600_000))]
+    expect listed_sources(outlook) == [(dam_id, 1_200_000, 1_200_000), (side_id, 500_000, 0)]
+  })
+}
+
+test "a spell that's under way keeps its own peak, even if that's after the hours" {
+  with_dam(() => {
+    _ = release(dam_id, -5, 0, 450_000)
+    _ = release(dam_id, 0, 2, 700_000)
+    outlook = town_outlook("?hours=2")
+    expect outlook.text_at("status") == "warning" and listed_peak(outlook) == (0, 450_000)
+    expect listed_spells(outlook) == [(0, 5, (3, 700_000))]
+    expect listed_sources(outlook) == [(dam_id, 900_000, 900_000)]
+  })
+}
+
+test "if none of the hours is over the level, the water of them all is shared out" {
+  with_dam(() => {
+    _ = report(admin(), side_id, [(0, "2")])
+    _ = report(admin(), hill_id, [(0, "6")])
+    (one, five, whole) = (town_outlook("?hours=1"), town_outlook("?hours=5"), town_outlook())
+    for outlook in [one, five, whole] { expect outlook.text_at("status") == "all_clear" }
+
+    expect listed_hours(one) == [0] and listed_peak(one) == (0, 0)
+    expect listed_sources(one).is_empty()
+    expect listed_peak(five) == (1, 100_000) and listed_sources(five) == [(side_id, 100_000, 0)]
+    expect listed_peak(whole) == (5, 300_000)
+    expect listed_sources(whole) == [(hill_id, 300_000, 0), (side_id, 100_000, 0)]
+    for count in [6, 1_000] { expect town_outlook("?hours={count}").body == whole.body }
+  })
+}
+
+test "a town is still warned if its level is only passed after the hours" {
+  with_dam(() => {
+    _ = report(admin(), side_id, [(0, "2")])
+    _ = release(dam_id, 21, 22, 600_000)
+    outlook = town_outlook("?hours=24")
+    expect outlook.text_at("status") == "warning" and listed_spells(outlook).is_empty()
+    expect listed_peak(outlook) == (1, 100_000)
+    expect listed_sources(outlook) == [(side_id, 100_000, 0)]
+  })
+}
+
+test "a missing reading makes a town incomplete, whether its rain is due in the hours or after" {
+  // The first one's rain would pass the town in hour 0, and the others' in hours 1 and 5.
+  (id, at) = each((side_id, -1), (side_id, 0), (hill_id, 0))
+  with_dam([(id, at)], () => {
+    outlook = town_outlook("?hours=1")
+    expect outlook.text_at("status") == "incomplete" and outlook.json_at("is_incomplete") == "true"
+    expect listed_gaps(outlook) == [(id - 1, at)]
+  })
+}
+
+test "hours that aren't a whole number from 1 to 1,000 are refused" {
+  with_dam(() => {
+    for bad in ["0", "-1", "1.5", "1001", "soon", "", "1e1", "99999999999999999999", "1&hours=2"] {
+      expect town_outlook("?hours={bad}").status() == 400
+    }
   })
 }
 

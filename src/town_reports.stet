@@ -8,7 +8,7 @@ import server/verbs { Verbs }
 import ./access
 import ./forecast { Forecast }
 import ./gaps
-import ./hours { Hour }
+import ./hours { Hour, Span }
 import ./outlook { Outlook, Status, lacks_a_reading, over_level, will_pass, will_stand }
 import ./replies { Paging }
 import ./routing { Volume }
@@ -20,6 +20,23 @@ import ./views { Flow, MissingReadings, Source, position }
 pub fn add_routes(edit router: http.Router<Text>) {
   router.read("GET /outlook", list_outlooks)
   router.read("GET /towns/:id/outlook", show_outlook)
+}
+
+type HourCount = Int where 1 <= it <= 1_000
+
+// How many hours to show, beginning with the current one. It never changes a town's status or its
+// missing readings, since an all clear mustn't hide what comes after those hours.
+data Horizon { hours: HourCount? = none }
+Horizon is http.Query { null_is_none = false }
+
+// The first of the forecast's hours that isn't shown.
+spec fn Horizon.end(self, forecast: Forecast) -> Int {
+  count = @hours else return forecast.river.hours
+  if forecast.now + count < forecast.river.hours {
+    forecast.now + count
+  } else {
+    forecast.river.hours
+  }
 }
 
 data Spell is Json { from: Hour, until: Hour, peak: Flow }
@@ -56,7 +73,7 @@ fn overview(forecast: Forecast, page: db.Page<Town>) -> Overview {
   claim result.items.size == page.items.size
   claim every at, summary in result.items { summary.is_for(page.items[at], forecast) }
 
-  items = page.items.map(town => summarize(forecast, town, place_of(forecast, town)).0)
+  items = page.items.map(town => summarize(forecast, town, place_of(forecast, town), Horizon {}).0)
   Overview { as_of: forecast.hour_at(forecast.now), items, next: page.next }
 }
 
@@ -68,41 +85,52 @@ data Detail is Json {
   flow: List<Flow>,
 }
 
-fn show_outlook(user: MaybeStaff<Text>, request: http.Request, id: Int) -> Detail {
-  snapshot.report(request, tx => error.found(tx.find<Town>(access.visible_towns(user), id)), detail)
+fn show_outlook(
+  user: MaybeStaff<Text>,
+  request: http.Request,
+  id: Int,
+  horizon: Horizon,
+) -> Detail {
+  snapshot.report(
+    request,
+    tx => error.found(tx.find<Town>(access.visible_towns(user), id)),
+    (forecast, town) => detail(forecast, town, horizon),
+  )
 }
 
-fn detail(forecast: Forecast, town: Town) -> Detail {
+fn detail(forecast: Forecast, town: Town, horizon: Horizon) -> Detail {
   claim result.summary.value.is_for(town, forecast)
   claim if forecast.network.place_of(town.settings.catchment_id) is some(at) {
     passing = forecast.river.stretches[at].outflow
-    views.is_coming_flow(result.flow, forecast, at)
+    end = horizon.end(forecast)
+    views.is_coming_flow(result.flow, forecast, at, end)
       and result.contributors.sum(source => source.m3)
-        == water_to_share(passing, forecast.now, town.settings.level_m3_per_hour)
+        == water_to_share(passing, forecast.now, end, town.settings.level_m3_per_hour)
   }
 
   place = place_of(forecast, town)
-  (summary, assessed) = summarize(forecast, town, place)
+  (summary, assessed) = summarize(forecast, town, place, horizon)
+  shown = forecast.ahead(horizon.hours)
   Detail {
     as_of: forecast.hour_at(forecast.now),
     summary: format.Flat { value: summary },
-    contributors: contributors(forecast, place, assessed),
+    contributors: contributors(forecast, place, assessed, shown),
     missing_readings: views.missing_readings(forecast, assessed.gaps),
-    flow: views.coming_flow(forecast, place),
+    flow: views.coming_flow(forecast, place, shown.until),
   }
 }
 
-// In a warning, what matters is the water of the hours over the level. Otherwise it's all that's
-// still to come.
-spec fn water_to_share(flow: [Volume], now: Size, level: Int) -> Int {
-  over = over_level(flow, now, level)
-  counted = if over.is_empty() { range_list(now, flow.size) } else { over }
+// Of the hours `now..end`, what matters is the water of those over the level. If none is, it's the
+// water of them all.
+spec fn water_to_share(flow: [Volume], now: Size, end: Int, level: Int) -> Int {
+  over = over_level(flow, now, level).filter(hour => hour < end)
+  counted = if over.is_empty() { range_list(now, end) } else { over }
   counted.sum(hour => flow.get(hour) else 0)
 }
 
-fn contributors(forecast: Forecast, place: Size, assessed: Outlook) -> List<Source> {
-  ahead = forecast.ahead().hours()
-  counted = if assessed.hours_over.is_empty() { ahead } else { assessed.hours_over }
+fn contributors(forecast: Forecast, place: Size, assessed: Outlook, shown: Span) -> List<Source> {
+  over = assessed.hours_over.filter(hour => hour < shown.until)
+  counted = if over.is_empty() { shown.hours() } else { over }
   views.ranked(forecast, sources.sources_of(forecast.river, place, :outflow, counted))
 }
 
@@ -114,7 +142,7 @@ fn place_of(forecast: Forecast, town: Town) -> Size {
 }
 
 // Both routes send this Summary as it is, so the claims are about what an officer reads.
-fn summarize(forecast: Forecast, town: Town, place: Size) -> (Summary, Outlook) {
+fn summarize(forecast: Forecast, town: Town, place: Size, horizon: Horizon) -> (Summary, Outlook) {
   require place < forecast.timelines.size
   proved require forecast.network.catchments[place].id == town.settings.catchment_id
   claim if lacks_a_reading(forecast, place) {
@@ -133,44 +161,60 @@ fn summarize(forecast: Forecast, town: Town, place: Size) -> (Summary, Outlook) 
 
   // A town is below its catchment's reservoir.
   spec passing = forecast.river.stretches[place].outflow
-  claim result.0.peak.is_peak_of(forecast, passing, forecast.now, forecast.river.hours)
+  claim result.0.peak.is_peak_of(forecast, passing, forecast.now, horizon.end(forecast))
   claim result.1.hours_over == over_level(passing, forecast.now, town.settings.level_m3_per_hour)
-  claim are_spells(result.0.over_level, forecast, passing, result.1.hours_over)
+  claim are_spells(
+    result.0.over_level,
+    forecast,
+    passing,
+    result.1.hours_over,
+    horizon.end(forecast),
+  )
 
   assessed = outlook.assess(forecast, place, town.settings.level_m3_per_hour)
   flow = forecast.river.stretches[place].outflow
+  shown = forecast.ahead(horizon.hours)
   summary = Summary {
     town: town.shown(),
     status: assessed.status,
     is_incomplete: not assessed.gaps.is_empty(),
-    peak: views.peak(forecast, flow, forecast.ahead()),
-    over_level: spells_of(forecast, flow, assessed.hours_over),
+    peak: views.peak(forecast, flow, shown),
+    over_level: spells_of(forecast, flow, assessed.hours_over, shown.until),
   }
 
   (summary, assessed)
 }
 
-fn spells_of(forecast: Forecast, flow: [Volume], hours_over: [Int]) -> List<Spell> {
+fn spells_of(forecast: Forecast, flow: [Volume], hours_over: [Int], end: Int) -> List<Spell> {
   proved require hours.is_rising(hours_over)
-  claim are_spells(result, forecast, flow, hours_over)
+  claim are_spells(result, forecast, flow, hours_over, end)
 
-  hours.spans(hours_over).map(span => Spell {
+  hours.spans(hours_over).filter(span => span.from < end).map(span => Spell {
     from: forecast.hour_at(span.from),
     until: forecast.hour_at(span.until),
     peak: views.peak(forecast, flow, span),
   })
 }
 
-// The spells have all of these hours and no other. They're in order, with a break between any two,
-// and each has its own peak.
-spec fn are_spells(spells: [Spell], forecast: Forecast, flow: [Volume], hours_over: [Int]) -> Bool {
+// The spells have only these hours, and all of them that are before `end`. Each begins before
+// `end`, runs on for as long as the hours do, and has its own peak. They're in order, with a break
+// between any two.
+spec fn are_spells(
+  spells: [Spell],
+  forecast: Forecast,
+  flow: [Volume],
+  hours_over: [Int],
+  end: Int,
+) -> Bool {
   (every spell in spells {
     (from, until) = (position(forecast, spell.from), position(forecast, spell.until))
-    spell.peak.is_peak_of(forecast, flow, from, until)
+    from < end
+      and not hours_over.has(until)
+      and spell.peak.is_peak_of(forecast, flow, from, until)
       and every hour in from..until { hours_over.has(hour) }
   })
     and (every hour in hours_over {
-      any spell in spells {
+      hour >= end or any spell in spells {
         position(forecast, spell.from) <= hour < position(forecast, spell.until)
       }
     })

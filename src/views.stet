@@ -39,18 +39,18 @@ pub data Flow is Json { hour: Hour, m3: Volume }
 // Where a time in a reply is in the forecast's series.
 pub spec fn position(forecast: Forecast, hour: Hour) -> Int { hour.number - forecast.start.number }
 
-// It's what leaves the catchment, and so passes its towns, in each hour from now on.
-pub spec fn is_coming_flow(shown: [Flow], forecast: Forecast, place: Int) -> Bool {
-  forecast.now + shown.size == forecast.river.hours and every at, flow in shown {
+// It's what leaves the catchment, and so passes its towns, in each hour from now until `end`.
+pub spec fn is_coming_flow(shown: [Flow], forecast: Forecast, place: Int, end: Int) -> Bool {
+  forecast.now + shown.size == end <= forecast.river.hours and every at, flow in shown {
     position(forecast, flow.hour) == forecast.now + at
       and flow.m3 == forecast.river.stretches[place].outflow[forecast.now + at]
   }
 }
 
-pub fn coming_flow(forecast: Forecast, place: Size) -> List<Flow> {
-  claim is_coming_flow(result, forecast, place)
+pub fn coming_flow(forecast: Forecast, place: Size, end: Int) -> List<Flow> {
+  claim is_coming_flow(result, forecast, place, end)
 
-  flow = forecast.river.stretches[place].outflow[forecast.now..]
+  flow = forecast.river.stretches[place].outflow[forecast.now..end]
   List.filled_by(flow.size, at => Flow { hour: forecast.hour_at(forecast.now + at), m3: flow[at] })
 }
 

@@ -681,6 +681,8 @@ test "another district's officer isn't shown the outlook" {
     expect other.get("/towns/{valley.town}/outlook").status() == 404
     expect other.get("/towns/{valley.town}/outlook?hours=1").status() == 404
     expect other.get("/outlook").int_at("items.size") == 0
+    expect other.get("/outlook?hours=1").int_at("items.size") == 0
+    expect valley.officer.get("/towns/{valley.town}/outlook?hours=1").int_at("flow.size") == 1
   })
 }
 
@@ -978,6 +980,16 @@ fn listed_hours(outlook: Reply) -> List<Int> {
 
 fn first_hours(count: Int) -> List<Int> { List.filled_by(count, at => at) }
 
+// Both routes have to agree on it.
+fn outlook_for(count: Int) -> Reply {
+  (outlook, overview) = (town_outlook("?hours={count}"), admin().get("/outlook?hours={count}"))
+  for field in ["status", "is_incomplete", "peak", "over_level"] {
+    expect overview.json_at("items.0.{field}") == outlook.json_at(field)
+  }
+
+  outlook
+}
+
 fn add_rain_tonight_and_a_later_release() {
   expect report(admin(), side_id, [(0, "10")]).status() == 204
   expect release(dam_id, 100, 110, 600_000).status() == 204
@@ -991,7 +1003,7 @@ test "a large release next week doesn't hide tonight's water" {
     expect listed_spells(whole) == [(1, 2, (1, 500_000)), (103, 113, (103, 600_000))]
 
     for count in [24, 103] {
-      outlook = town_outlook("?hours={count}")
+      outlook = outlook_for(count)
       expect outlook.text_at("status") == "warning" and listed_hours(outlook) == first_hours(count)
       expect listed_peak(outlook) == (1, 500_000)
       expect listed_spells(outlook) == [(1, 2, (1, 500_000))]
@@ -1003,7 +1015,7 @@ test "a large release next week doesn't hide tonight's water" {
 test "a spell that begins in the hours is shown whole, but only its water in them is shared out" {
   with_dam(() => {
     add_rain_tonight_and_a_later_release()
-    outlook = town_outlook("?hours=105")
+    outlook = outlook_for(105)
     expect listed_hours(outlook) == first_hours(105) and listed_peak(outlook) == (103, 600_000)
     expect listed_spells(outlook) == [(1, 2, (1, 500_000)), (103, 113, (103, 600_000))]
     expect listed_sources(outlook) == [(dam_id, 1_200_000, 1_200_000), (side_id, 500_000, 0)]
@@ -1014,7 +1026,7 @@ test "a spell that's under way keeps its own peak, even if that's after the hour
   with_dam(() => {
     _ = release(dam_id, -5, 0, 450_000)
     _ = release(dam_id, 0, 2, 700_000)
-    outlook = town_outlook("?hours=2")
+    outlook = outlook_for(2)
     expect outlook.text_at("status") == "warning" and listed_peak(outlook) == (0, 450_000)
     expect listed_spells(outlook) == [(0, 5, (3, 700_000))]
     expect listed_sources(outlook) == [(dam_id, 900_000, 900_000)]
@@ -1025,7 +1037,7 @@ test "if none of the hours is over the level, the water of them all is shared ou
   with_dam(() => {
     _ = report(admin(), side_id, [(0, "2")])
     _ = report(admin(), hill_id, [(0, "6")])
-    (one, five, whole) = (town_outlook("?hours=1"), town_outlook("?hours=5"), town_outlook())
+    (one, five, whole) = (outlook_for(1), outlook_for(5), town_outlook())
     for outlook in [one, five, whole] { expect outlook.text_at("status") == "all_clear" }
 
     expect listed_hours(one) == [0] and listed_peak(one) == (0, 0)
@@ -1033,7 +1045,7 @@ test "if none of the hours is over the level, the water of them all is shared ou
     expect listed_peak(five) == (1, 100_000) and listed_sources(five) == [(side_id, 100_000, 0)]
     expect listed_peak(whole) == (5, 300_000)
     expect listed_sources(whole) == [(hill_id, 300_000, 0), (side_id, 100_000, 0)]
-    for count in [6, 1_000] { expect town_outlook("?hours={count}").body == whole.body }
+    for count in [6, 1_000] { expect outlook_for(count).body == whole.body }
   })
 }
 
@@ -1041,7 +1053,7 @@ test "a town is still warned if its level is only passed after the hours" {
   with_dam(() => {
     _ = report(admin(), side_id, [(0, "2")])
     _ = release(dam_id, 21, 22, 600_000)
-    outlook = town_outlook("?hours=24")
+    outlook = outlook_for(24)
     expect outlook.text_at("status") == "warning" and listed_spells(outlook).is_empty()
     expect listed_peak(outlook) == (1, 100_000)
     expect listed_sources(outlook) == [(side_id, 100_000, 0)]
@@ -1052,9 +1064,23 @@ test "a missing reading makes a town incomplete, whether its rain is due in the 
   // The first one's rain would pass the town in hour 0, and the others' in hours 1 and 5.
   (id, at) = each((side_id, -1), (side_id, 0), (hill_id, 0))
   with_dam([(id, at)], () => {
-    outlook = town_outlook("?hours=1")
+    outlook = outlook_for(1)
     expect outlook.text_at("status") == "incomplete" and outlook.json_at("is_incomplete") == "true"
     expect listed_gaps(outlook) == [(id - 1, at)]
+  })
+}
+
+test "the hours apply to every town, on each page" {
+  with_dam(() => {
+    add_rain_tonight_and_a_later_release()
+    for _ in 0..200 { _ = add_town("Town", 1, plain_id, 400_000) }
+    first = admin().get("/outlook?hours=24")
+    last = admin().get("/outlook?after={first.text_at("next")}&hours=24")
+    expect first.int_at("items.size") == 200 and last.int_at("items.size") == 1
+    expect last.int_at("items.0.town.id") == 201
+    for page in [first, last] {
+      for town in items(page, "items") { expect listed_peak(page, "{town}.peak") == (1, 500_000) }
+    }
   })
 }
 
@@ -1062,6 +1088,7 @@ test "hours that aren't a whole number from 1 to 1,000 are refused" {
   with_dam(() => {
     for bad in ["0", "-1", "1.5", "1001", "soon", "", "1e1", "99999999999999999999", "1&hours=2"] {
       expect town_outlook("?hours={bad}").status() == 400
+      expect admin().get("/outlook?hours={bad}").status() == 400
     }
   })
 }

@@ -61,19 +61,24 @@ spec fn Summary.is_for(self, town: Town, forecast: Forecast) -> Bool {
 
 data Overview is Json { as_of: Hour, items: List<Summary>, next: Text? }
 
-fn list_outlooks(user: MaybeStaff<Text>, request: http.Request, paging: Paging) -> Overview {
+fn list_outlooks(
+  user: MaybeStaff<Text>,
+  request: http.Request,
+  paging: Paging,
+  horizon: Horizon,
+) -> Overview {
   snapshot.report(
     request,
     tx => tx.page<Town>(access.visible_towns(user), "id", paging.page()),
-    overview,
+    (forecast, page) => overview(forecast, page, horizon),
   )
 }
 
-fn overview(forecast: Forecast, page: db.Page<Town>) -> Overview {
+fn overview(forecast: Forecast, page: db.Page<Town>, horizon: Horizon) -> Overview {
   claim result.items.size == page.items.size
   claim every at, summary in result.items { summary.is_for(page.items[at], forecast) }
 
-  items = page.items.map(town => summarize(forecast, town, place_of(forecast, town), Horizon {}).0)
+  items = page.items.map(town => summarize(forecast, town, place_of(forecast, town), horizon).0)
   Overview { as_of: forecast.hour_at(forecast.now), items, next: page.next }
 }
 

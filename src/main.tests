@@ -1165,6 +1165,27 @@ fn compare_outlook(plain: Model, id: Int, level: Int, overview: Reply) {
   }
 }
 
+fn compare_next_hours(plain: Model, id: Int, level: Int, count: Int, overview: Reply) {
+  path = "/towns/{id + 1}/outlook"
+  (whole, outlook) = (admin().get(path), admin().get("{path}?hours={count}"))
+  expect plain.outlook(id, level, count) == model.Outlook {
+    peak: listed_peak(outlook),
+    spells: listed_spells(outlook),
+    shared: listed_sources(outlook).sum(source => source.1),
+  }
+
+  expect hourly_flow(outlook) == hourly_flow(whole).first_items(count)
+  expect listed_hours(outlook) == listed_hours(whole).first_items(count)
+  if count >= whole.int_at("flow.size") { expect outlook.body == whole.body }
+  for field in ["as_of", "town", "status", "is_incomplete", "missing_readings"] {
+    expect outlook.json_at(field) == whole.json_at(field)
+  }
+
+  for field in ["town", "status", "is_incomplete", "peak", "over_level"] {
+    expect overview.json_at("items.{id}.{field}") == outlook.json_at(field)
+  }
+}
+
 fn compare_meetings(plain: Model) {
   (listed, expected) = (admin().get("/meetings?limit=50"), plain.meetings())
   expect listed.int_at("total") == expected.size
@@ -1195,8 +1216,13 @@ fn compare_balance(plain: Model) {
 }
 
 type Level = Int where 0 <= it <= 60
+type FewHours = Int where 1 <= it <= 20
 
-test "every forecast that the server sends is the plain model's" (seed: u32, level: Level) {
+test "every forecast that the server sends is the plain model's" (
+  seed: u32,
+  level: Level,
+  few: FewHours,
+) {
   set_time_limit(120s)
   basin = samples.random_basin(seed)
   (plain, ids) = (model.of(basin), basin.catchments.map(each => each.id))
@@ -1204,6 +1230,10 @@ test "every forecast that the server sends is the plain model's" (seed: u32, lev
     enter(basin, level)
     overview = admin().get("/outlook")
     for id in ids { compare_outlook(plain, id, level, overview) }
+    for count in [Int(few), model.last_hour] {
+      narrowed = admin().get("/outlook?hours={count}")
+      for id in ids { compare_next_hours(plain, id, level, count, narrowed) }
+    }
 
     awaited = Set.of(ids.flat_map(id => plain.awaited(id))).keys().sorted()
     expect listed_gaps(admin().get("/missing-readings")) == awaited

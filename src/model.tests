@@ -118,6 +118,36 @@ pub fn Model.balance(self, since: Int, until: Int) -> Balance {
   balance
 }
 
+// ## A town's next few hours
+
+// A peak is an hour and its flow, and a spell is its `from`, its `until` and its peak. `shared` is
+// the water that the contributors share out.
+pub data Outlook { peak: (Int, Int), spells: List<(Int, Int, (Int, Int))>, shared: Int }
+
+pub fn Model.outlook(self, id: Int, level: Int, count: Int) -> Outlook {
+  flow = List.filled_by(last_hour + 1, hour => @at(id, hour).outflow)
+  var spells = List<(Int, Int, (Int, Int))>()
+  for from in 0..count {
+    if flow[from] <= level or (from > 0 and flow[from - 1] > level) { continue }
+    var until = from
+    while flow[until] > level { until += 1 }
+    spells.push((from, until, peak_of(flow, from, until)))
+  }
+
+  over = flow[..count].filter(m3 => m3 > level)
+  shared = if over.is_empty() { flow[..count].sum() } else { over.sum() }
+  Outlook { peak: peak_of(flow, 0, count), spells, shared }
+}
+
+fn peak_of(flow: [Int], from: Int, until: Int) -> (Int, Int) {
+  var highest = from
+  for hour in from..until {
+    if flow[hour] > flow[highest] { highest = hour }
+  }
+
+  (highest, flow[highest])
+}
+
 // ## Meetings
 
 // The catchments that flow straight into this one, each with its travel time.

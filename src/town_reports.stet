@@ -59,6 +59,15 @@ spec fn Summary.is_for(self, town: Town, forecast: Forecast) -> Bool {
     and not (@is_incomplete and @status is :all_clear)
 }
 
+// Its peak is of the hours from now until `end`, and its spells are those that begin in them.
+spec fn Summary.covers(self, town: Town, forecast: Forecast, end: Int) -> Bool {
+  place = forecast.network.place_of(town.settings.catchment_id) else return false
+  passing = forecast.river.stretches[place].outflow
+  hours_over = over_level(passing, forecast.now, town.settings.level_m3_per_hour)
+  @peak.is_peak_of(forecast, passing, forecast.now, end)
+    and are_spells(@over_level, forecast, passing, hours_over, end)
+}
+
 data Overview is Json { as_of: Hour, items: List<Summary>, next: Text? }
 
 fn list_outlooks(
@@ -77,6 +86,9 @@ fn list_outlooks(
 fn overview(forecast: Forecast, page: db.Page<Town>, horizon: Horizon) -> Overview {
   claim result.items.size == page.items.size
   claim every at, summary in result.items { summary.is_for(page.items[at], forecast) }
+  claim every at, summary in result.items {
+    summary.covers(page.items[at], forecast, horizon.end(forecast))
+  }
 
   items = page.items.map(town => summarize(forecast, town, place_of(forecast, town), horizon).0)
   Overview { as_of: forecast.hour_at(forecast.now), items, next: page.next }
@@ -105,12 +117,23 @@ fn show_outlook(
 
 fn detail(forecast: Forecast, town: Town, horizon: Horizon) -> Detail {
   claim result.summary.value.is_for(town, forecast)
+  claim result.summary.value.covers(town, forecast, horizon.end(forecast))
   claim if forecast.network.place_of(town.settings.catchment_id) is some(at) {
     passing = forecast.river.stretches[at].outflow
     end = horizon.end(forecast)
     views.is_coming_flow(result.flow, forecast, at, end)
       and result.contributors.sum(source => source.m3)
         == water_to_share(passing, forecast.now, end, town.settings.level_m3_per_hour)
+  }
+
+  // However few hours are shown, one that's over the level is never shown without a warning and a
+  // spell.
+  claim every flow in result.flow {
+    if flow.m3 > town.settings.level_m3_per_hour {
+      result.summary.value.status is :warning and any spell in result.summary.value.over_level {
+        spell.from.number <= flow.hour.number < spell.until.number
+      }
+    }
   }
 
   place = place_of(forecast, town)

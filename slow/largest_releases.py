@@ -45,6 +45,11 @@ def check():
     assert all(0 <= c["released_m3"] <= c["m3"] for c in outlook["contributors"])
     assert any(c["released_m3"] > 0 for c in outlook["contributors"])
 
+    assert [town["status"] for town in timed("/outlook?hours=1000")["items"]] == ["warning"] * TOWNS
+    tonight = timed("/towns/1/outlook?hours=24")
+    assert len(tonight["flow"]) == 24
+    assert sum(c["m3"] for c in tonight["contributors"]) == sum(f["m3"] for f in tonight["flow"])
+
     meetings = timed("/meetings?limit=50")["items"]
     assert len(meetings) == 50
     for surge in [surge for meeting in meetings for surge in meeting["surges"]]:

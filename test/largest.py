@@ -121,6 +121,9 @@ def check():
     last_hour = until + timedelta(hours=LONGEST_JOURNEY - 1)
     assert timed("/towns/1/outlook")["flow"][-1] == {"hour": last_hour.isoformat(), "m3": 10**9}
 
+    # The most hours that can be asked for reach the end of even that forecast.
+    assert timed("/towns/1/outlook?hours=1000")["flow"][-1]["hour"] == last_hour.isoformat()
+
 
 def with_server(work):
     server = subprocess.Popen([os.environ["PROGRAM"]], env={**os.environ, "ADMIN_TOKEN": TOKEN})

@@ -25,6 +25,7 @@ In another shell with the same `ADMIN_TOKEN`, make two rivers that join above a 
     api /catchments/2/rainfall '{"readings": [{"hour_ending": "'$(hour 3)'", "mm": 6}]}'
     api /catchments/3/rainfall '{"readings": [{"hour_ending": "'$(hour 0)'", "mm": 4}]}'
     api /towns/1/outlook
+    api '/towns/1/outlook?hours=3'
     api /meetings
 
 Neither surge is enough alone, but they meet in two hours, so Banki gets a `warning` with a peak of 500,000 m³. It's also marked `is_incomplete`, since the other hours have no readings.
@@ -35,8 +36,8 @@ Each takes `Authorization: Bearer TOKEN`, apart from `GET /healthz`. The admin m
 
 | Route | Who | What |
 |-|-|-|
-| `GET /outlook` | Officers for their district, hydrologists for all | Each town's `status` (`warning`, `incomplete` or `all_clear`), `is_incomplete`, `peak`, and its spells `over_level` |
-| `GET /towns/:id/outlook` | The same | That, with its `contributors`, `missing_readings` and hourly `flow` |
+| `GET /outlook` | Officers for their district, hydrologists for all | Each town's `status` (`warning`, `incomplete` or `all_clear`), `is_incomplete`, `peak`, and its spells `over_level`. Takes `hours` |
+| `GET /towns/:id/outlook` | The same | That, with its `contributors`, `missing_readings` and hourly `flow`. Takes `hours` |
 | `GET /towns`, `/towns/:id` | The same | Towns' settings |
 | `GET /meetings` | All roles | Where and when surges meet, soonest first, and which catchments feed each. Takes `catchment_id`, `skip` and `limit` (up to 50) |
 | `GET /missing-readings` | All roles | The readings that some forecast is waiting for |
@@ -52,6 +53,8 @@ Each takes `Authorization: Bearer TOKEN`, apart from `GET /healthz`. The admin m
 | `POST` or `DELETE /accounts/:id/token` | Admin | Issues a token in place of the last, or revokes it. Account 1 only has `ADMIN_TOKEN` |
 | `GET /accounts/:id/catchments`, `PUT` or `DELETE /accounts/:id/catchments/:catchment_id` | Admin | An observer's catchments |
 
+To see just the next few hours of an outlook, give `hours`, from 1 to 1,000, as in `/outlook?hours=24`. The `flow`, `peak` and `contributors` are then of those hours, beginning with the current one. `over_level` has the spells that begin in them or are under way, each shown whole. The `status`, `is_incomplete` and `missing_readings` are still those of the whole forecast, so a `warning` with no spell means that the level is passed after those hours.
+
 Each entry in `contributors` and `fed_by` has a `catchment`, its `m3`, and the `released_m3` of that which its dam let out.
 
 Times are whole hours of India's clocks, such as `2027-07-01T14:00:00+05:30`. A spell or a meeting lasts `from` one hour `until` the start of another. Other lists with `items` have up to 200, and give a `next` to pass as `after`. A write that's repeated with the same `Idempotency-Key` header is done once, apart from issuing a token.
@@ -66,9 +69,10 @@ Times are whole hours of India's clocks, such as `2027-07-01T14:00:00+05:30`. A 
 - A town is marked incomplete exactly when a reading is missing whose rain would still be on its way there, or could have used up a reservoir's space on the way, whether a figure or a release gave it that. It then gets no all clear.
 - Whatever the missing readings turn out to say, they can't turn an all clear into a warning, or take a warning away.
 - A town is warned exactly when its forecast flow goes above its level, now or later. The forecast is long enough for every journey, and runs on by just the hours until the last release that's planned.
-- A town's hourly flow and its peak are of what gets past its catchment's reservoir. Its spells have just the hours over its level, and each has its own peak.
+- A town's hourly flow and its peak are of what gets past its catchment's reservoir, in just the hours asked for, or in the whole forecast if that's shorter or `hours` isn't given. Its spells are the runs of hours over its level that begin in those hours or are under way. Each is whole, and has its own peak.
+- `hours` changes neither an hour's flow, nor whether a town is warned or marked incomplete. An hour that's shown over the level always comes with a warning and a spell.
 - Every meeting from now on is found, with its start and end, soonest first, and none is made up. Its peak is of what flows in, and it's marked incomplete exactly when a town there would be.
-- A town's contributors add up to its water, and a surge's sources to that surge. Tracing credits no catchment with more runoff, or more released water, than it could have sent, and each source is shown with its own catchment's id and amounts.
+- A town's contributors add up to the water of the hours shown that are over its level, or of them all if none is, and a surge's sources add up to that surge. Tracing credits no catchment with more runoff, or more released water, than it could have sent, and each source is shown with its own catchment's id and amounts.
 
 **Where the proofs stop.** They start from the sorted network, and the readings, figures and releases that were loaded for it, which go back 14 days plus the longest journey. They end at the records for towns, one meeting and the balance, before meetings are put in pages and anything is written as JSON. They cover the calls that return, so they don't rule out a panic, which fails that request.
 
@@ -78,6 +82,7 @@ Times are whole hours of India's clocks, such as `2027-07-01T14:00:00+05:30`. A 
 - Reading the database, that sorting the network loses no catchment, and that the forecast starts early enough (NOTES.md says for how many reservoirs). On generated basins, both the forecast and the server's replies are compared with a plain model.
 - That a reservoir holds back the same share of each source, released water included, the names given to sources, and which tributaries a meeting lists as its surges.
 - That a release is saved whole and replaces what its hours had, and the limits on it.
+- Reading `hours` from a request, and the limits on it.
 - The lists of missing readings in replies, paging, and choosing meetings by catchment.
 - Who may see and change what, on every route, and that no reply tells an officer or an observer of another district's town.
 - Simultaneous edits and reports, accounts' turns at forecasts, retries, and a database that's down or stalled.

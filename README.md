@@ -53,34 +53,42 @@ Each takes `Authorization: Bearer TOKEN`, apart from `GET /healthz`. The admin m
 | `POST` or `DELETE /accounts/:id/token` | Admin | Issues a token in place of the last, or revokes it. Account 1 only has `ADMIN_TOKEN` |
 | `GET /accounts/:id/catchments`, `PUT` or `DELETE /accounts/:id/catchments/:catchment_id` | Admin | An observer's catchments |
 
-To see just the next few hours of an outlook, give `hours`, from 1 to 1,000, as in `/outlook?hours=24`. The `flow`, `peak` and `contributors` are then of those hours, beginning with the current one. `over_level` has the spells that begin in them or are under way, each shown whole. The `status`, `is_incomplete` and `missing_readings` are still those of the whole forecast, so a `warning` with no spell means that the level is passed after those hours.
+To see just the next few hours of an outlook, give `hours`, from 1 to 1,000, as in `/outlook?hours=24`. The `flow`, `peak` and `contributors` are then of those hours, beginning with the current one. `over_level` has the spells that begin in them or are under way, each shown to its true end. The `status`, `is_incomplete` and `missing_readings` are still those of the whole forecast, so a `warning` with no spell means that the level is passed after those hours.
 
 Each entry in `contributors` and `fed_by` has a `catchment`, its `m3`, and the `released_m3` of that which its dam let out.
 
-Times are whole hours of India's clocks, such as `2027-07-01T14:00:00+05:30`. A spell or a meeting lasts `from` one hour `until` the start of another. Other lists with `items` have up to 200, and give a `next` to pass as `after`. A write that's repeated with the same `Idempotency-Key` header is done once, apart from issuing a token.
+Times are whole hours of India's clocks, such as `2027-07-01T14:00:00+05:30`. A spell or a meeting lasts `from` one hour `until` the start of another. One that's under way is shown from the current hour, so its peak is the highest still to come. Other lists with `items` have up to 200, and give a `next` to pass as `after`. A write that's repeated with the same `Idempotency-Key` header is done once, apart from issuing a token.
 
 ## How sure it is
 
 **Proved,** for any river, any rain and any releases:
-- Each reading, reservoir figure and release that counts is put in its own hour and catchment, and nothing else is, apart from a figure of 0 in each hour where none counts. Runoff is that rain × the catchment's area × its share, to the nearest cubic meter.
-- At every hour, all runoff is stored, traveling or discharged, and the water balance gives each of those amounts, and what was released.
+- Each reading, reservoir figure and release that counts is put in its own hour and catchment, and none is made up. A reservoir begins an hour full if no figure counts then.
+- Runoff is the rain × the catchment's area × its share, to the nearest cubic meter.
+- At every hour, all runoff is stored, traveling or discharged. The water balance gives the forecast's amount of each since a week ago, and what was released.
 - A stretch of river gets its own runoff, and what left each tributary exactly one travel time ago. It stays dry until some runoff or release has had time for the whole journey.
-- Each hour's release leaves its reservoir in that hour, once, and makes exactly that much space. With it goes just the inflow that doesn't then fit in the space that's left since the last figure.
-- A town is marked incomplete exactly when a reading is missing whose rain would still be on its way there, or could have used up a reservoir's space on the way, whether a figure or a release gave it that. It then gets no all clear.
+- Each hour's release leaves its reservoir in that hour, once, and makes exactly that much space. The reservoir then keeps what fits of the inflow, and spills the rest.
+- A town is marked incomplete exactly when it lacks a reading that matters, and it then gets no all clear. A reading matters if its rain would still be on its way there. It also matters if its rain would have reached a reservoir on the way since that got its space from a figure or a release, even if other rain had filled it.
 - Whatever the missing readings turn out to say, they can't turn an all clear into a warning, or take a warning away.
-- A town is warned exactly when its forecast flow goes above its level, now or later. The forecast is long enough for every journey, and runs on by just the hours until the last release that's planned.
-- A town's hourly flow and its peak are of what gets past its catchment's reservoir, in just the hours asked for, or in the whole forecast if that's shorter or `hours` isn't given. Its spells are the runs of hours over its level that begin in those hours or are under way. Each is whole, and has its own peak.
+- A town is warned exactly when its forecast flow goes above its level, now or later. The forecast runs until all the rain that has fallen, and the last planned release, have had time to arrive.
+- A town's flow is what gets past its catchment's reservoir. Its `flow` and `peak` cover just the hours asked for, or the whole forecast if that's shorter or `hours` isn't given.
+- A town's spells are the runs of hours over its level, from now on, that begin in the hours shown. Each runs to its true end, and has its own peak.
 - `hours` changes neither an hour's flow, nor whether a town is warned or marked incomplete. An hour that's shown over the level always comes with a warning and a spell.
-- Every meeting from now on is found, with its start and end, soonest first, and none is made up. Its peak is of what flows in, and it's marked incomplete exactly when a town there would be.
-- A town's contributors add up to the water of the hours shown that are over its level, or of them all if none is, and a surge's sources add up to that surge. Tracing credits no catchment with more runoff, or more released water, than it could have sent, and each source is shown with its own catchment's id and amounts.
+- Every meeting from now on is found, with its hours, soonest first, and none is made up. Its peak is of what flows in, and it's marked incomplete exactly when a town there would be.
+- A town's contributors add up to the water of the hours shown that are over its level, or of them all if none is. A surge's sources add up to that surge.
+- When water is traced to its sources, no catchment is credited with more runoff or release than it could have sent with no reservoir in the way. Each source keeps its own catchment's id and amounts when they're ranked.
 
-**Where the proofs stop.** They start from the sorted network, and the readings, figures and releases that were loaded for it, which go back 14 days plus the longest journey. They end at the records for towns, one meeting and the balance, before meetings are put in pages and anything is written as JSON. They cover the calls that return, so they don't rule out a panic, which fails that request.
+**Where the proofs stop.**
+- They're about a forecast that looks back 14 days plus the journey to the outlet, and takes each reservoir to be full before that. So with three reservoirs in a row whose figures are days apart, a town can be warned of water that was really stored. With two, the balance can call such water discharged.
+- They take each release as made, even if it was only a plan. One that never happened can turn a warning into an all clear, until it's canceled or a newer figure is entered.
+- They begin once the data is loaded and the catchments are sorted, and end before meetings are put in pages and replies are written as JSON.
+- They don't rule out a panic, which fails that request.
 
 **Checked at run time:** each change to the network is refused if it makes a circle, and each forecast checks that again. It's proved that adding or changing a catchment makes that check after its write, and the compiler keeps any other route but deleting one from writing to the network.
 
 **Only tested:**
-- Reading the database, that sorting the network loses no catchment, and that the forecast starts early enough (NOTES.md says for how many reservoirs). On generated basins, both the forecast and the server's replies are compared with a plain model.
-- That a reservoir holds back the same share of each source, released water included, the names given to sources, and which tributaries a meeting lists as its surges.
+- Reading the database, turning times into India's hours, that sorting the network loses no catchment, and that the forecast starts early enough (NOTES.md says for how many reservoirs). On generated basins, both the forecast and the server's replies are compared with a plain model.
+- How much each catchment is credited with below a reservoir, which holds back the same share of each source, released water included.
+- The names given to sources, and which tributaries a meeting lists as its surges.
 - That a release is saved whole and replaces what its hours had, and the limits on it.
 - Reading `hours` from a request, and the limits on it.
 - The lists of missing readings in replies, paging, and choosing meetings by catchment.

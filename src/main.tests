@@ -807,7 +807,7 @@ const dam_id = 2
 const hill_id = 3
 const side_id = 4
 
-// Every reading of the last 400 hours is 0, apart from the `unreported` catchments' hours.
+// Every reading of the last 600 hours is 0, apart from the `unreported` catchments' hours.
 fn with_dam(unreported: [(Int, Int)] = [], scene: fn()) {
   with_server(() => {
     expect add_catchment("Plain") == plain_id
@@ -815,7 +815,7 @@ fn with_dam(unreported: [(Int, Int)] = [], scene: fn()) {
     expect add_catchment("Hill", (dam_id, 2)) == hill_id
     expect add_catchment("Side", (plain_id, 1)) == side_id
     for id in [plain_id, dam_id, hill_id, side_id] {
-      var dry: List<(Int, Str)> = List.filled_by(400, age => (-age, "0"))
+      var dry: List<(Int, Str)> = List.filled_by(600, age => (-age, "0"))
       dry.retain(((at, _)) => not unreported.has((id, at)))
       expect report(admin(), id, dry).status() == 204
     }
@@ -1090,6 +1090,77 @@ test "hours that aren't a whole number from 1 to 1,000 are refused" {
       expect town_outlook("?hours={bad}").status() == 400
       expect admin().get("/outlook?hours={bad}").status() == 400
     }
+  })
+}
+
+// ## Withdrawing a reading
+
+// Gives the hour and the millimeters of a catchment's latest readings.
+fn latest_readings(id: Int, count: Int) -> List<(Int, Text)> {
+  page = admin().get("/catchments/{id}/rainfall?limit={count}")
+  items(page, "items").map(item => {
+    (hours_from_now(page, "{item}.hour_ending"), page.json_at("{item}.mm"))
+  })
+}
+
+test "a withdrawn reading is missing until it's reported again, through a restart" {
+  with_dam(() => {
+    omar = add_observer("omar", hill_id).client
+    _ = report(omar, hill_id, [(0, "12")])
+    expect town_status() == "warning"
+
+    for _ in 0..2 {
+      expect report(omar, hill_id, [(0, "null")]).status() == 204
+      expect town_status() == "incomplete" and town_spells().is_empty()
+      for reply in [town_outlook(), admin().get("/missing-readings")] {
+        expect listed_gaps(reply) == [(hill_id - 1, 0)]
+      }
+
+      expect latest_readings(hill_id, 1) == [(-1, "0.0")] and balance() == [0, 0, 0, 0]
+    }
+
+    withdrawn = town_outlook()
+    kill()
+    start([])
+    expect town_outlook().body == withdrawn.body
+
+    _ = report(omar, hill_id, [(0, "12")])
+    expect town_status() == "warning"
+  })
+}
+
+test "one report may give a reading and withdraw another" {
+  with_dam(() => {
+    expect report(admin(), hill_id, [(-1, "12"), (0, "null")]).status() == 204
+    outlook = town_outlook()
+    expect town_status() == "warning" and listed_spells(outlook) == [(4, 5, (4, 600_000))]
+    expect outlook.json_at("is_incomplete") == "true" and listed_gaps(outlook) == [(hill_id - 1, 0)]
+  })
+}
+
+test "a report that's refused withdraws nothing" {
+  with_dam(() => {
+    _ = report(admin(), hill_id, [(0, "12")])
+    no_mm = "\{\"readings\": [\{\"hour_ending\": \"{hour(0)}\"}]}"
+    expect admin().post("/catchments/{hill_id}/rainfall", no_mm).status() == 400
+    others: List<(Int, Str)> = [
+      (-1, "1000.1"),
+      (1, "null"),
+      (-8_785, "null"),
+      (0, "5"),
+      (0, "null"),
+    ]
+    for other in others {
+      expect report(admin(), hill_id, [(0, "null"), other]).status() == 400
+    }
+
+    expect report(admin(), hill_id, List.filled_by(745, age => (-age, "null"))).status() == 400
+
+    for client in [add_person("dev", :officer, 1).client, add_observer("usha", dam_id).client] {
+      expect report(client, hill_id, [(0, "null")]).status() == 403
+    }
+
+    expect latest_readings(hill_id, 2) == [(0, "12.0"), (-1, "0.0")]
   })
 }
 

@@ -1,6 +1,7 @@
 // These tests run the real server beside an empty database, on a simulated network and clock.
 import json
 import keys { FakeKeys }
+import random
 import sql
 import tasks
 import server/access_test { Customer }
@@ -9,6 +10,7 @@ import server/request_search
 import server/scenarios { Reply, TestClient, anonymous, as_user, kill, set_peer, start, wait }
 import server/test_db
 import server/two_worlds
+import ./forecast { Observed }
 import ./hours { Hour }
 import ./model { Model }
 import ./samples { Basin }
@@ -1314,6 +1316,55 @@ test "every forecast that the server sends is the plain model's" (
 
     compare_meetings(plain)
     compare_balance(plain)
+  })
+}
+
+// In one report, withdraws some of a catchment's readings and corrects others, mostly recent ones.
+// `reports` is left as if only the last word on each hour had ever been sent.
+fn revise_readings(id: Int, edit reports: Observed, edit rng: random.Rng) {
+  ages = Set.of(List.filled_by(1 + rng.below(4), _ => rng.below([4, 12, 200][rng.below(3)])))
+  var sent = List<(Int, Text)>()
+  for age in ages {
+    reports.rain.retain(((at, _)) => at != samples.now.plus(-age))
+    if rng.below(3) == 0 {
+      mm = samples.rain_making(rng.below(20))
+      reports.rain.push((samples.now.plus(-age), mm))
+      sent.push((-age, "{mm}"))
+    } else {
+      sent.push((-age, "null"))
+    }
+  }
+
+  expect report(admin(), id + 1, sent.map(reading => (reading.0, reading.1[..]))).status() == 204
+}
+
+test "a withdrawn reading counts exactly as one that was never reported" (seed: u32, level: Level) {
+  set_time_limit(120s)
+  with_server(() => {
+    var basin = samples.random_basin(seed), rng = random.new(~seed)
+    enter(basin, level)
+    for id, edit reports in basin.observed {
+      for _ in 0..rng.below(3) { revise_readings(id, edit reports, edit rng) }
+      latest = reports.rain.map(((at, mm)) => (at.since(samples.now), "{mm}")).sorted().reversed()
+      expect latest_readings(id + 1, 20) == latest.first_items(20)
+    }
+
+    (plain, overview) = (model.of(basin), admin().get("/outlook"))
+    for each in basin.catchments { compare_outlook(plain, each.id, level, overview) }
+    compare_meetings(plain)
+    compare_balance(plain)
+  })
+}
+
+test "withdrawing any reading never turns a warning into an all clear" {
+  // Hill's first storm fills Dam, so its second passes the town. Neither is enough alone.
+  at = each(-50, 0)
+  with_dam(() => {
+    _ = set_space(dam_id, -100, 1_000_000)
+    _ = report(admin(), hill_id, [(-50, "20"), (0, "20")])
+    expect town_status() == "warning"
+    expect report(admin(), hill_id, [(at, "null")]).status() == 204
+    expect town_status() == "incomplete" and listed_gaps(town_outlook()) == [(hill_id - 1, at)]
   })
 }
 

@@ -226,7 +226,7 @@ test "a report with one bad reading saves none" {
     expect report(admin(), id, [(0, "1"), (1, "1")]).text_at("code") == "future_hour"
     expect report(admin(), id, [(0, "1"), (-9_000, "1")]).text_at("code") == "old_hour"
     expect report(admin(), id, [(0, "1"), (0, "2")]).text_at("code") == "repeated_hour"
-    for mm in ["-0.1", "1000.1", "0.05", "null"] {
+    for mm in ["-0.1", "1000.1", "0.05", `"null"`] {
       expect report(admin(), id, [(0, "1"), (-1, mm)]).status() == 400
     }
 
@@ -1144,7 +1144,9 @@ test "a report that's refused withdraws nothing" {
   with_dam(() => {
     _ = report(admin(), hill_id, [(0, "12")])
     no_mm = "\{\"readings\": [\{\"hour_ending\": \"{hour(0)}\"}]}"
-    expect admin().post("/catchments/{hill_id}/rainfall", no_mm).status() == 400
+    refusal = admin().post("/catchments/{hill_id}/rainfall", no_mm)
+    expect refusal.status() == 400 and refusal.text_at("field") == "readings[0].mm"
+
     others: List<(Int, Str)> = [
       (-1, "1000.1"),
       (1, "null"),
@@ -1163,6 +1165,28 @@ test "a report that's refused withdraws nothing" {
     }
 
     expect latest_readings(hill_id, 2) == [(0, "12.0"), (-1, "0.0")]
+  })
+}
+
+test "a withdrawal leaves other catchments' readings alone" {
+  with_dam(() => {
+    expect report(admin(), hill_id, List.filled_by(744, age => (-age, "null"))).status() == 204
+    expect latest_readings(hill_id, 1).is_empty() and latest_readings(dam_id, 1) == [(0, "0.0")]
+  })
+}
+
+test "of reports that each withdraw what the others give, at once, one is kept whole" {
+  set_time_limit(120s)
+  with_server(() => {
+    id = add_catchment("Hills")
+    if each(false, true) { _ = report(admin(), id, [(0, "9"), (-1, "9"), (-2, "9")]) }
+    statuses = simulate(only: [], () => tasks.map_index(3, own => {
+      report(admin(), id, List.filled_by(3, age => (-age, if age == own { "1" } else { "null" })))
+        .status()
+    }))
+
+    expect statuses == [204, 204, 204]
+    expect latest_readings(id, 3).map(((_, mm)) => mm) == ["1.0"]
   })
 }
 

@@ -20,14 +20,19 @@ pub fn add_routes(edit router: http.Router<Text>) {
   router.query("GET /catchments/:id/rainfall", list_readings)
 }
 
-data Reported is Json { hour_ending: Hour, mm: Rain }
+data Reported is Json { hour_ending: Hour, mm: Rain?? }
 type Batch = List<Reported> where 1 <= it.size <= 744, "must have 1 to 744 readings"
 data Report is Json { readings: Batch }
 
 data Reading is Row { catchment_id: Int, hour_ending: Moment, mm: Rain, reported_by: Int }
 
-// A reading for an hour that has one already is a correction, and replaces it.
+// A reading for an hour that has one already is a correction, and replaces it. A null withdraws it,
+// but has to be written out, so that a slip can't do that.
 fn report(user: MaybeStaff<Text>, edit tx: Tx, id: Int, report: Report) {
+  for at, reading in report.readings {
+    _ = error.check_field("readings[{at}].mm", reading.mm, "is needed")
+  }
+
   catchments.must_exist(edit tx, id)
   rows = access.reportable_readings(edit tx, user, id)
 
@@ -39,15 +44,23 @@ fn report(user: MaybeStaff<Text>, edit tx: Tx, id: Int, report: Report) {
   var readings = report.readings.map(reading => Reading {
     catchment_id: id,
     hour_ending: reading.hour_ending.start(),
-    mm: reading.mm,
+    mm: if reading.mm is some(some(rain)) { rain } else { 0 },
     reported_by: access.account_id(user.caller),
   })
 
-  // Reports that overlap lock their rows in the same order, and so can't deadlock.
+  // Reports that overlap lock their rows in the same order, and so can't deadlock. That's why a
+  // withdrawn hour is written with the rest, as a 0, before it's deleted.
   readings.sort_by(reading => reading.hour_ending)
   _ = tx.insert_all(rows, readings, on_conflict: """
     (catchment_id, hour_ending) do update set mm = excluded.mm, reported_by = excluded.reported_by
     """)
+
+  withdrawn = report.readings
+    .filter(reading => reading.mm is some(none))
+    .map(reading => reading.hour_ending.start())
+  if not withdrawn.is_empty() {
+    tx.execute("delete from {rows} where catchment_id = {id} and hour_ending = any({withdrawn})")
+  }
 }
 
 data Shown is Json { hour_ending: Hour, mm: Rain, reported_by: Int }

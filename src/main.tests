@@ -1190,6 +1190,29 @@ test "of reports that each withdraw what the others give, at once, one is kept w
   })
 }
 
+// ## Sending a write again
+
+test "a figure needs its hour, so that sending it again can't give its space twice" {
+  with_dam(() => {
+    _ = report(admin(), hill_id, [(-3, "20"), (-2, "20")])
+    _ = set_space(dam_id, -1, 1_000_000)
+    warned = town_outlook()
+    expect town_status() == "warning" and listed_spells(warned) == [(3, 4, (3, 1_000_000))]
+
+    path = "/catchments/{dam_id}/reservoir-space"
+    for no_hour in [`{"space_m3": 1000000}`, `{"space_m3": 1000000, "as_of": null}`] {
+      refusal = admin().post(path, no_hour)
+      expect town_status() == "warning"
+      expect refusal.status() == 400 and refusal.text_at("error").contains("as_of")
+    }
+
+    expect set_space(dam_id, -1, 1_000_000).status() == 204
+    expect admin().get(path).json_at("items")
+      == `[{"as_of":"2027-03-01T13:00:00+05:30","space_m3":1000000}]`
+    expect town_outlook().body == warned.body
+  })
+}
+
 // ## The server against the plain model
 // A generated basin numbers its catchments from 0, and the server from 1.
 

@@ -1213,6 +1213,40 @@ test "a figure needs its hour, so that sending it again can't give its space twi
   })
 }
 
+type Field = given | null | left_out
+
+// An object with each of these fields, or a null or nothing in its place.
+fn sloppy_json(fields: [(Str, Text)]) -> Text {
+  members = fields.filter_map(((name, value)) => match each(Field.all) {
+    :given => "{json.quote(name)}: {value}"
+    :null => "{json.quote(name)}: null"
+    :left_out => none
+  })
+
+  "\{{members.join(", ")}}"
+}
+
+test "whatever a write leaves out, sending it again in a later hour changes nothing" {
+  set_time_limit(120s)
+  (earlier, later) = (json.quote(hour(-1)), json.quote(hour(5)))
+  list = each("rainfall", "reservoir-space", "releases")
+  body = match list {
+    "rainfall" => "\{\"readings\": [{sloppy_json([("hour_ending", earlier), ("mm", "5")])}]}"
+    "reservoir-space" => sloppy_json([("as_of", earlier), ("space_m3", "5")])
+    else => sloppy_json([("from", earlier), ("until", later), ("m3_per_hour", "5")])
+  }
+
+  with_server(() => {
+    path = "/catchments/{add_catchment("Dam")}/{list}"
+    status = admin().post(path, body).status()
+    saved = admin().get(path).body
+
+    wait(1h)
+    expect admin().post(path, body).status() == status
+    expect admin().get(path).body == saved
+  })
+}
+
 // ## The server against the plain model
 // A generated basin numbers its catchments from 0, and the server from 1.
 

@@ -15,6 +15,7 @@
 9. A missing reading that turns up never takes a warning away, or turns an all clear into a warning.
 10. An hour that's shown has the same flow, whatever `hours` is. Nor does `hours` change a town's `status`, `is_incomplete` or `missing_readings`.
 11. A withdrawn reading counts exactly as one that was never reported, so withdrawing it never turns a warning into an all clear.
+12. A reading, a figure or a release always names its own hours, so sending it again in a later hour never counts it twice.
 
 ## Other rules
 - A runoff share is the part of a catchment's rain that reaches the river. Each catchment has one downstream link at most, so rivers join but never split.
@@ -37,6 +38,7 @@
 - A meeting is a run of hours in which two or more tributaries surge into one catchment. That catchment's own rain isn't a surge, though it's part of `peak_inflow`. Its own release leaves below the meeting, and so is in neither.
 - A second reading or figure for the same hour replaces the first. Neither may be in the future or over 366 days old. A report has up to 744 readings of 0 to 1,000 mm, in tenths, may take 256 KiB, and is saved whole or not at all.
 - A report may mix numbers and nulls, and a null counts as a reading for its limits. Withdrawing a missing reading succeeds and changes nothing. Leaving `mm` out gets 400. No record is kept of a withdrawn reading.
+- A figure whose `as_of` is missing or null gets 400, with an error that names it.
 - A release is 0 to 1,000,000,000 m³ an hour, for 1 to 744 hours, and is saved whole or not at all. It replaces what those hours had, and 0 cancels. It may begin up to 366 days before the current hour, and end up to 168 hours after that hour's start.
 - A meeting or a spell that's already under way is shown from the current hour.
 - A catchment can't be deleted while it has a town or a tributary. Deleting it deletes its readings, figures, releases and assignments.

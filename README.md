@@ -45,7 +45,7 @@ Each takes `Authorization: Bearer TOKEN`, apart from `GET /healthz`. The admin m
 | `GET /catchments`, `/catchments/:id`, `/catchments/:id/rainfall`, `/catchments/:id/reservoir-space`, `/catchments/:id/releases`, `/districts` | All roles | What has been entered. Releases are listed by the `hour`, latest first, with their `m3` |
 | `POST /catchments/:id/rainfall` | Its observers, hydrologists | `readings`, each with `hour_ending` and `mm`. A null for `mm` withdraws that hour's reading, so that it's missing again |
 | `POST /catchments`, `PATCH` or `DELETE /catchments/:id` | Hydrologists | `name`, `area_km2`, `runoff_share` (0 to 1), and optionally `downstream_id` with `travel_hours`, and `surge_above_m3_per_hour` |
-| `POST /catchments/:id/reservoir-space` | Hydrologists | `space_m3`, as the current hour or the hour `as_of` began |
+| `POST /catchments/:id/reservoir-space` | Hydrologists | `as_of`, and the `space_m3` that it had as that hour began. Both are required |
 | `POST /catchments/:id/releases` | Hydrologists | `m3_per_hour`, for each hour `from` one `until` the start of another, past or planned. 0 cancels |
 | `POST /towns`, `PATCH` or `DELETE /towns/:id` | Hydrologists | `name`, `district_id`, `catchment_id`, `level_m3_per_hour` |
 | `POST /districts` | Admin | `name` |

@@ -280,17 +280,17 @@ test "a late retry doesn't undo a correction, even if its first reply was lost" 
 
 // ## Reservoirs
 
-fn set_space(id: Int, as_of: Int, space: Int) -> Reply {
+fn set_space(id: Int, as_of: Int, space: Int, by: TestClient = admin()) -> Reply {
   body = json.object().put("as_of", hour(as_of)).put("space_m3", space).finish()
-  admin().post("/catchments/{id}/reservoir-space", body)
+  by.post("/catchments/{id}/reservoir-space", body)
 }
 
-test "a reservoir's figures are kept by the hour, which is the current one unless it's given" {
+test "a reservoir's figures are kept by the hour, and a second one replaces the first" {
   with_server(() => {
     id = add_catchment("Dam")
     path = "/catchments/{id}/reservoir-space"
     expect set_space(id, -24, 900).status() == 204 and set_space(id, 0, 1).status() == 204
-    expect admin().post(path, `{"space_m3": 500}`).status() == 204
+    expect set_space(id, 0, 500).status() == 204
     expect set_space(id, 1, 5).text_at("code") == "future_hour"
     expect set_space(id, 0, -1).status() == 400 and set_space(99, 0, 1).status() == 404
 
@@ -1460,7 +1460,7 @@ test "each write is refused to every role that it isn't for" {
       expect client.post("/catchments", catchment_json("New")).status() == 403
       expect client.patch(east, `{"runoff_share": 0}`).status() == 403
       expect client.delete(east).status() == 403
-      expect client.post("{east}/reservoir-space", `{"space_m3": 9}`).status() == 403
+      expect set_space(valley.east, 0, 9, client).status() == 403
       expect release(valley.east, 0, 1, 9, client).status() == 403
       expect client.post("/towns", town_json("New", 1, valley.east, 1)).status() == 403
       expect client.patch(town, `{"level_m3_per_hour": 9}`).status() == 403

@@ -15,15 +15,15 @@ pub fn add_routes(edit router: http.Router<Text>) {
   router.query("GET /catchments/:id/reservoir-space", list_figures)
 }
 
-data NewFigure is Json { as_of: Hour? = none, space_m3: Volume }
+// Without its hour, a figure that's sent again would look like a new one, and give its space twice.
+data NewFigure is Json { as_of: Hour, space_m3: Volume }
 
 fn set_space(by: Hydrologist, edit tx: Tx, id: Int, new: NewFigure) {
   catchments.must_exist(edit tx, id)
-  as_of = new.as_of else Hour.current()
-  replies.check_is_past(as_of)
+  replies.check_is_past(new.as_of)
   tx.execute("""
     insert into {access.editable_space_figures(by)} (catchment_id, as_of, space_m3)
-    values ({id}, {as_of.start()}, {new.space_m3})
+    values ({id}, {new.as_of.start()}, {new.space_m3})
     on conflict (catchment_id, as_of) do update set space_m3 = excluded.space_m3
     """)
 }

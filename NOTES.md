@@ -1,6 +1,7 @@
 # Notes
 
 ## Open questions
+- Is a fresh figure enough when the ground has changed? It doesn't cover a spill that's still on its way. Say that Hill is 2 hours above Dam, which is 3 above a town, and 1 mm is 50,000 m³. Dam has a figure of 1,000,000 as of -100, and Hill has 20 mm for hours -50 and -3, so 1,000,000 reaches the town in hour 2. With a figure of 0 as of hour 0, halving Hill's share still gives `all_clear`. That follows from the owner's rule for edits, so README.md also asks for a figure from before the spill.
 - Should `hours` narrow a town's `status` too? The ticket calls the reply "the outlook for just that many hours", but names neither `status`, `is_incomplete` nor `missing_readings`. Narrowing them would give an all clear to a town that floods an hour later, or whose upstream reading is missing, against rules 3, 4 and 9. So they go by the whole forecast, and a reply may have a `warning` with no spell and a `peak` under the level. Asking without `hours` shows why.
 
 ## What must always hold
@@ -33,6 +34,7 @@
 - A missing reading counts until its rain would have passed the town. At or above a reservoir, it also counts while it could have used up space: from the hour of the figure that the forecast relies on, or if that figure is 0, from the first release under it. An hour with no release entered is never a missing reading.
 - There's no grace period, so a town is incomplete from the start of each hour until its observers have reported.
 - An edit to the river applies to water that's already on its way. So shortening a travel time, or deleting a catchment that has no tributary, can turn a warning into an all clear, and nobody is told.
+- A new share or area applies to all of the catchment's rain, including what reservoirs have already kept.
 - The water balance covers the 7 days from its `since`. Its `runoff_m3` is that of the rain reported for them, plus `carried_over_m3`, which was already traveling, whether it fell or was released. Its `released_m3` is for the hours from `since` until `at`. Its `stored_m3` is what reservoirs kept in those hours less what they released, so it may be negative, and isn't all that's in them.
 - `contributors` share out the water of those hours in `flow` that are over the level, or of them all if none is. A release is credited to the dam's catchment, and a spill to the sources of its hour's inflow. A reservoir holds back the same share of each source, including a release from further up, apart from rounding. In each hour that can move up to a cubic meter for each source, which may all go to one of them.
 - A meeting is a run of hours in which two or more tributaries surge into one catchment. That catchment's own rain isn't a surge, though it's part of `peak_inflow`. Its own release leaves below the meeting, and so is in neither.

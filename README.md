@@ -44,7 +44,7 @@ Each takes `Authorization: Bearer TOKEN`, apart from `GET /healthz`. The admin m
 | `GET /water-balance` | All roles | The last week's runoff and releases, and how much is stored, traveling and discharged at the end of this hour, or `at` a later one |
 | `GET /catchments`, `/catchments/:id`, `/catchments/:id/rainfall`, `/catchments/:id/reservoir-space`, `/catchments/:id/releases`, `/districts` | All roles | What has been entered. Releases are listed by the `hour`, latest first, with their `m3` |
 | `POST /catchments/:id/rainfall` | Its observers, hydrologists | `readings`, each with `hour_ending` and `mm`. A null for `mm` withdraws that hour's reading, so that it's missing again |
-| `POST /catchments`, `PATCH` or `DELETE /catchments/:id` | Hydrologists | `name`, `area_km2`, `runoff_share` (0 to 1), and optionally `downstream_id` with `travel_hours`, and `surge_above_m3_per_hour` |
+| `POST /catchments`, `PATCH` or `DELETE /catchments/:id` | Hydrologists | `name`, `area_km2`, `runoff_share` (0 to 1), and optionally `downstream_id` with `travel_hours`, and `surge_above_m3_per_hour`. A new share or area also applies to past rain, so read the warning below first |
 | `POST /catchments/:id/reservoir-space` | Hydrologists | `as_of`, and the `space_m3` that it had as that hour began. Both are required |
 | `POST /catchments/:id/releases` | Hydrologists | `m3_per_hour`, for each hour `from` one `until` the start of another, past or planned. 0 cancels |
 | `POST /towns`, `PATCH` or `DELETE /towns/:id` | Hydrologists | `name`, `district_id`, `catchment_id`, `level_m3_per_hour` |
@@ -52,6 +52,8 @@ Each takes `Authorization: Bearer TOKEN`, apart from `GET /healthz`. The admin m
 | `GET` or `POST /accounts` | Admin | `name`, `role` (`observer`, `officer`, `hydrologist` or `admin`), and an officer's `district_id` |
 | `POST` or `DELETE /accounts/:id/token` | Admin | Issues a token in place of the last, or revokes it. Account 1 only has `ADMIN_TOKEN` |
 | `GET /accounts/:id/catchments`, `PUT` or `DELETE /accounts/:id/catchments/:catchment_id` | Admin | An observer's catchments |
+
+**Before you edit a catchment:** a new `runoff_share` or `area_km2` applies to all of its rain, including what reservoirs have already kept, since an edit may be a correction. So lowering either can make a full reservoir seem to have room, and turn a warning into an all clear. If the ground has changed, give each reservoir at or below the catchment a fresh figure first. If one has spilled water that's still on its way, also give it a figure for the hour in which that water began to leave.
 
 To see just the next few hours of an outlook, give `hours`, from 1 to 1,000, as in `/outlook?hours=24`. The `flow`, `peak` and `contributors` are then of those hours, beginning with the current one. `over_level` has the spells that begin in them or are under way, each shown to its true end. The `status`, `is_incomplete` and `missing_readings` are still those of the whole forecast, so a `warning` with no spell means that the level is passed after those hours.
 

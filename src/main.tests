@@ -1247,6 +1247,38 @@ test "whatever a write leaves out, sending it again in a later hour changes noth
   })
 }
 
+// ## Editing a catchment
+
+test "a new share or area applies to all of the rain, even what a reservoir has kept" {
+  halved = each(`{"runoff_share": 0.25}`, `{"area_km2": 50}`)
+  with_dam(() => {
+    _ = set_space(dam_id, -100, 1_000_000)
+    _ = report(admin(), hill_id, [(-50, "20"), (0, "20")])
+    expect town_status() == "warning" and listed_peak(town_outlook()) == (5, 1_000_000)
+
+    expect admin().patch("/catchments/{hill_id}", halved).status() == 204
+    expect town_status() == "all_clear" and listed_peak(town_outlook()) == (0, 0)
+
+    _ = set_space(dam_id, 0, 0)
+    expect town_status() == "warning" and listed_peak(town_outlook()) == (5, 500_000)
+  })
+}
+
+test "through a new share, a spill that's on its way needs a figure from before it left" {
+  with_dam(() => {
+    _ = set_space(dam_id, -100, 1_000_000)
+    _ = report(admin(), hill_id, [(-50, "20"), (-3, "20")])
+    expect town_status() == "warning" and listed_peak(town_outlook()) == (2, 1_000_000)
+
+    _ = set_space(dam_id, 0, 0)
+    expect admin().patch("/catchments/{hill_id}", `{"runoff_share": 0.25}`).status() == 204
+    expect town_status() == "all_clear"
+
+    _ = set_space(dam_id, -3, 0)
+    expect town_status() == "warning" and listed_peak(town_outlook()) == (2, 500_000)
+  })
+}
+
 // ## The server against the plain model
 // A generated basin numbers its catchments from 0, and the server from 1.
 

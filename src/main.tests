@@ -965,15 +965,22 @@ fn listed_peak(reply: Reply, path: Str = "peak") -> (Int, Int) {
   (hours_from_now(reply, "{path}.hour"), reply.int_at("{path}.m3"))
 }
 
-// Gives each spell's `from`, `until` and peak.
-fn listed_spells(outlook: Reply) -> List<(Int, Int, (Int, Int))> {
-  items(outlook, "over_level").map(
-    spell => (
-      hours_from_now(outlook, "{spell}.from"),
-      hours_from_now(outlook, "{spell}.until"),
-      listed_peak(outlook, "{spell}.peak"),
-    )
+// Gives its `from`, `until` and peak.
+fn listed_spell(reply: Reply, path: Str) -> (Int, Int, (Int, Int)) {
+  (
+    hours_from_now(reply, "{path}.from"),
+    hours_from_now(reply, "{path}.until"),
+    listed_peak(reply, "{path}.peak"),
   )
+}
+
+fn listed_spells(outlook: Reply) -> List<(Int, Int, (Int, Int))> {
+  items(outlook, "over_level").map(spell => listed_spell(outlook, spell))
+}
+
+// It's none only if the field is left out. The reply may be a list that has just the one town.
+fn listed_next_spell(reply: Reply, path: Str = "next_over_level") -> (Int, Int, (Int, Int))? {
+  if reply.contains("next_over_level") { listed_spell(reply, path) } else { none }
 }
 
 fn listed_hours(outlook: Reply) -> List<Int> {
@@ -1059,6 +1066,43 @@ test "a town is still warned if its level is only passed after the hours" {
     expect outlook.text_at("status") == "warning" and listed_spells(outlook).is_empty()
     expect listed_peak(outlook) == (1, 100_000)
     expect listed_sources(outlook) == [(side_id, 100_000, 0)]
+  })
+}
+
+// Both routes have to agree on it.
+fn next_spell(query: Str) -> (Int, Int, (Int, Int))? {
+  next = listed_next_spell(town_outlook(query))
+  expect listed_next_spell(admin().get("/outlook{query}"), "items.0.next_over_level") == next
+  next
+}
+
+test "a town is told of the first spell that begins after the hours" {
+  with_dam(() => {
+    _ = report(admin(), hill_id, [(0, "12")])
+    _ = release(dam_id, 100, 110, 700_000)
+    rain = (5, 6, (5, 600_000))
+    released = (103, 113, (103, 700_000))
+
+    outlook = outlook_for(5)
+    expect outlook.text_at("status") == "warning" and listed_peak(outlook) == (0, 0)
+    expect listed_spells(outlook).is_empty() and next_spell("?hours=5") == rain
+    for count in [6, 103] {
+      expect listed_spells(outlook_for(count)) == [rain]
+      expect next_spell("?hours={count}") == released
+    }
+
+    for whole in [outlook_for(104), town_outlook()] {
+      expect listed_spells(whole) == [rain, released]
+    }
+
+    expect next_spell("?hours=104") is none and next_spell("") is none
+  })
+}
+
+test "a later flow that only equals the level is no spell" {
+  with_dam(() => {
+    _ = report(admin(), hill_id, [(0, "8")])
+    expect outlook_for(1).text_at("status") == "all_clear" and next_spell("?hours=1") is none
   })
 }
 

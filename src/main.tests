@@ -978,9 +978,12 @@ fn listed_spells(outlook: Reply) -> List<(Int, Int, (Int, Int))> {
   items(outlook, "over_level").map(spell => listed_spell(outlook, spell))
 }
 
-// It's none only if the field is left out. The reply may be a list that has just the one town.
-fn listed_next_spell(reply: Reply, path: Str = "next_over_level") -> (Int, Int, (Int, Int))? {
-  if reply.contains("next_over_level") { listed_spell(reply, path) } else { none }
+// It's none only if the field is left out. For a list of outlooks, give the town's position.
+fn listed_next_spell(reply: Reply, item: Int? = none) -> (Int, Int, (Int, Int))? {
+  path = if item is some(at) { "items.{at}" } else { "" }
+  town = if item is none { reply.body } else { reply.json_at(path) }
+  if not town.contains("next_over_level") { return none }
+  listed_spell(reply, "{path}.next_over_level".trim_prefix("."))
 }
 
 fn listed_hours(outlook: Reply) -> List<Int> {
@@ -1072,7 +1075,7 @@ test "a town is still warned if its level is only passed after the hours" {
 // Both routes have to agree on it.
 fn next_spell(query: Str) -> (Int, Int, (Int, Int))? {
   next = listed_next_spell(town_outlook(query))
-  expect listed_next_spell(admin().get("/outlook{query}"), "items.0.next_over_level") == next
+  expect listed_next_spell(admin().get("/outlook{query}"), 0) == next
   next
 }
 
@@ -1401,9 +1404,12 @@ fn compare_next_hours(plain: Model, id: Int, level: Int, count: Int, overview: R
   expect plain.outlook(id, level, count) == model.Outlook {
     peak: listed_peak(outlook),
     spells: listed_spells(outlook),
+    next_spell: listed_next_spell(outlook),
     shared: listed_sources(outlook).sum(source => source.1),
   }
 
+  expect listed_next_spell(overview, id) == listed_next_spell(outlook)
+  expect listed_next_spell(whole) is none
   expect hourly_flow(outlook) == hourly_flow(whole).first_items(count)
   expect listed_hours(outlook) == listed_hours(whole).first_items(count)
   if count >= whole.int_at("flow.size") { expect outlook.body == whole.body }

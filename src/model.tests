@@ -122,12 +122,17 @@ pub fn Model.balance(self, since: Int, until: Int) -> Balance {
 
 // A peak is an hour and its flow, and a spell is its `from`, its `until` and its peak. `shared` is
 // the water that the contributors share out.
-pub data Outlook { peak: (Int, Int), spells: List<(Int, Int, (Int, Int))>, shared: Int }
+pub data Outlook {
+  peak: (Int, Int),
+  spells: List<(Int, Int, (Int, Int))>,
+  next_spell: (Int, Int, (Int, Int))?,
+  shared: Int,
+}
 
 pub fn Model.outlook(self, id: Int, level: Int, count: Int) -> Outlook {
   flow = List.filled_by(last_hour + 1, hour => @at(id, hour).outflow)
   var spells = List<(Int, Int, (Int, Int))>()
-  for from in 0..count {
+  for from in 0..=last_hour {
     if flow[from] <= level or (from > 0 and flow[from - 1] > level) { continue }
     var until = from
     while flow[until] > level { until += 1 }
@@ -136,7 +141,12 @@ pub fn Model.outlook(self, id: Int, level: Int, count: Int) -> Outlook {
 
   over = flow[..count].filter(m3 => m3 > level)
   shared = if over.is_empty() { flow[..count].sum() } else { over.sum() }
-  Outlook { peak: peak_of(flow, 0, count), spells, shared }
+  Outlook {
+    peak: peak_of(flow, 0, count),
+    spells: spells.filter(spell => spell.0 < count),
+    next_spell: spells.first_where(spell => spell.0 >= count),
+    shared,
+  }
 }
 
 fn peak_of(flow: [Int], from: Int, until: Int) -> (Int, Int) {

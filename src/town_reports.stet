@@ -47,6 +47,7 @@ data Summary is Json {
   is_incomplete: Bool,
   peak: Flow,
   over_level: List<Spell>,
+  next_over_level: Spell?,  // The first that begins after the hours shown.
 }
 
 // It's about that town, and goes by the town's own catchment and level.
@@ -57,15 +58,23 @@ spec fn Summary.is_for(self, town: Town, forecast: Forecast) -> Bool {
     and (@status is :warning) == will_pass(forecast, place, town.settings.level_m3_per_hour)
     and @is_incomplete == gaps.awaits_a_reading(forecast, place)
     and not (@is_incomplete and @status is :all_clear)
+    and @says_when()
 }
 
-// Its peak is of the hours from now until `end`, and its spells are those that begin in them.
+// A warning always comes with a time, and there's never a time without a warning.
+spec fn Summary.says_when(self) -> Bool {
+  (@status is :warning) == (not @over_level.is_empty() or @next_over_level is not none)
+}
+
+// Its peak is of the hours from now until `end`, and its spells are those that begin in them, and
+// the next.
 spec fn Summary.covers(self, town: Town, forecast: Forecast, end: Int) -> Bool {
   place = forecast.network.place_of(town.settings.catchment_id) else return false
   passing = forecast.river.stretches[place].outflow
   hours_over = over_level(passing, forecast.now, town.settings.level_m3_per_hour)
   @peak.is_peak_of(forecast, passing, forecast.now, end)
     and are_spells(@over_level, forecast, passing, hours_over, end)
+    and is_next_spell(@next_over_level, forecast, passing, hours_over, end)
 }
 
 data Overview is Json { as_of: Hour, items: List<Summary>, next: Text? }
@@ -198,6 +207,14 @@ fn summarize(forecast: Forecast, town: Town, place: Size, horizon: Horizon) -> (
     result.1.hours_over,
     horizon.end(forecast),
   )
+  claim is_next_spell(
+    result.0.next_over_level,
+    forecast,
+    passing,
+    result.1.hours_over,
+    horizon.end(forecast),
+  )
+  claim result.0.says_when()
 
   assessed = outlook.assess(forecast, place, town.settings.level_m3_per_hour)
   flow = forecast.river.stretches[place].outflow
@@ -208,6 +225,7 @@ fn summarize(forecast: Forecast, town: Town, place: Size, horizon: Horizon) -> (
     is_incomplete: not assessed.gaps.is_empty(),
     peak: views.peak(forecast, flow, shown),
     over_level: spells_of(forecast, flow, assessed.hours_over, shown.until),
+    next_over_level: none,
   }
 
   (summary, assessed)
@@ -249,4 +267,23 @@ spec fn are_spells(
     and every later, spell in spells {
       every earlier in spells[..later] { earlier.until.number < spell.from.number }
     }
+}
+
+// It's the whole of the first run of these hours that begins at `end` or later, with its own peak.
+// It's none only if no run does.
+spec fn is_next_spell(
+  next: Spell?,
+  forecast: Forecast,
+  flow: [Volume],
+  hours_over: [Int],
+  end: Int,
+) -> Bool {
+  spell = next else return every hour in hours_over { hour < end or hours_over.has(hour - 1) }
+  (from, until) = (position(forecast, spell.from), position(forecast, spell.until))
+  end <= from
+    and not hours_over.has(from - 1)
+    and not hours_over.has(until)
+    and spell.peak.is_peak_of(forecast, flow, from, until)
+    and (every hour in from..until { hours_over.has(hour) })
+    and every hour in hours_over { hour < end or from <= hour or hours_over.has(hour - 1) }
 }

@@ -2,7 +2,6 @@
 
 ## Open questions
 - Is a fresh figure enough when the ground has changed? It doesn't cover a spill that's still on its way. Say that Hill is 2 hours above Dam, which is 3 above a town, and 1 mm is 50,000 m³. Dam has a figure of 1,000,000 as of -100, and Hill has 20 mm for hours -50 and -3, so 1,000,000 reaches the town in hour 2. With a figure of 0 as of hour 0, halving Hill's share still gives `all_clear`. That follows from the owner's rule for edits, so README.md also asks for a figure from before the spill.
-- Should `hours` narrow a town's `status` too? The ticket calls the reply "the outlook for just that many hours", but names neither `status`, `is_incomplete` nor `missing_readings`. Narrowing them would give an all clear to a town that floods an hour later, or whose upstream reading is missing, against rules 3, 4 and 9. So they go by the whole forecast, and a reply may have a `warning` with no spell and a `peak` under the level. Asking without `hours` shows why.
 
 ## What must always hold
 1. No water is lost or invented. At every hour, all runoff is stored, traveling or discharged, in whole cubic meters. What's stored stays stored until it's released, and a release is taken out of what's stored.
@@ -17,6 +16,7 @@
 10. An hour that's shown has the same flow, whatever `hours` is. Nor does `hours` change a town's `status`, `is_incomplete` or `missing_readings`.
 11. A withdrawn reading counts exactly as one that was never reported, so withdrawing it never turns a warning into an all clear.
 12. A reading, a figure or a release always names its own hours, so sending it again in a later hour never counts it twice.
+13. Whatever `hours` is, a town is warned exactly when it has a spell in `over_level` or a `next_over_level`.
 
 ## Other rules
 - A runoff share is the part of a catchment's rain that reaches the river. Each catchment has one downstream link at most, so rivers join but never split.

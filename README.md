@@ -36,7 +36,7 @@ Each takes `Authorization: Bearer TOKEN`, apart from `GET /healthz`. The admin m
 
 | Route | Who | What |
 |-|-|-|
-| `GET /outlook` | Officers for their district, hydrologists for all | Each town's `status` (`warning`, `incomplete` or `all_clear`), `is_incomplete`, `peak`, and its spells `over_level`. Takes `hours` |
+| `GET /outlook` | Officers for their district, hydrologists for all | Each town's `status` (`warning`, `incomplete` or `all_clear`), `is_incomplete`, `peak`, and its spells `over_level`. Takes `hours`, and may then have a `next_over_level` |
 | `GET /towns/:id/outlook` | The same | That, with its `contributors`, `missing_readings` and hourly `flow`. Takes `hours` |
 | `GET /towns`, `/towns/:id` | The same | Towns' settings |
 | `GET /meetings` | All roles | Where and when surges meet, soonest first, and which catchments feed each. Takes `catchment_id`, `skip` and `limit` (up to 50) |
@@ -55,7 +55,7 @@ Each takes `Authorization: Bearer TOKEN`, apart from `GET /healthz`. The admin m
 
 **Before you edit a catchment:** a new `runoff_share` or `area_km2` applies to all of its rain, including what reservoirs have already kept, since an edit may be a correction. So lowering either can make a full reservoir seem to have room, and turn a warning into an all clear. If the ground has changed, give each reservoir at or below the catchment a fresh figure first. If one has spilled water that's still on its way, also give it a figure for the hour in which that water began to leave.
 
-To see just the next few hours of an outlook, give `hours`, from 1 to 1,000, as in `/outlook?hours=24`. The `flow`, `peak` and `contributors` are then of those hours, beginning with the current one. `over_level` has the spells that begin in them or are under way, each shown to its true end. The `status`, `is_incomplete` and `missing_readings` are still those of the whole forecast, so a `warning` with no spell means that the level is passed after those hours.
+To see just the next few hours of an outlook, give `hours`, from 1 to 1,000, as in `/outlook?hours=24`. The `flow`, `peak` and `contributors` are then of those hours, beginning with the current one. `over_level` has the spells that begin in them or are under way, each shown to its true end. `next_over_level` is the first spell that begins after them, in the same form, and is left out if there's none. The `status`, `is_incomplete` and `missing_readings` are still those of the whole forecast, so a `warning` always has a spell in one or the other.
 
 Each entry in `contributors` and `fed_by` has a `catchment`, its `m3`, and the `released_m3` of that which its dam let out.
 
@@ -73,7 +73,8 @@ Times are whole hours of India's clocks, such as `2027-07-01T14:00:00+05:30`. A 
 - Whatever the missing readings turn out to say, they can't turn an all clear into a warning, or take a warning away.
 - A town is warned exactly when its forecast flow goes above its level, now or later. The forecast runs until all the rain that has fallen, and the last planned release, have had time to arrive.
 - A town's flow is what gets past its catchment's reservoir. Its `flow` and `peak` cover just the hours asked for, or the whole forecast if that's shorter or `hours` isn't given.
-- A town's spells are the runs of hours over its level, from now on, that begin in the hours shown. Each runs to its true end, and has its own peak.
+- A town's spells are the runs of hours over its level, from now on, that begin in the hours shown. Its `next_over_level` is the first run that begins after them, if there is one. Each runs to its true end, and has its own peak.
+- Whatever `hours` is, a town is warned exactly when it has a spell in `over_level` or a `next_over_level`.
 - `hours` changes neither an hour's flow, nor whether a town is warned or marked incomplete. An hour that's shown over the level always comes with a warning and a spell.
 - Every meeting from now on is found, with its hours, soonest first, and none is made up. Its peak is of what flows in, and it's marked incomplete exactly when a town there would be.
 - A town's contributors add up to the water of the hours shown that are over its level, or of them all if none is. A surge's sources add up to that surge.

@@ -225,7 +225,7 @@ fn summarize(forecast: Forecast, town: Town, place: Size, horizon: Horizon) -> (
     is_incomplete: not assessed.gaps.is_empty(),
     peak: views.peak(forecast, flow, shown),
     over_level: spells_of(forecast, flow, assessed.hours_over, shown.until),
-    next_over_level: none,
+    next_over_level: next_spell(forecast, flow, assessed.hours_over, shown.until),
   }
 
   (summary, assessed)
@@ -235,11 +235,25 @@ fn spells_of(forecast: Forecast, flow: [Volume], hours_over: [Int], end: Int) ->
   proved require hours.is_rising(hours_over)
   claim are_spells(result, forecast, flow, hours_over, end)
 
-  hours.spans(hours_over).filter(span => span.from < end).map(span => Spell {
+  hours.spans(hours_over)
+    .filter(span => span.from < end)
+    .map(span => spell_of(forecast, flow, span))
+}
+
+fn next_spell(forecast: Forecast, flow: [Volume], hours_over: [Int], end: Int) -> Spell? {
+  proved require hours.is_rising(hours_over)
+  claim is_next_spell(result, forecast, flow, hours_over, end)
+
+  spans = hours.spans(hours_over)
+  spell_of(forecast, flow, try spans.first_where(span => span.from >= end))
+}
+
+fn spell_of(forecast: Forecast, flow: [Volume], span: Span) -> Spell {
+  Spell {
     from: forecast.hour_at(span.from),
     until: forecast.hour_at(span.until),
     peak: views.peak(forecast, flow, span),
-  })
+  }
 }
 
 // The spells have only these hours, and all of them that are before `end`. Each begins before

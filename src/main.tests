@@ -1326,6 +1326,21 @@ test "through a new share, a spill that's on its way needs a figure from before 
   })
 }
 
+// ## The balance through two reservoirs
+
+test "rain that two reservoirs in a row each had room for is stored" {
+  with_dam(() => {
+    _ = set_space(dam_id, -400, 100_000_000)
+    _ = report(admin(), dam_id, [(-290, "20")])
+    _ = set_space(plain_id, -300, 1_000_000)
+    _ = report(admin(), plain_id, [(-150, "20")])
+    expect balance_at() == [1_000_000, 0, 1_000_000, 0, 0]
+
+    reply = admin().get("/water-balance")
+    expect reply.int_at("carried_over_m3") == 0 and reply.text_at("since") == hour(-168)
+  })
+}
+
 // ## The server against the plain model
 // A generated basin numbers its catchments from 0, and the server from 1.
 

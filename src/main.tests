@@ -1341,6 +1341,22 @@ test "rain that two reservoirs in a row each had room for is stored" {
   })
 }
 
+test "the balance reaches the oldest rain and figure that can count through two reservoirs" {
+  // Each figure is in its last hour. If Hill's storm fills Upper, a shower a week later gets past
+  // that and fills Lower, whose own rain is then still traveling as the balance begins.
+  (storm, carried_over) = each(("20", 500_000), ("0", 0))
+  with_server(() => {
+    lower = add_catchment("Lower", (add_catchment("Delta"), 4))
+    upper = add_catchment("Upper", (lower, 1))
+    _ = report(admin(), add_catchment("Hill", (upper, 2)), [(-511, storm)])
+    _ = set_space(upper, -509, 1_000_000)
+    _ = report(admin(), upper, [(-341, "20")])
+    _ = set_space(lower, -340, 1_000_000)
+    _ = report(admin(), lower, [(-172, "10")])
+    expect admin().get("/water-balance").int_at("carried_over_m3") == carried_over
+  })
+}
+
 // ## The server against the plain model
 // A generated basin numbers its catchments from 0, and the server from 1.
 
@@ -1457,6 +1473,7 @@ fn compare_meetings(plain: Model) {
 
 fn compare_balance(plain: Model) {
   reply = admin().get("/water-balance")
+  expect reply.int_at("carried_over_m3") == plain.balance(-168, -168).traveling
   expect plain.balance(hours_from_now(reply, "since"), 1) == model.Balance {
     fallen: reply.int_at("runoff_m3") - reply.int_at("carried_over_m3"),
     released: reply.int_at("released_m3"),
@@ -1494,6 +1511,15 @@ test "every forecast that the server sends is the plain model's" (
 
     compare_meetings(plain)
     compare_balance(plain)
+  })
+}
+
+test "the server's balance is the plain model's through any two reservoirs in a row" (seed: u32) {
+  set_time_limit(120s)
+  basin = samples.two_dams(seed)
+  with_server(() => {
+    enter(basin, 0)
+    compare_balance(model.of(basin))
   })
 }
 

@@ -16,7 +16,7 @@ test "older rain is in the balance if it was still traveling a week ago" {
 }
 
 test "the balance has all the water where the plain model has it" (seed: u32, ahead: u8) {
-  basin = samples.random_basin(seed).with_regular_figures(seed)
+  basin = each(samples.random_basin(seed).with_regular_figures(seed), samples.two_dams(seed))
   (forecast, plain) = (basin.forecast(), model.of(basin))
   until = Int(ahead) % (model.last_hour + 1)
   shown = water_balance(forecast, now.plus(until))
@@ -24,9 +24,10 @@ test "the balance has all the water where the plain model has it" (seed: u32, ah
   expect shown.runoff_m3 - shown.carried_over_m3 == exact.fallen
   expect shown.released_m3 == exact.released
 
-  // Only the figures for one reservoir in a row are sure to go back far enough.
+  // Only the figures for two reservoirs in a row are sure to go back far enough.
   expect shown.traveling_m3 >= exact.traveling and shown.discharged_m3 >= exact.discharged
-  if basin.catchments.all(each => basin.reservoirs_in_a_row(each.id) <= 1) {
+  if basin.catchments.all(each => basin.reservoirs_in_a_row(each.id) <= 2) {
+    expect shown.carried_over_m3 == plain.balance(-168, -168).traveling
     expect shown.stored_m3 == exact.stored
     expect shown.traveling_m3 == exact.traveling and shown.discharged_m3 == exact.discharged
   }

@@ -51,7 +51,7 @@ pub fn coming_flow(forecast: Forecast, id: Int) -> List<Volume> {
 pub data Basin { catchments: List<Catchment>, observed: Map<Int, Observed> }
 
 // Readings go further back than any of these basins' forecasts do.
-pub const oldest_age = 450
+pub const oldest_age = 600
 
 // Up to seven catchments, numbered from 0 and each flowing into an earlier one or the sea. They
 // differ in area, share and surge threshold, and have showers, a few missing readings, and
@@ -126,6 +126,31 @@ pub fn Basin.with_regular_figures(self, seed: u32) -> Basin {
   }
 
   basin
+}
+
+// Up to four catchments in a row, two of which have reservoirs with weekly figures. Each has about
+// enough room for a week's inflow, so what the lower one keeps hangs on what the upper one did.
+pub fn two_dams(seed: u32) -> Basin {
+  var rng = random.new(seed), catchments = List<Catchment>(), observed = Map<Int, Observed>()
+  count = 2 + rng.below(3)
+  lower = rng.below(count - 1)
+  upper = lower + 1 + rng.below(count - lower - 1)
+  for id in 0..count {
+    catchments.push(catchment(id, if id == 0 { none } else { id - 1 }, 1 + rng.below(6)))
+    var reports = recent(List.filled_by(oldest_age + 1, _ => rng.below(20)))
+    if id == lower or id == upper {
+      sources = if id == lower { upper - lower } else { count - upper }
+      for age in rng.below(168)..=oldest_age by 168 {
+        reports.space.push((now.plus(-age), sources * (1_400 + rng.below(800))))
+      }
+
+      if rng.below(2) == 0 { reports.releases = random_releases(edit rng) }
+    }
+
+    observed[id] = reports
+  }
+
+  Basin { catchments, observed }
 }
 
 // The most reservoirs that any water passes on its way to the foot of this catchment.

@@ -26,7 +26,7 @@
 - A flow that equals a town's level doesn't pass it, and one that equals a surge threshold isn't a surge.
 - A reservoir's figure replaces its space from that hour on, and counts for the 7 days that follow. In an hour with no figure that counts, the reservoir begins full, whatever was released before. A release doesn't renew a figure.
 - Hours that are still to come go by the figure that counts now, even if it's about to lapse. So an all clear can turn into a warning at the turn of an hour, with no new rain, if a figure isn't renewed.
-- A reservoir's figures are used back to 14 days plus its journey to the outlet, and before that it's taken to be full. Flows are exact through any two reservoirs in a row, or through 14 with daily figures. The balance looks back a week, so it's exact for half as many. Beyond that, a flow may be too high, but is never too low.
+- A reservoir's figures are used back to 14 days plus its journey to the outlet, and before that it's taken to be full. The balance begins a week ago, so it uses 21 days. Flows and the balance are exact through any two reservoirs in a row, or through 14 with daily figures. Beyond that, a flow may be too high, but is never too low.
 - In each hour, the release leaves first and adds that much space, on top of any figure for that hour. The reservoir then keeps what fits of the inflow, and the rest spills and flows on with the release. Space that's left carries into the next hour, until a new figure replaces it.
 - A release is taken at its word, in any catchment, since nobody says how much a reservoir holds. A planned one counts as made unless it's changed.
 - If the last release in the network is N hours after the current hour, the forecast and every town's `flow` run N hours longer.

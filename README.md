@@ -41,7 +41,7 @@ Each takes `Authorization: Bearer TOKEN`, apart from `GET /healthz`. The admin m
 | `GET /towns`, `/towns/:id` | The same | Towns' settings |
 | `GET /meetings` | All roles | Where and when surges meet, soonest first, and which catchments feed each. Takes `catchment_id`, `skip` and `limit` (up to 50) |
 | `GET /missing-readings` | All roles | The readings that some forecast is waiting for |
-| `GET /water-balance` | All roles | The last week's runoff and releases, and how much is stored, traveling and discharged at the end of this hour, or `at` a later one |
+| `GET /water-balance` | All roles | The last week's runoff and releases, and how much is stored, traveling and discharged at the end of this hour, or `at` a later one. It's exact through any two reservoirs in a row |
 | `GET /catchments`, `/catchments/:id`, `/catchments/:id/rainfall`, `/catchments/:id/reservoir-space`, `/catchments/:id/releases`, `/districts` | All roles | What has been entered. Releases are listed by the `hour`, latest first, with their `m3` |
 | `POST /catchments/:id/rainfall` | Its observers, hydrologists | `readings`, each with `hour_ending` and `mm`. A null for `mm` withdraws that hour's reading, so that it's missing again |
 | `POST /catchments`, `PATCH` or `DELETE /catchments/:id` | Hydrologists | `name`, `area_km2`, `runoff_share` (0 to 1), and optionally `downstream_id` with `travel_hours`, and `surge_above_m3_per_hour`. A new share or area also applies to past rain, so read the warning below first |
@@ -81,7 +81,7 @@ Times are whole hours of India's clocks, such as `2027-07-01T14:00:00+05:30`. A 
 - When water is traced to its sources, no catchment is credited with more runoff or release than it could have sent with no reservoir in the way. Each source keeps its own catchment's id and amounts when they're ranked.
 
 **Where the proofs stop.**
-- They're about a forecast that looks back 14 days plus the journey to the outlet, and takes each reservoir to be full before that. So with three reservoirs in a row whose figures are days apart, a town can be warned of water that was really stored. With two, the balance can call such water discharged.
+- They're about a forecast that looks back 14 days plus the journey to the outlet, or 21 for the balance, and takes each reservoir to be full before that. That flows and the balance are then exact through any two reservoirs in a row is only tested. With three whose figures are days apart, a town can be warned of water that was really stored, and the balance can call such water traveling or discharged.
 - They take each release as made, even if it was only a plan. One that never happened can turn a warning into an all clear, until it's canceled or a newer figure is entered.
 - They begin once the data is loaded and the catchments are sorted, and end before meetings are put in pages and replies are written as JSON.
 - They don't rule out a panic, which fails that request.

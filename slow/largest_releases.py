@@ -56,8 +56,8 @@ def check():
         assert sum(source["m3"] for source in surge["fed_by"]) == surge["m3"]
 
     # In a rush everyone is answered.
-    paths = ["/outlook", "/towns/1/outlook", "/meetings?limit=50", "/missing-readings"]
-    with ThreadPoolExecutor(12) as pool:
+    paths = ["/outlook", "/towns/1/outlook", "/meetings?limit=50", "/missing-readings", "/water-balance"]
+    with ThreadPoolExecutor(15) as pool:
         list(pool.map(timed, paths * 3))
 
 

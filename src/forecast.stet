@@ -9,8 +9,9 @@ import ./routing { River, Stretch, Supply, Volume }
 // on.
 const figure_lifetime_hours = 7 * 24
 
-// A forecast follows all the water that could have left the network this long ago, or since. That's
-// enough for water that has passed two reservoirs, even if each figure was about to lapse.
+// A forecast follows all the water that could have left the network this long before the first hour
+// that's wanted, or since. That's enough for water that has passed two reservoirs, even if each
+// figure was about to lapse.
 const memory_hours = 2 * figure_lifetime_hours
 
 // What's been reported for one catchment, in any order. A reading goes by the hour that it ends
@@ -132,10 +133,10 @@ pub spec fn holds_figures(
   }
 }
 
-// Its figures go back 14 days, and as much further as its water takes to leave the network.
-pub spec fn Timeline.holds(self, reports: Observed, start: Hour, now: Int, to_outlet: Int) -> Bool {
+// Its figures go back 14 days, and `further` hours more.
+pub spec fn Timeline.holds(self, reports: Observed, start: Hour, now: Int, further: Int) -> Bool {
   holds_reports(@rain, reports.rain, start, 0, now)
-    and holds_figures(@space, reports.space, start, now - 336 - to_outlet, now)
+    and holds_figures(@space, reports.space, start, now - 336 - further, now)
 }
 
 // Each hour of the series has its own release, or 0 if none was entered.
@@ -176,14 +177,20 @@ pub spec fn reports_for(observed: Map<Int, Observed>, id: Int) -> Observed {
 
 // Water from before this hour had passed each reservoir before the oldest of its figures that's
 // used. So starting with an empty river never credits a reservoir with space that it didn't have.
-pub fn first_hour(network: Network, now: Hour) -> Hour {
-  now.plus(-(memory_hours + network.longest_journey))
+pub fn first_hour(network: Network, now: Hour, hours_back: Size) -> Hour {
+  now.plus(-(hours_back + memory_hours + network.longest_journey))
 }
 
 // `observed` is by catchment id. A missing reading adds no water, so each flow is a lower bound.
-pub fn Forecast.of(take network: Network, observed: Map<Int, Observed>, now: Hour) -> Forecast {
+// The caller wants the flows from `hours_back` hours ago on.
+pub fn Forecast.of(
+  take network: Network,
+  observed: Map<Int, Observed>,
+  now: Hour,
+  hours_back: Size = 0,
+) -> Forecast {
   claim result.network == network and result.start.number + result.now == now.number
-  claim result.now == 336 + network.longest_journey
+  claim result.now == hours_back + 336 + network.longest_journey
   claim is_last_release(
     result.river.hours - (result.now + network.longest_journey + 1),
     network,
@@ -192,7 +199,7 @@ pub fn Forecast.of(take network: Network, observed: Map<Int, Observed>, now: Hou
   )
   claim every place, timeline in result.timelines {
     reports = reports_for(observed, network.catchments[place].id)
-    timeline.holds(reports, result.start, result.now, network.hours_to_outlet[place])
+    timeline.holds(reports, result.start, result.now, hours_back + network.hours_to_outlet[place])
   }
 
   claim every place, stretch in result.river.stretches {
@@ -200,7 +207,7 @@ pub fn Forecast.of(take network: Network, observed: Map<Int, Observed>, now: Hou
     holds_releases(stretch.release, reports.releases, result.start)
   }
 
-  start = first_hour(network, now)
+  start = first_hour(network, now, hours_back)
   past = now.since(start)
   hours = past + hours_to_last_release(network, observed, now) + network.longest_journey + 1
 
@@ -212,7 +219,7 @@ pub fn Forecast.of(take network: Network, observed: Map<Int, Observed>, now: Hou
     invariant every done, supply in supplies { supply.space == timelines[done].space }
 
     reports = observed.get(catchment.id) else nothing
-    oldest_figure = past - memory_hours - network.hours_to_outlet[place]
+    oldest_figure = past - hours_back - memory_hours - network.hours_to_outlet[place]
     timeline = Timeline {
       rain: by_hour(reports.rain, start, 0, past, hours),
       space: figures_by_hour(reports.space, start, oldest_figure, past, hours),

@@ -31,10 +31,14 @@ data WaterBalance is Json {
 }
 
 fn show_balance(_: SignedIn<Text>, request: http.Request, when: When) -> WaterBalance {
-  snapshot.report(request, _ => (), (forecast, _) => water_balance(forecast, when.at))
+  snapshot.report(
+    request,
+    _ => (),
+    (forecast, _) => water_balance(forecast, when.at),
+    hours_back: balance_hours,
+  )
 }
 
-// The forecast starts early enough to have the figure that each reservoir went by this long ago.
 const balance_hours = 7 * 24
 
 // Accounts for the water that has been in the river in the last week. By default it's at the end of

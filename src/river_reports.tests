@@ -17,7 +17,7 @@ test "older rain is in the balance if it was still traveling a week ago" {
 
 test "the balance has all the water where the plain model has it" (seed: u32, ahead: u8) {
   basin = each(samples.random_basin(seed).with_regular_figures(seed), samples.two_dams(seed))
-  (forecast, plain) = (basin.forecast(), model.of(basin))
+  (forecast, plain) = (basin.forecast(balance_hours), model.of(basin))
   until = Int(ahead) % (model.last_hour + 1)
   shown = water_balance(forecast, now.plus(until))
   exact = plain.balance(shown.since.since(now), until)

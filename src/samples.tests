@@ -108,7 +108,9 @@ fn random_releases(edit rng: random.Rng) -> List<(Hour, Volume)> {
   releases
 }
 
-pub fn Basin.forecast(self) -> Forecast { Forecast.of(Network.of(@catchments), @observed, now) }
+pub fn Basin.forecast(self, hours_back: Size = 0) -> Forecast {
+  Forecast.of(Network.of(@catchments), @observed, now, hours_back)
+}
 
 // The same basin, but about half of its catchments have reservoirs that are measured regularly, as
 // far back as the readings go. Some are measured too seldom, so their figures lapse.

@@ -10,7 +10,7 @@ from concurrent.futures import ThreadPoolExecutor
 from datetime import datetime, timedelta, timezone
 
 CATCHMENTS, LONGEST_JOURNEY, TOWNS = 2000, 336, 200
-PAST_HOURS, PLANNED_HOURS = 336 + LONGEST_JOURNEY, 168
+PAST_HOURS, PLANNED_HOURS = 504 + LONGEST_JOURNEY, 168  # The balance looks back furthest.
 TOKEN = "a token for the largest river"
 INDIA = timezone(timedelta(hours=5, minutes=30))
 
@@ -73,10 +73,12 @@ def check():
 
     now = datetime.now(INDIA).replace(minute=0, second=0, microsecond=0)
     hours = [(now - timedelta(hours=age)).isoformat() for age in range(PAST_HOURS + 1)]
-    report = {"readings": [{"hour_ending": hour, "mm": 1000} for hour in hours]}
+    readings = [{"hour_ending": hour, "mm": 1000} for hour in hours]
+    report, older = {"readings": readings[:744]}, {"readings": readings[744:]}
     began = time.monotonic()
     with ThreadPoolExecutor(4) as pool:
-        list(pool.map(lambda id: call("POST", f"/catchments/{id}/rainfall", report, 204), ids))
+        for part in [older, report]:
+            list(pool.map(lambda id: call("POST", f"/catchments/{id}/rainfall", part, 204), ids))
     print(f"{time.monotonic() - began:5.2f} s  to report {len(ids) * len(hours)} readings")
     for id in ids[::20]:
         figure = {"as_of": hours[160], "space_m3": 10**12}

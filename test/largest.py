@@ -126,6 +126,15 @@ def check():
     # The most hours that can be asked for reach the end of even that forecast.
     assert timed("/towns/1/outlook?hours=1000")["flow"][-1]["hour"] == last_hour.isoformat()
 
+    # Many observers at once each withdraw as many readings as a report may have.
+    withdrawal = {"readings": [{"hour_ending": hour, "mm": None} for hour in hours[:744]]}
+    with ThreadPoolExecutor(16) as pool:
+        list(pool.map(lambda id: call("POST", f"/catchments/{id}/rainfall", withdrawal, 204), ids[:TOWNS]))
+    assert call("GET", f"/catchments/{ids[0]}/rainfall")["items"][0]["hour_ending"] == hours[744]
+    towns = timed("/outlook?hours=1")["items"]
+    assert all(town["is_incomplete"] for town in towns)
+    assert all(town["over_level"] or town["next_over_level"] for town in towns)
+
 
 def with_server(work):
     server = subprocess.Popen([os.environ["PROGRAM"]], env={**os.environ, "ADMIN_TOKEN": TOKEN})

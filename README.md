@@ -70,7 +70,7 @@ Times are whole hours of India's clocks, such as `2027-07-01T14:00:00+05:30`. A 
 - A stretch of river gets its own runoff, and what left each tributary exactly one travel time ago. It stays dry until some runoff or release has had time for the whole journey.
 - Each hour's release leaves its reservoir in that hour, once, and makes exactly that much space. The reservoir then keeps what fits of the inflow, and spills the rest.
 - A town is marked incomplete exactly when it lacks a reading that matters, and it then gets no all clear. A reading matters if its rain would still be on its way there. It also matters if its rain would have reached a reservoir on the way since that got its space from a figure or a release, even if other rain had filled it.
-- Whatever the missing readings turn out to say, they can't turn an all clear into a warning, or take a warning away.
+- Whatever the missing readings turn out to say, they can't turn an all clear into a warning, or take a warning away. So nor can making a reading missing again turn a warning into an all clear.
 - A town is warned exactly when its forecast flow goes above its level, now or later. The forecast runs until all the rain that has fallen, and the last planned release, have had time to arrive.
 - A town's flow is what gets past its catchment's reservoir. Its `flow` and `peak` cover just the hours asked for, or the whole forecast if that's shorter or `hours` isn't given.
 - A town's spells are the runs of hours over its level, from now on, that begin in the hours shown. Its `next_over_level` is the first run that begins after them, if there is one. Each runs to its true end, and has its own peak.
@@ -92,6 +92,8 @@ Times are whole hours of India's clocks, such as `2027-07-01T14:00:00+05:30`. A 
 - Reading the database, turning times into India's hours, that sorting the network loses no catchment, and that the forecast starts early enough (NOTES.md says for how many reservoirs). On generated basins, both the forecast and the server's replies are compared with a plain model.
 - How much each catchment is credited with below a reservoir, which holds back the same share of each source, released water included.
 - The names given to sources, and which tributaries a meeting lists as its surges.
+- That withdrawing a reading makes it missing again, and that a report is saved whole.
+- That a reading, a figure or a release that's sent again in a later hour isn't counted twice.
 - That a release is saved whole and replaces what its hours had, and the limits on it.
 - Reading `hours` from a request, and the limits on it.
 - The lists of missing readings in replies, paging, and choosing meetings by catchment.

@@ -1,8 +1,5 @@
 # Notes
 
-## Open questions
-- Is a fresh figure enough when the ground has changed? It doesn't cover a spill that's still on its way. Say that Hill is 2 hours above Dam, which is 3 above a town, and 1 mm is 50,000 m³. Dam has a figure of 1,000,000 as of -100, and Hill has 20 mm for hours -50 and -3, so 1,000,000 reaches the town in hour 2. With a figure of 0 as of hour 0, halving Hill's share still gives `all_clear`. That follows from the owner's rule for edits, so README.md also asks for a figure from before the spill.
-
 ## What must always hold
 1. No water is lost or invented. At every hour, all runoff is stored, traveling or discharged, in whole cubic meters. What's stored stays stored until it's released, and a release is taken out of what's stored.
 2. Water never arrives sooner than its travel times allow.

@@ -394,27 +394,51 @@ test "releases that are entered and canceled at once are each saved whole" {
 
 // ## The water balance
 
-fn balance(query: Str = "") -> List<Int> {
-  reply = admin().get("/water-balance{query}")
-  ["runoff_m3", "stored_m3", "traveling_m3", "discharged_m3"].map(field => reply.int_at(field))
+// In cubic meters. A test leaves out the amounts that it expects to be 0.
+data Balance {
+  runoff: Int = 0,
+  carried_over: Int = 0,
+  released: Int = 0,
+  stored: Int = 0,
+  traveling: Int = 0,
+  discharged: Int = 0,
+}
+
+fn listed_balance(reply: Reply) -> Balance {
+  Balance {
+    runoff: reply.int_at("runoff_m3"),
+    carried_over: reply.int_at("carried_over_m3"),
+    released: reply.int_at("released_m3"),
+    stored: reply.int_at("stored_m3"),
+    traveling: reply.int_at("traveling_m3"),
+    discharged: reply.int_at("discharged_m3"),
+  }
+}
+
+fn balance(at: Int? = none) -> Balance {
+  query = if at is some(offset) { "?at={hour(offset).percent_encode()}" } else { "" }
+  listed_balance(admin().get("/water-balance{query}"))
 }
 
 test "a storm is followed from a reservoir to the sea, through a restart" {
   with_server(() => {
-    expect balance() == [0, 0, 0, 0]
+    expect balance() == Balance {}
     dam = add_catchment("Dam", (add_catchment("Delta"), 3))
     _ = set_space(dam, -1, 120_000)
     _ = report(admin(), dam, [(-1, "2"), (0, "8")])
-    expect balance() == [500_000, 120_000, 380_000, 0]
-    expect balance("?at={hour(3).percent_encode()}") == [500_000, 120_000, 380_000, 0]
-    expect balance("?at={hour(4).percent_encode()}") == [500_000, 120_000, 0, 380_000]
-    expect balance("?at=9999-12-31T23:30:00Z") == [500_000, 120_000, 0, 380_000]
+
+    on_its_way = Balance { runoff: 500_000, stored: 120_000, traveling: 380_000 }
+    at_sea = Balance { runoff: 500_000, stored: 120_000, discharged: 380_000 }
+    expect balance() == on_its_way
+    expect balance(at: 3) == on_its_way
+    expect balance(at: 4) == at_sea
+    expect listed_balance(admin().get("/water-balance?at=9999-12-31T23:30:00Z")) == at_sea
     expect admin().get("/water-balance?at={hour(-1).percent_encode()}").status() == 400
 
     kill()
     wait(3h)
     start([])
-    expect balance() == [500_000, 120_000, 0, 380_000]
+    expect balance() == at_sea
   })
 }
 
@@ -423,9 +447,9 @@ test "nothing is discharged from a reservoir that has always had room" {
     dam = add_catchment("Dam", (add_catchment("Delta"), 3))
     _ = report(admin(), dam, List.filled_by(400, age => (-age, "1")))
     for day in 0..20 { _ = set_space(dam, -24 * day - 1, 9_000_000) }
-    [runoff, stored, traveling, discharged] = balance() else panic("it has four amounts")
-    expect discharged == 0 and traveling == 0
-    expect stored == runoff and runoff > 0
+    shown = balance()
+    expect shown.discharged == 0 and shown.traveling == 0
+    expect shown.stored == shown.runoff and shown.runoff > 0
   })
 }
 
@@ -590,7 +614,7 @@ test "water that a reservoir kept doesn't come back when its figure is a week ol
     wait(1h)
     for id in [valley.east, valley.west, valley.delta] { _ = report(admin(), id, [(1, "0")]) }
     expect valley.status() == "all_clear, false"
-    expect balance() == [500_000, 500_000, 0, 0]
+    expect balance() == Balance { runoff: 500_000, stored: 500_000 }
   })
 }
 
@@ -853,21 +877,15 @@ fn listed_sources(reply: Reply, list: Str = "contributors") -> List<(Int, Int, I
   )
 }
 
-// Gives the runoff, and what's released, stored, traveling and discharged.
-fn balance_at(offset: Int? = none) -> List<Int> {
-  query = if offset is some(at) { "?at={hour(at).percent_encode()}" } else { "" }
-  reply = admin().get("/water-balance{query}")
-  ["runoff", "released", "stored", "traveling", "discharged"].map(part => reply.int_at("{part}_m3"))
-}
-
 test "a release alone warns the town below, and is taken out of what's stored" {
   with_dam(() => {
     _ = release(dam_id, 0, 2, 500_000)
     expect town_status() == "warning" and town_spells() == [(3, 5)]
     expect hourly_flow(town_outlook()) == [0, 0, 0, 500_000, 500_000, 0, 0]
     expect listed_sources(town_outlook()) == [(dam_id, 1_000_000, 1_000_000)]
-    expect balance_at() == [0, 500_000, -500_000, 500_000, 0]
-    expect balance_at(10) == [0, 1_000_000, -1_000_000, 0, 1_000_000]
+    expect balance() == Balance { released: 500_000, stored: -500_000, traveling: 500_000 }
+    expect balance(at: 10)
+      == Balance { released: 1_000_000, stored: -1_000_000, discharged: 1_000_000 }
   })
 }
 
@@ -893,7 +911,8 @@ test "a release makes room for a flood that's on its way" {
     expect town_status() == "all_clear"
     expect hourly_flow(town_outlook()) == [0, 0, 0, 150_000, 150_000, 200_000, 0]
     expect listed_sources(town_outlook()) == [(dam_id, 300_000, 300_000), (hill_id, 200_000, 0)]
-    expect balance_at(10) == [600_000, 300_000, 100_000, 0, 500_000]
+    expect balance(at: 10)
+      == Balance { runoff: 600_000, released: 300_000, stored: 100_000, discharged: 500_000 }
   })
 }
 
@@ -1165,7 +1184,7 @@ test "a withdrawn reading is missing until it's reported again, through a restar
         expect listed_gaps(reply) == [(hill_id - 1, 0)]
       }
 
-      expect latest_readings(hill_id, 1) == [(-1, "0.0")] and balance() == [0, 0, 0, 0]
+      expect latest_readings(hill_id, 1) == [(-1, "0.0")] and balance() == Balance {}
     }
 
     withdrawn = town_outlook()
@@ -1334,10 +1353,8 @@ test "rain that two reservoirs in a row each had room for is stored" {
     _ = report(admin(), dam_id, [(-290, "20")])
     _ = set_space(plain_id, -300, 1_000_000)
     _ = report(admin(), plain_id, [(-150, "20")])
-    expect balance_at() == [1_000_000, 0, 1_000_000, 0, 0]
-
-    reply = admin().get("/water-balance")
-    expect reply.int_at("carried_over_m3") == 0 and reply.text_at("since") == hour(-168)
+    expect balance() == Balance { runoff: 1_000_000, stored: 1_000_000 }
+    expect admin().get("/water-balance").text_at("since") == hour(-168)
   })
 }
 
@@ -1353,7 +1370,7 @@ test "the balance reaches the oldest rain and figure that can count through two 
     _ = report(admin(), upper, [(-341, "20")])
     _ = set_space(lower, -340, 1_000_000)
     _ = report(admin(), lower, [(-172, "10")])
-    expect admin().get("/water-balance").int_at("carried_over_m3") == carried_over
+    expect balance().carried_over == carried_over
   })
 }
 
@@ -1473,13 +1490,14 @@ fn compare_meetings(plain: Model) {
 
 fn compare_balance(plain: Model) {
   reply = admin().get("/water-balance")
-  expect reply.int_at("carried_over_m3") == plain.balance(-168, -168).traveling
+  shown = listed_balance(reply)
+  expect shown.carried_over == plain.balance(-168, -168).traveling
   expect plain.balance(hours_from_now(reply, "since"), 1) == model.Balance {
-    fallen: reply.int_at("runoff_m3") - reply.int_at("carried_over_m3"),
-    released: reply.int_at("released_m3"),
-    stored: reply.int_at("stored_m3"),
-    traveling: reply.int_at("traveling_m3"),
-    discharged: reply.int_at("discharged_m3"),
+    fallen: shown.runoff - shown.carried_over,
+    released: shown.released,
+    stored: shown.stored,
+    traveling: shown.traveling,
+    discharged: shown.discharged,
   }
 }
 

@@ -940,7 +940,7 @@ test "a release from a full reservoir makes the readings since then count" {
     _ = release(dam_id, -10, -9, 1_000)
     expect town_status() == "incomplete"
     for reply in [town_outlook(), admin().get("/missing-readings")] {
-      expect listed_gaps(reply) == [(hill_id - 1, -12)]
+      expect listed_gaps(reply) == [(hill_id, -12)]
     }
   })
 }
@@ -1134,7 +1134,7 @@ test "a missing reading makes a town incomplete, whether its rain is due in the 
   with_dam([(id, at)], () => {
     outlook = outlook_for(1)
     expect outlook.text_at("status") == "incomplete" and outlook.json_at("is_incomplete") == "true"
-    expect listed_gaps(outlook) == [(id - 1, at)]
+    expect listed_gaps(outlook) == [(id, at)]
   })
 }
 
@@ -1181,7 +1181,7 @@ test "a withdrawn reading is missing until it's reported again, through a restar
       expect report(omar, hill_id, [(0, "null")]).status() == 204
       expect town_status() == "incomplete" and town_spells().is_empty()
       for reply in [town_outlook(), admin().get("/missing-readings")] {
-        expect listed_gaps(reply) == [(hill_id - 1, 0)]
+        expect listed_gaps(reply) == [(hill_id, 0)]
       }
 
       expect latest_readings(hill_id, 1) == [(-1, "0.0")] and balance() == Balance {}
@@ -1202,7 +1202,7 @@ test "one report may give a reading and withdraw another" {
     expect report(admin(), hill_id, [(-1, "12"), (0, "null")]).status() == 204
     outlook = town_outlook()
     expect town_status() == "warning" and listed_spells(outlook) == [(4, 5, (4, 600_000))]
-    expect outlook.json_at("is_incomplete") == "true" and listed_gaps(outlook) == [(hill_id - 1, 0)]
+    expect outlook.json_at("is_incomplete") == "true" and listed_gaps(outlook) == [(hill_id, 0)]
   })
 }
 
@@ -1375,16 +1375,13 @@ test "the balance reaches the oldest rain and figure that can count through two 
 }
 
 // ## The server against the plain model
-// A generated basin numbers its catchments from 0, and the server from 1.
 
 // Each catchment gets a town with its own id.
 fn enter(basin: Basin, level: Int) {
   district = add_district("Cuttack")
   for each in basin.catchments.sorted_by(each => each.id) {
-    var settings = copy each.settings
-    settings.downstream_id = settings.downstream_id.map(id => id + 1)
-    id = admin().post("/catchments", json.encode(settings)).int_at("id")
-    expect id == each.id + 1 and add_town("Town", district, id, level) == id
+    id = admin().post("/catchments", json.encode(each.settings)).int_at("id")
+    expect id == each.id and add_town("Town", district, id, level) == id
 
     reports = basin.observed.get(each.id) else panic("each has observations")
     readings = reports.rain.map(((at, mm)) => (at.since(samples.now), "{mm}"))
@@ -1403,11 +1400,11 @@ fn hours_from_now(reply: Reply, path: Str) -> Int {
   (Hour.read(reply.text_at(path)) else panic("that's no hour")).since(hour_zero())
 }
 
-// Gives each missing reading's catchment, as the basin numbers it, and its hour.
+// Gives each missing reading's catchment and hour.
 fn listed_gaps(reply: Reply) -> List<(Int, Int)> {
   var listed = List<(Int, Int)>()
   for gap in items(reply, "missing_readings") {
-    id = reply.int_at("{gap}.catchment.id") - 1
+    id = reply.int_at("{gap}.catchment.id")
     for outage in items(reply, "{gap}.outages") {
       first = hours_from_now(reply, "{outage}.first_hour_ending")
       for offset in first..=hours_from_now(reply, "{outage}.last_hour_ending") {
@@ -1420,7 +1417,7 @@ fn listed_gaps(reply: Reply) -> List<(Int, Int)> {
 }
 
 fn compare_outlook(plain: Model, id: Int, level: Int, overview: Reply) {
-  outlook = admin().get("/towns/{id + 1}/outlook")
+  outlook = admin().get("/towns/{id}/outlook")
   (shown, awaited) = (hourly_flow(outlook), plain.awaited(id))
   flow = List.filled_by(model.last_hour + 1, offset => plain.at(id, offset).outflow)
   expect shown + List.filled(flow.size - shown.size, 0) == flow
@@ -1442,12 +1439,12 @@ fn compare_outlook(plain: Model, id: Int, level: Int, overview: Reply) {
     == if over.is_empty() { flow.sum() } else { over.sum() }
 
   for field in ["town", "status", "is_incomplete", "peak", "over_level"] {
-    expect overview.json_at("items.{id}.{field}") == outlook.json_at(field)
+    expect overview.json_at("items.{id - 1}.{field}") == outlook.json_at(field)
   }
 }
 
 fn compare_next_hours(plain: Model, id: Int, level: Int, count: Int, overview: Reply) {
-  path = "/towns/{id + 1}/outlook"
+  path = "/towns/{id}/outlook"
   (whole, outlook) = (admin().get(path), admin().get("{path}?hours={count}"))
   expect plain.outlook(id, level, count) == model.Outlook {
     peak: listed_peak(outlook),
@@ -1456,7 +1453,7 @@ fn compare_next_hours(plain: Model, id: Int, level: Int, count: Int, overview: R
     shared: listed_sources(outlook).sum(source => source.1),
   }
 
-  expect listed_next_spell(overview, id) == listed_next_spell(outlook)
+  expect listed_next_spell(overview, id - 1) == listed_next_spell(outlook)
   expect listed_next_spell(whole) is none
   expect hourly_flow(outlook) == hourly_flow(whole).first_items(count)
   expect listed_hours(outlook) == listed_hours(whole).first_items(count)
@@ -1466,7 +1463,7 @@ fn compare_next_hours(plain: Model, id: Int, level: Int, count: Int, overview: R
   }
 
   for field in ["town", "status", "is_incomplete", "peak", "over_level"] {
-    expect overview.json_at("items.{id}.{field}") == outlook.json_at(field)
+    expect overview.json_at("items.{id - 1}.{field}") == outlook.json_at(field)
   }
 }
 
@@ -1477,12 +1474,12 @@ fn compare_meetings(plain: Model) {
     path = "items.{at}"
     expect listed.json_at("{path}.is_incomplete") == "{not plain.awaited(meeting.id).is_empty()}"
     expect meeting == model.Meeting {
-      id: listed.int_at("{path}.catchment.id") - 1,
+      id: listed.int_at("{path}.catchment.id"),
       from: hours_from_now(listed, "{path}.from"),
       until: hours_from_now(listed, "{path}.until"),
       peak: listed.int_at("{path}.peak_inflow.m3"),
       surges: items(listed, "{path}.surges").map(surge => {
-        (listed.int_at("{surge}.tributary.id") - 1, listed.int_at("{surge}.m3"))
+        (listed.int_at("{surge}.tributary.id"), listed.int_at("{surge}.m3"))
       }),
     }
   }
@@ -1557,7 +1554,7 @@ fn revise_readings(id: Int, edit reports: Observed, edit rng: random.Rng) {
     }
   }
 
-  expect report(admin(), id + 1, sent.map(reading => (reading.0, reading.1[..]))).status() == 204
+  expect report(admin(), id, sent.map(reading => (reading.0, reading.1[..]))).status() == 204
 }
 
 test "a withdrawn reading counts exactly as one that was never reported" (seed: u32, level: Level) {
@@ -1568,7 +1565,7 @@ test "a withdrawn reading counts exactly as one that was never reported" (seed: 
     for id, edit reports in basin.observed {
       for _ in 0..rng.below(3) { revise_readings(id, edit reports, edit rng) }
       latest = reports.rain.map(((at, mm)) => (at.since(samples.now), "{mm}")).sorted().reversed()
-      expect latest_readings(id + 1, 20) == latest.first_items(20)
+      expect latest_readings(id, 20) == latest.first_items(20)
     }
 
     (plain, overview) = (model.of(basin), admin().get("/outlook"))
@@ -1586,7 +1583,7 @@ test "withdrawing any reading never turns a warning into an all clear" {
     _ = report(admin(), hill_id, [(-50, "20"), (0, "20")])
     expect town_status() == "warning"
     expect report(admin(), hill_id, [(at, "null")]).status() == 204
-    expect town_status() == "incomplete" and listed_gaps(town_outlook()) == [(hill_id - 1, at)]
+    expect town_status() == "incomplete" and listed_gaps(town_outlook()) == [(hill_id, at)]
   })
 }
 

@@ -182,7 +182,7 @@ pub data Meeting { id: Int, from: Int, until: Int, peak: Int, surges: List<(Int,
 pub fn Model.meetings(self) -> List<Meeting> {
   var found = List<Meeting>()
   for from in 0..=last_hour {
-    for id in 0..@basin.catchments.size {
+    for id in 1..=@basin.catchments.size {
       if @surging(id, from).size < 2 or (from > 0 and @surging(id, from - 1).size >= 2) { continue }
 
       var during = List<Int>()

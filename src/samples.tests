@@ -48,19 +48,20 @@ pub fn coming_flow(forecast: Forecast, id: Int) -> List<Volume> {
 
 // ## Generated basins
 
+// Its catchments are numbered from 1, as the server numbers them.
 pub data Basin { catchments: List<Catchment>, observed: Map<Int, Observed> }
 
 // Readings go further back than any of these basins' forecasts do.
 pub const oldest_age = 600
 
-// Up to seven catchments, numbered from 0 and each flowing into an earlier one or the sea. They
-// differ in area, share and surge threshold, and have showers, a few missing readings, and
-// reservoir figures that are recent, old or expired. Some of those say that it's full. In most
-// basins, some catchments have releases too.
+// Up to seven catchments, each flowing into an earlier one or the sea. They differ in area, share
+// and surge threshold, and have showers, a few missing readings, and reservoir figures that are
+// recent, old or expired. Some of those say that it's full. In most basins, some catchments have
+// releases too.
 pub fn random_basin(seed: u32) -> Basin {
   var rng = random.new(seed), catchments = List<Catchment>(), observed = Map<Int, Observed>()
-  for id in 0..1 + rng.below(7) {
-    downstream_id: Int? = if id == 0 or rng.below(8) == 0 { none } else { rng.below(id) }
+  for id in 1..=1 + rng.below(7) {
+    downstream_id: Int? = if id == 1 or rng.below(8) == 0 { none } else { 1 + rng.below(id - 1) }
     var added = catchment(id, downstream_id, 1 + rng.below(6))
     added.settings.area_km2 = network.SquareKm.units(1 + rng.below(3))
     added.settings.runoff_share = network.Fraction.units(rng.below(1_001))
@@ -135,13 +136,13 @@ pub fn Basin.with_regular_figures(self, seed: u32) -> Basin {
 pub fn two_dams(seed: u32) -> Basin {
   var rng = random.new(seed), catchments = List<Catchment>(), observed = Map<Int, Observed>()
   count = 2 + rng.below(3)
-  lower = rng.below(count - 1)
-  upper = lower + 1 + rng.below(count - lower - 1)
-  for id in 0..count {
-    catchments.push(catchment(id, if id == 0 { none } else { id - 1 }, 1 + rng.below(6)))
+  lower = 1 + rng.below(count - 1)
+  upper = lower + 1 + rng.below(count - lower)
+  for id in 1..=count {
+    catchments.push(catchment(id, if id == 1 { none } else { id - 1 }, 1 + rng.below(6)))
     var reports = recent(List.filled_by(oldest_age + 1, _ => rng.below(20)))
     if id == lower or id == upper {
-      sources = if id == lower { upper - lower } else { count - upper }
+      sources = if id == lower { upper - lower } else { count + 1 - upper }
       for age in rng.below(168)..=oldest_age by 168 {
         reports.space.push((now.plus(-age), sources * (1_400 + rng.below(800))))
       }

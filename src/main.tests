@@ -12,7 +12,7 @@ import server/test_db
 import server/two_worlds
 import ./forecast { Observed }
 import ./hours { Hour }
-import ./model { Model }
+import ./model { Model, Peak, Spell }
 import ./samples { Basin }
 
 with scenarios
@@ -859,30 +859,25 @@ fn town_status() -> Text {
   status
 }
 
-fn town_spells() -> List<(Int, Int)> {
-  outlook = town_outlook()
-  items(outlook, "over_level").map(spell => {
-    (hours_from_now(outlook, "{spell}.from"), hours_from_now(outlook, "{spell}.until"))
-  })
-}
+data Source { id: Int, m3: Int, released: Int = 0 }
 
-// Gives each source's catchment, its water and the part of that which it released.
-fn listed_sources(reply: Reply, list: Str = "contributors") -> List<(Int, Int, Int)> {
-  items(reply, list).map(
-    source => (
-      reply.int_at("{source}.catchment.id"),
-      reply.int_at("{source}.m3"),
-      reply.int_at("{source}.released_m3"),
-    )
-  )
+fn listed_sources(reply: Reply, list: Str = "contributors") -> List<Source> {
+  items(reply, list).map(source => Source {
+    id: reply.int_at("{source}.catchment.id"),
+    m3: reply.int_at("{source}.m3"),
+    released: reply.int_at("{source}.released_m3"),
+  })
 }
 
 test "a release alone warns the town below, and is taken out of what's stored" {
   with_dam(() => {
     _ = release(dam_id, 0, 2, 500_000)
-    expect town_status() == "warning" and town_spells() == [(3, 5)]
+    expect town_status() == "warning"
+    expect listed_spells(town_outlook())
+      == [Spell { from: 3, until: 5, peak: Peak { hour: 3, m3: 500_000 } }]
     expect hourly_flow(town_outlook()) == [0, 0, 0, 500_000, 500_000, 0, 0]
-    expect listed_sources(town_outlook()) == [(dam_id, 1_000_000, 1_000_000)]
+    expect listed_sources(town_outlook())
+      == [Source { id: dam_id, m3: 1_000_000, released: 1_000_000 }]
     expect balance() == Balance { released: 500_000, stored: -500_000, traveling: 500_000 }
     expect balance(at: 10)
       == Balance { released: 1_000_000, stored: -1_000_000, discharged: 1_000_000 }
@@ -892,7 +887,9 @@ test "a release alone warns the town below, and is taken out of what's stored" {
 test "the forecast reaches as far as a planned release, until that's canceled" {
   with_dam(() => {
     _ = release(dam_id, 167, 168, 500_000)
-    expect town_status() == "warning" and town_spells() == [(170, 171)]
+    expect town_status() == "warning"
+    expect listed_spells(town_outlook())
+      == [Spell { from: 170, until: 171, peak: Peak { hour: 170, m3: 500_000 } }]
     expect hourly_flow(town_outlook()).size == 173
     expect town_outlook().text_at("flow.172.hour") == hour(172)
 
@@ -910,7 +907,10 @@ test "a release makes room for a flood that's on its way" {
     _ = release(dam_id, 0, 2, 150_000)
     expect town_status() == "all_clear"
     expect hourly_flow(town_outlook()) == [0, 0, 0, 150_000, 150_000, 200_000, 0]
-    expect listed_sources(town_outlook()) == [(dam_id, 300_000, 300_000), (hill_id, 200_000, 0)]
+    expect listed_sources(town_outlook()) == [
+      Source { id: dam_id, m3: 300_000, released: 300_000 },
+      Source { id: hill_id, m3: 200_000 },
+    ]
     expect balance(at: 10)
       == Balance { runoff: 600_000, released: 300_000, stored: 100_000, discharged: 500_000 }
   })
@@ -923,7 +923,10 @@ test "with no figure that counts, a release only makes room in its own hour" {
     without_figure = town_outlook()
     expect town_status() == "warning"
     expect hourly_flow(without_figure) == [0, 0, 0, 150_000, 150_000, 600_000, 0, 0]
-    expect listed_sources(without_figure) == [(hill_id, 450_000, 0), (dam_id, 150_000, 150_000)]
+    expect listed_sources(without_figure) == [
+      Source { id: hill_id, m3: 450_000 },
+      Source { id: dam_id, m3: 150_000, released: 150_000 },
+    ]
 
     _ = set_space(dam_id, -169, 0)
     expect town_outlook().body == without_figure.body
@@ -957,13 +960,18 @@ test "a release is a surge like any other, and a lower reservoir holds back its 
       (listed.int_at("{surge}.tributary.id"), listed.int_at("{surge}.m3"))
     }) == [(side_id, 300_000), (dam_id, 200_000)]
 
-    expect listed_sources(listed, "items.0.surges.0.fed_by") == [(side_id, 300_000, 0)]
-    expect listed_sources(listed, "items.0.surges.1.fed_by") == [(dam_id, 200_000, 200_000)]
+    expect listed_sources(listed, "items.0.surges.0.fed_by")
+      == [Source { id: side_id, m3: 300_000 }]
+    expect listed_sources(listed, "items.0.surges.1.fed_by")
+      == [Source { id: dam_id, m3: 200_000, released: 200_000 }]
     expect town_status() == "warning"
 
     _ = set_space(plain_id, 0, 250_000)
     expect town_status() == "all_clear" and hourly_flow(town_outlook())[1] == 250_000
-    expect listed_sources(town_outlook()) == [(side_id, 150_000, 0), (dam_id, 100_000, 100_000)]
+    expect listed_sources(town_outlook()) == [
+      Source { id: side_id, m3: 150_000 },
+      Source { id: dam_id, m3: 100_000, released: 100_000 },
+    ]
   })
 }
 
@@ -973,32 +981,30 @@ test "a dam with the largest figure can release, and has one entry for that and 
     _ = release(dam_id, -1, 1, 1_000)
     _ = set_space(dam_id, 0, 0)
     _ = report(admin(), dam_id, [(0, "1")])
-    expect listed_sources(town_outlook()) == [(dam_id, 51_000, 2_000)]
+    expect listed_sources(town_outlook()) == [Source { id: dam_id, m3: 51_000, released: 2_000 }]
   })
 }
 
 // ## Just the next few hours
 
-// Gives its hour and its cubic meters.
-fn listed_peak(reply: Reply, path: Str = "peak") -> (Int, Int) {
-  (hours_from_now(reply, "{path}.hour"), reply.int_at("{path}.m3"))
+fn listed_peak(reply: Reply, path: Str = "peak") -> Peak {
+  Peak { hour: hours_from_now(reply, "{path}.hour"), m3: reply.int_at("{path}.m3") }
 }
 
-// Gives its `from`, `until` and peak.
-fn listed_spell(reply: Reply, path: Str) -> (Int, Int, (Int, Int)) {
-  (
-    hours_from_now(reply, "{path}.from"),
-    hours_from_now(reply, "{path}.until"),
-    listed_peak(reply, "{path}.peak"),
-  )
+fn listed_spell(reply: Reply, path: Str) -> Spell {
+  Spell {
+    from: hours_from_now(reply, "{path}.from"),
+    until: hours_from_now(reply, "{path}.until"),
+    peak: listed_peak(reply, "{path}.peak"),
+  }
 }
 
-fn listed_spells(outlook: Reply) -> List<(Int, Int, (Int, Int))> {
+fn listed_spells(outlook: Reply) -> List<Spell> {
   items(outlook, "over_level").map(spell => listed_spell(outlook, spell))
 }
 
 // It's none only if the field is left out. For a list of outlooks, give the town's position.
-fn listed_next_spell(reply: Reply, item: Int? = none) -> (Int, Int, (Int, Int))? {
+fn listed_next_spell(reply: Reply, item: Int? = none) -> Spell? {
   path = if item is some(at) { "items.{at}" } else { "" }
   town = if item is none { reply.body } else { reply.json_at(path) }
   if not town.contains("next_over_level") { return none }
@@ -1021,6 +1027,10 @@ fn outlook_for(count: Int) -> Reply {
   outlook
 }
 
+// The spells that `add_rain_tonight_and_a_later_release` brings.
+const tonight = Spell { from: 1, until: 2, peak: Peak { hour: 1, m3: 500_000 } }
+const next_week = Spell { from: 103, until: 113, peak: Peak { hour: 103, m3: 600_000 } }
+
 fn add_rain_tonight_and_a_later_release() {
   expect report(admin(), side_id, [(0, "10")]).status() == 204
   expect release(dam_id, 100, 110, 600_000).status() == 204
@@ -1030,15 +1040,16 @@ test "a large release next week doesn't hide tonight's water" {
   with_dam(() => {
     add_rain_tonight_and_a_later_release()
     whole = town_outlook()
-    expect listed_peak(whole) == (103, 600_000) and listed_hours(whole) == first_hours(115)
-    expect listed_spells(whole) == [(1, 2, (1, 500_000)), (103, 113, (103, 600_000))]
+    expect listed_peak(whole) == Peak { hour: 103, m3: 600_000 }
+      and listed_hours(whole) == first_hours(115)
+    expect listed_spells(whole) == [tonight, next_week]
 
     for count in [24, 103] {
       outlook = outlook_for(count)
       expect outlook.text_at("status") == "warning" and listed_hours(outlook) == first_hours(count)
-      expect listed_peak(outlook) == (1, 500_000)
-      expect listed_spells(outlook) == [(1, 2, (1, 500_000))]
-      expect listed_sources(outlook) == [(side_id, 500_000, 0)]
+      expect listed_peak(outlook) == Peak { hour: 1, m3: 500_000 }
+      expect listed_spells(outlook) == [tonight]
+      expect listed_sources(outlook) == [Source { id: side_id, m3: 500_000 }]
     }
   })
 }
@@ -1047,9 +1058,13 @@ test "a spell that begins in the hours is shown whole, but only its water in the
   with_dam(() => {
     add_rain_tonight_and_a_later_release()
     outlook = outlook_for(105)
-    expect listed_hours(outlook) == first_hours(105) and listed_peak(outlook) == (103, 600_000)
-    expect listed_spells(outlook) == [(1, 2, (1, 500_000)), (103, 113, (103, 600_000))]
-    expect listed_sources(outlook) == [(dam_id, 1_200_000, 1_200_000), (side_id, 500_000, 0)]
+    expect listed_hours(outlook) == first_hours(105)
+    expect listed_peak(outlook) == Peak { hour: 103, m3: 600_000 }
+    expect listed_spells(outlook) == [tonight, next_week]
+    expect listed_sources(outlook) == [
+      Source { id: dam_id, m3: 1_200_000, released: 1_200_000 },
+      Source { id: side_id, m3: 500_000 },
+    ]
   })
 }
 
@@ -1058,9 +1073,11 @@ test "a spell that's under way keeps its own peak, even if that's after the hour
     _ = release(dam_id, -5, 0, 450_000)
     _ = release(dam_id, 0, 2, 700_000)
     outlook = outlook_for(2)
-    expect outlook.text_at("status") == "warning" and listed_peak(outlook) == (0, 450_000)
-    expect listed_spells(outlook) == [(0, 5, (3, 700_000))]
-    expect listed_sources(outlook) == [(dam_id, 900_000, 900_000)]
+    expect outlook.text_at("status") == "warning"
+    expect listed_peak(outlook) == Peak { hour: 0, m3: 450_000 }
+    expect listed_spells(outlook)
+      == [Spell { from: 0, until: 5, peak: Peak { hour: 3, m3: 700_000 } }]
+    expect listed_sources(outlook) == [Source { id: dam_id, m3: 900_000, released: 900_000 }]
   })
 }
 
@@ -1071,11 +1088,14 @@ test "if none of the hours is over the level, the water of them all is shared ou
     (one, five, whole) = (outlook_for(1), outlook_for(5), town_outlook())
     for outlook in [one, five, whole] { expect outlook.text_at("status") == "all_clear" }
 
-    expect listed_hours(one) == [0] and listed_peak(one) == (0, 0)
+    expect listed_hours(one) == [0]
+    expect listed_peak(one) == Peak { hour: 0, m3: 0 }
     expect listed_sources(one).is_empty()
-    expect listed_peak(five) == (1, 100_000) and listed_sources(five) == [(side_id, 100_000, 0)]
-    expect listed_peak(whole) == (5, 300_000)
-    expect listed_sources(whole) == [(hill_id, 300_000, 0), (side_id, 100_000, 0)]
+    expect listed_peak(five) == Peak { hour: 1, m3: 100_000 }
+    expect listed_sources(five) == [Source { id: side_id, m3: 100_000 }]
+    expect listed_peak(whole) == Peak { hour: 5, m3: 300_000 }
+    expect listed_sources(whole)
+      == [Source { id: hill_id, m3: 300_000 }, Source { id: side_id, m3: 100_000 }]
     for count in [6, 1_000] { expect outlook_for(count).body == whole.body }
   })
 }
@@ -1086,13 +1106,13 @@ test "a town is still warned if its level is only passed after the hours" {
     _ = release(dam_id, 21, 22, 600_000)
     outlook = outlook_for(24)
     expect outlook.text_at("status") == "warning" and listed_spells(outlook).is_empty()
-    expect listed_peak(outlook) == (1, 100_000)
-    expect listed_sources(outlook) == [(side_id, 100_000, 0)]
+    expect listed_peak(outlook) == Peak { hour: 1, m3: 100_000 }
+    expect listed_sources(outlook) == [Source { id: side_id, m3: 100_000 }]
   })
 }
 
 // Both routes have to agree on it.
-fn next_spell(query: Str) -> (Int, Int, (Int, Int))? {
+fn next_spell(query: Str) -> Spell? {
   next = listed_next_spell(town_outlook(query))
   expect listed_next_spell(admin().get("/outlook{query}"), 0) == next
   next
@@ -1102,11 +1122,12 @@ test "a town is told of the first spell that begins after the hours" {
   with_dam(() => {
     _ = report(admin(), hill_id, [(0, "12")])
     _ = release(dam_id, 100, 110, 700_000)
-    rain = (5, 6, (5, 600_000))
-    released = (103, 113, (103, 700_000))
+    rain = Spell { from: 5, until: 6, peak: Peak { hour: 5, m3: 600_000 } }
+    released = Spell { from: 103, until: 113, peak: Peak { hour: 103, m3: 700_000 } }
 
     outlook = outlook_for(5)
-    expect outlook.text_at("status") == "warning" and listed_peak(outlook) == (0, 0)
+    expect outlook.text_at("status") == "warning"
+    expect listed_peak(outlook) == Peak { hour: 0, m3: 0 }
     expect listed_spells(outlook).is_empty() and next_spell("?hours=5") == rain
     for count in [6, 103] {
       expect listed_spells(outlook_for(count)) == [rain]
@@ -1147,7 +1168,9 @@ test "the hours apply to every town, on each page" {
     expect first.int_at("items.size") == 200 and last.int_at("items.size") == 1
     expect last.int_at("items.0.town.id") == 201
     for page in [first, last] {
-      for town in items(page, "items") { expect listed_peak(page, "{town}.peak") == (1, 500_000) }
+      for town in items(page, "items") {
+        expect listed_peak(page, "{town}.peak") == Peak { hour: 1, m3: 500_000 }
+      }
     }
   })
 }
@@ -1179,7 +1202,7 @@ test "a withdrawn reading is missing until it's reported again, through a restar
 
     for _ in 0..2 {
       expect report(omar, hill_id, [(0, "null")]).status() == 204
-      expect town_status() == "incomplete" and town_spells().is_empty()
+      expect town_status() == "incomplete" and listed_spells(town_outlook()).is_empty()
       for reply in [town_outlook(), admin().get("/missing-readings")] {
         expect listed_gaps(reply) == [(hill_id, 0)]
       }
@@ -1201,7 +1224,9 @@ test "one report may give a reading and withdraw another" {
   with_dam(() => {
     expect report(admin(), hill_id, [(-1, "12"), (0, "null")]).status() == 204
     outlook = town_outlook()
-    expect town_status() == "warning" and listed_spells(outlook) == [(4, 5, (4, 600_000))]
+    expect town_status() == "warning"
+    expect listed_spells(outlook)
+      == [Spell { from: 4, until: 5, peak: Peak { hour: 4, m3: 600_000 } }]
     expect outlook.json_at("is_incomplete") == "true" and listed_gaps(outlook) == [(hill_id, 0)]
   })
 }
@@ -1263,7 +1288,9 @@ test "a figure needs its hour, so that sending it again can't give its space twi
     _ = report(admin(), hill_id, [(-3, "20"), (-2, "20")])
     _ = set_space(dam_id, -1, 1_000_000)
     warned = town_outlook()
-    expect town_status() == "warning" and listed_spells(warned) == [(3, 4, (3, 1_000_000))]
+    expect town_status() == "warning"
+    expect listed_spells(warned)
+      == [Spell { from: 3, until: 4, peak: Peak { hour: 3, m3: 1_000_000 } }]
 
     path = "/catchments/{dam_id}/reservoir-space"
     for no_hour in [`{"space_m3": 1000000}`, `{"space_m3": 1000000, "as_of": null}`] {
@@ -1320,13 +1347,16 @@ test "a new share or area applies to all of the rain, even what a reservoir has 
   with_dam(() => {
     _ = set_space(dam_id, -100, 1_000_000)
     _ = report(admin(), hill_id, [(-50, "20"), (0, "20")])
-    expect town_status() == "warning" and listed_peak(town_outlook()) == (5, 1_000_000)
+    expect town_status() == "warning"
+    expect listed_peak(town_outlook()) == Peak { hour: 5, m3: 1_000_000 }
 
     expect admin().patch("/catchments/{hill_id}", halved).status() == 204
-    expect town_status() == "all_clear" and listed_peak(town_outlook()) == (0, 0)
+    expect town_status() == "all_clear"
+    expect listed_peak(town_outlook()) == Peak { hour: 0, m3: 0 }
 
     _ = set_space(dam_id, 0, 0)
-    expect town_status() == "warning" and listed_peak(town_outlook()) == (5, 500_000)
+    expect town_status() == "warning"
+    expect listed_peak(town_outlook()) == Peak { hour: 5, m3: 500_000 }
   })
 }
 
@@ -1334,14 +1364,16 @@ test "through a new share, a spill that's on its way needs a figure from before 
   with_dam(() => {
     _ = set_space(dam_id, -100, 1_000_000)
     _ = report(admin(), hill_id, [(-50, "20"), (-3, "20")])
-    expect town_status() == "warning" and listed_peak(town_outlook()) == (2, 1_000_000)
+    expect town_status() == "warning"
+    expect listed_peak(town_outlook()) == Peak { hour: 2, m3: 1_000_000 }
 
     _ = set_space(dam_id, 0, 0)
     expect admin().patch("/catchments/{hill_id}", `{"runoff_share": 0.25}`).status() == 204
     expect town_status() == "all_clear"
 
     _ = set_space(dam_id, -3, 0)
-    expect town_status() == "warning" and listed_peak(town_outlook()) == (2, 500_000)
+    expect town_status() == "warning"
+    expect listed_peak(town_outlook()) == Peak { hour: 2, m3: 500_000 }
   })
 }
 
@@ -1450,7 +1482,7 @@ fn compare_next_hours(plain: Model, id: Int, level: Int, count: Int, overview: R
     peak: listed_peak(outlook),
     spells: listed_spells(outlook),
     next_spell: listed_next_spell(outlook),
-    shared: listed_sources(outlook).sum(source => source.1),
+    shared: listed_sources(outlook).sum(source => source.m3),
   }
 
   expect listed_next_spell(overview, id - 1) == listed_next_spell(outlook)

@@ -120,42 +120,39 @@ pub fn Model.balance(self, since: Int, until: Int) -> Balance {
 
 // ## A town's next few hours
 
-// A peak is an hour and its flow, and a spell is its `from`, its `until` and its peak. `shared` is
-// the water that the contributors share out.
-pub data Outlook {
-  peak: (Int, Int),
-  spells: List<(Int, Int, (Int, Int))>,
-  next_spell: (Int, Int, (Int, Int))?,
-  shared: Int,
-}
+pub data Peak { hour: Int, m3: Int }
+pub data Spell { from: Int, until: Int, peak: Peak }
+
+// `shared` is the water that the contributors share out.
+pub data Outlook { peak: Peak, spells: List<Spell>, next_spell: Spell?, shared: Int }
 
 pub fn Model.outlook(self, id: Int, level: Int, count: Int) -> Outlook {
   flow = List.filled_by(last_hour + 1, hour => @at(id, hour).outflow)
-  var spells = List<(Int, Int, (Int, Int))>()
+  var spells = List<Spell>()
   for from in 0..=last_hour {
     if flow[from] <= level or (from > 0 and flow[from - 1] > level) { continue }
     var until = from
     while flow[until] > level { until += 1 }
-    spells.push((from, until, peak_of(flow, from, until)))
+    spells.push(Spell { from, until, peak: peak_of(flow, from, until) })
   }
 
   over = flow[..count].filter(m3 => m3 > level)
   shared = if over.is_empty() { flow[..count].sum() } else { over.sum() }
   Outlook {
     peak: peak_of(flow, 0, count),
-    spells: spells.filter(spell => spell.0 < count),
-    next_spell: spells.first_where(spell => spell.0 >= count),
+    spells: spells.filter(spell => spell.from < count),
+    next_spell: spells.first_where(spell => spell.from >= count),
     shared,
   }
 }
 
-fn peak_of(flow: [Int], from: Int, until: Int) -> (Int, Int) {
+fn peak_of(flow: [Int], from: Int, until: Int) -> Peak {
   var highest = from
   for hour in from..until {
     if flow[hour] > flow[highest] { highest = hour }
   }
 
-  (highest, flow[highest])
+  Peak { hour: highest, m3: flow[highest] }
 }
 
 // ## Meetings

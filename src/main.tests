@@ -546,31 +546,52 @@ fn add_valley() -> Valley {
   Valley { east, west, delta, town, officer: add_person("dev", :officer, district).client }
 }
 
-fn Valley.outlook(self) -> Reply { @officer.get("/towns/{@town}/outlook") }
+// Gives the town's own outlook, after checking that its entry in /outlook says just the same.
+fn town_outlook(id: Int = 1, hours: Int? = none, by: TestClient = admin()) -> Reply {
+  query = if hours is some(count) { "?hours={count}" } else { "" }
+  (outlook, overview) = (by.get("/towns/{id}/outlook{query}"), by.get("/outlook{query}"))
+
+  // Towns are listed in order of their ids.
+  (own, listed) = (json.parse(outlook.body), json.parse(overview.json_at("items.{id - 1}")))
+  for field in ["town", "status", "is_incomplete", "peak", "over_level", "next_over_level"] {
+    expect listed.root().get(field)?.json() == own.root().get(field)?.json()
+  }
+
+  outlook
+}
+
+// An outlook's `status` and `is_incomplete` together.
+type Status = all_clear | incomplete | warning | incomplete_warning
+
+fn listed_status(outlook: Reply) -> Status {
+  match (outlook.text_at("status"), outlook.json_at("is_incomplete")) {
+    ("all_clear", "false") => :all_clear
+    ("incomplete", "true") => :incomplete
+    ("warning", "false") => :warning
+    ("warning", "true") => :incomplete_warning
+    else => panic("the status and is_incomplete contradict each other")
+  }
+}
+
+fn town_status() -> Status { listed_status(town_outlook()) }
+
+fn Valley.outlook(self) -> Reply { town_outlook(@town, by: @officer) }
 
 fn hourly_flow(outlook: Reply) -> List<Int> {
   items(outlook, "flow").map(flow => outlook.int_at("{flow}.m3"))
 }
 
-// Both routes have to agree on it.
-fn Valley.status(self) -> Text {
-  (detail, overview) = (@outlook(), @officer.get("/outlook"))
-  for field in ["status", "is_incomplete", "peak", "over_level"] {
-    expect overview.json_at("items.0.{field}") == detail.json_at(field)
-  }
-
-  "{detail.text_at("status")}, {detail.json_at("is_incomplete")}"
-}
+fn Valley.status(self) -> Status { listed_status(@outlook()) }
 
 test "two surges that are each harmless bring a warning when they arrive together" {
   with_server(() => {
     valley = add_valley()
     _ = report(admin(), valley.east, [(-3, "6"), (0, "6")])
-    expect valley.status() == "all_clear, false"
+    expect valley.status() == :all_clear
     expect valley.outlook().text_at("peak.hour") == hour(2)
 
     _ = report(admin(), valley.west, [(0, "4")])
-    expect valley.status() == "warning, false"
+    expect valley.status() == :warning
     outlook = valley.outlook()
     expect outlook.int_at("over_level.size") == 1
     expect outlook.text_at("over_level.0.from") == hour(2)
@@ -579,7 +600,7 @@ test "two surges that are each harmless bring a warning when they arrive togethe
     expect hourly_flow(outlook) == [0, 0, 500_000, 0, 0, 300_000]
 
     _ = set_space(valley.west, 0, 100_000)
-    expect valley.status() == "all_clear, false"
+    expect valley.status() == :all_clear
   })
 }
 
@@ -588,7 +609,7 @@ test "a town is shown what gets past its own reservoir, and each spell has its o
     valley = add_valley()
     _ = report(admin(), valley.east, [(-4, "20"), (-3, "9"), (-1, "12"), (0, "10")])
     _ = set_space(valley.delta, 0, 500_000)
-    expect valley.status() == "warning, false"
+    expect valley.status() == :warning
 
     outlook = valley.outlook()
     expect hourly_flow(outlook) == [0, 500_000, 450_000, 0, 600_000, 500_000]
@@ -609,11 +630,11 @@ test "water that a reservoir kept doesn't come back when its figure is a week ol
     _ = report(admin(), valley.east, List.filled_by(169, age => (-age, "0")))
     for as_of in [-168, 0] { _ = set_space(valley.east, as_of, 9_000_000) }
     _ = report(admin(), valley.east, [(-2, "10")])
-    expect valley.status() == "all_clear, false"
+    expect valley.status() == :all_clear
 
     wait(1h)
     for id in [valley.east, valley.west, valley.delta] { _ = report(admin(), id, [(1, "0")]) }
-    expect valley.status() == "all_clear, false"
+    expect valley.status() == :all_clear
     expect balance() == Balance { runoff: 500_000, stored: 500_000 }
   })
 }
@@ -623,13 +644,13 @@ test "an old gap rules out an all clear for as long as it could have filled a re
     valley = add_valley()
     _ = set_space(valley.west, -6, 500_000)
     _ = report(admin(), valley.west, [(0, "9")])
-    expect valley.status() == "incomplete, true"
+    expect valley.status() == :incomplete
     expect valley.outlook().text_at("missing_readings.0.outages.0.last_hour_ending") == hour(-6)
 
     _ = report(admin(), valley.west, [(-6, "10")])
-    expect valley.status() == "warning, false"
+    expect valley.status() == :warning
     _ = report(admin(), valley.west, [(-6, "0")])
-    expect valley.status() == "all_clear, false"
+    expect valley.status() == :all_clear
   })
 }
 
@@ -637,9 +658,9 @@ test "an old gap doesn't count above a reservoir that was reported full" {
   with_server(() => {
     valley = add_valley()
     _ = set_space(valley.west, -50, 0)
-    expect valley.status() == "all_clear, false"
+    expect valley.status() == :all_clear
     _ = set_space(valley.west, -50, 1)
-    expect valley.status() == "incomplete, true"
+    expect valley.status() == :incomplete
   })
 }
 
@@ -660,39 +681,44 @@ test "contributors are ranked by the hours over the level, or else by all the wa
 test "an all clear ends with its hour, and comes back when every observer has reported" {
   with_server(() => {
     valley = add_valley()
-    expect valley.status() == "all_clear, false"
+    expect valley.status() == :all_clear
 
     wait(30m)
-    expect valley.status() == "incomplete, true"
+    expect valley.status() == :incomplete
     for id in [valley.delta, valley.west] { _ = report(admin(), id, [(1, "0")]) }
-    expect valley.status() == "incomplete, true"
+    expect valley.status() == :incomplete
     expect valley.outlook().int_at("missing_readings.size") == 1
     expect valley.outlook().text_at("missing_readings.0.catchment.name") == "East"
 
     _ = report(admin(), valley.west, [(1, "9")])
-    expect valley.status() == "warning, true"
+    expect valley.status() == :incomplete_warning
     for id in [valley.east, valley.west] { _ = report(admin(), id, [(1, "0")]) }
-    expect valley.status() == "all_clear, false"
+    expect valley.status() == :all_clear
   })
 }
 
 test "a silent catchment only makes a town incomplete once it's linked upstream" {
   with_server(() => {
     (valley, silent) = (add_valley(), add_catchment("Silent"))
-    expect valley.status() == "all_clear, false"
+    expect valley.status() == :all_clear
     _ = link(silent, valley.east)
-    expect valley.status() == "incomplete, true"
+    expect valley.status() == :incomplete
   })
 }
 
 test "outlooks that are asked for during a report show all of it or none" {
   with_server(() => {
     valley = add_valley()
+    path = "/towns/{valley.town}/outlook"
     replies = tasks.map_index(6, i => {
-      if i == 3 { report(admin(), valley.east, [(-1, "9"), (0, "9")]) } else { valley.outlook() }
+      if i == 3 {
+        report(admin(), valley.east, [(-1, "9"), (0, "9")])
+      } else {
+        valley.officer.get(path)
+      }
     })
 
-    expect replies[3].status() == 204 and valley.status() == "warning, false"
+    expect replies[3].status() == 204 and valley.status() == :warning
     for i in [0, 1, 2, 4, 5] {
       expect [replies[i].int_at("flow.4.m3"), replies[i].int_at("flow.5.m3")] is [0, 0]
         | [450_000, 450_000]
@@ -715,7 +741,7 @@ test "another district's officer isn't shown the outlook" {
 test "there's no outlook while the database is down" {
   with_server(() => {
     valley = add_valley()
-    expect valley.status() == "all_clear, false"
+    expect valley.status() == :all_clear
     set_peer("sql", :down)
     expect admin().get("/outlook").status() == 503
   })
@@ -724,14 +750,14 @@ test "there's no outlook while the database is down" {
 test "forecasts that are stuck or refused show nothing old, and give their turns back" {
   with_server(() => {
     valley = add_valley()
-    expect valley.status() == "all_clear, false"
+    expect valley.status() == :all_clear
     set_peer("sql", :stall)
     statuses = tasks.map_index(20, _ => admin().get("/outlook").status())
     expect statuses.all(status => status is 503 | 504)
 
     set_peer("sql", :ok)
     for _ in 0..=snapshot.max_at_once { expect admin().get("/towns/99/outlook").status() == 404 }
-    expect valley.status() == "all_clear, false"
+    expect valley.status() == :all_clear
   })
 }
 
@@ -739,11 +765,12 @@ test "an officer doesn't wait behind all that another account has asked for" {
   with_server(() => {
     valley = add_valley()
     omar = add_observer("omar", valley.east).client
+    path = "/towns/{valley.town}/outlook"
     set_peer("sql", :slow(100ms))
     waits = tasks.map_index(61, i => {
       if i == 60 { wait(2s) }
       began = Clock.monotonic()
-      reply = if i == 60 { valley.outlook() } else { omar.get("/meetings") }
+      reply = if i == 60 { valley.officer.get(path) } else { omar.get("/meetings") }
       expect reply.status() == 200
       Clock.monotonic() - began
     })
@@ -851,14 +878,6 @@ fn with_dam(unreported: [(Int, Int)] = [], scene: fn()) {
   })
 }
 
-fn town_outlook(query: Str = "") -> Reply { admin().get("/towns/1/outlook{query}") }
-
-fn town_status() -> Text {
-  status = town_outlook().text_at("status")
-  expect admin().get("/outlook").text_at("items.0.status") == status
-  status
-}
-
 data Source { id: Int, m3: Int, released: Int = 0 }
 
 fn listed_sources(reply: Reply, list: Str = "contributors") -> List<Source> {
@@ -872,7 +891,7 @@ fn listed_sources(reply: Reply, list: Str = "contributors") -> List<Source> {
 test "a release alone warns the town below, and is taken out of what's stored" {
   with_dam(() => {
     _ = release(dam_id, 0, 2, 500_000)
-    expect town_status() == "warning"
+    expect town_status() == :warning
     expect listed_spells(town_outlook())
       == [Spell { from: 3, until: 5, peak: Peak { hour: 3, m3: 500_000 } }]
     expect hourly_flow(town_outlook()) == [0, 0, 0, 500_000, 500_000, 0, 0]
@@ -887,14 +906,14 @@ test "a release alone warns the town below, and is taken out of what's stored" {
 test "the forecast reaches as far as a planned release, until that's canceled" {
   with_dam(() => {
     _ = release(dam_id, 167, 168, 500_000)
-    expect town_status() == "warning"
+    expect town_status() == :warning
     expect listed_spells(town_outlook())
       == [Spell { from: 170, until: 171, peak: Peak { hour: 170, m3: 500_000 } }]
     expect hourly_flow(town_outlook()).size == 173
     expect town_outlook().text_at("flow.172.hour") == hour(172)
 
     _ = release(dam_id, 167, 168, 0)
-    expect town_status() == "all_clear" and hourly_flow(town_outlook()) == [0, 0, 0, 0, 0, 0]
+    expect town_status() == :all_clear and hourly_flow(town_outlook()) == [0, 0, 0, 0, 0, 0]
   })
 }
 
@@ -902,10 +921,10 @@ test "a release makes room for a flood that's on its way" {
   with_dam(() => {
     _ = set_space(dam_id, 0, 100_000)
     _ = report(admin(), hill_id, [(0, "12")])
-    expect town_status() == "warning" and hourly_flow(town_outlook()) == [0, 0, 0, 0, 0, 500_000]
+    expect town_status() == :warning and hourly_flow(town_outlook()) == [0, 0, 0, 0, 0, 500_000]
 
     _ = release(dam_id, 0, 2, 150_000)
-    expect town_status() == "all_clear"
+    expect town_status() == :all_clear
     expect hourly_flow(town_outlook()) == [0, 0, 0, 150_000, 150_000, 200_000, 0]
     expect listed_sources(town_outlook()) == [
       Source { id: dam_id, m3: 300_000, released: 300_000 },
@@ -921,7 +940,7 @@ test "with no figure that counts, a release only makes room in its own hour" {
     _ = report(admin(), hill_id, [(0, "12")])
     _ = release(dam_id, 0, 3, 150_000)
     without_figure = town_outlook()
-    expect town_status() == "warning"
+    expect town_status() == :warning
     expect hourly_flow(without_figure) == [0, 0, 0, 150_000, 150_000, 600_000, 0, 0]
     expect listed_sources(without_figure) == [
       Source { id: hill_id, m3: 450_000 },
@@ -938,10 +957,10 @@ test "with no figure that counts, a release only makes room in its own hour" {
 test "a release from a full reservoir makes the readings since then count" {
   with_dam([(hill_id, -13), (hill_id, -12)], () => {
     _ = set_space(dam_id, -20, 0)
-    expect town_status() == "all_clear"
+    expect town_status() == :all_clear
 
     _ = release(dam_id, -10, -9, 1_000)
-    expect town_status() == "incomplete"
+    expect town_status() == :incomplete
     for reply in [town_outlook(), admin().get("/missing-readings")] {
       expect listed_gaps(reply) == [(hill_id, -12)]
     }
@@ -964,10 +983,10 @@ test "a release is a surge like any other, and a lower reservoir holds back its 
       == [Source { id: side_id, m3: 300_000 }]
     expect listed_sources(listed, "items.0.surges.1.fed_by")
       == [Source { id: dam_id, m3: 200_000, released: 200_000 }]
-    expect town_status() == "warning"
+    expect town_status() == :warning
 
     _ = set_space(plain_id, 0, 250_000)
-    expect town_status() == "all_clear" and hourly_flow(town_outlook())[1] == 250_000
+    expect town_status() == :all_clear and hourly_flow(town_outlook())[1] == 250_000
     expect listed_sources(town_outlook()) == [
       Source { id: side_id, m3: 150_000 },
       Source { id: dam_id, m3: 100_000, released: 100_000 },
@@ -1003,12 +1022,10 @@ fn listed_spells(outlook: Reply) -> List<Spell> {
   items(outlook, "over_level").map(spell => listed_spell(outlook, spell))
 }
 
-// It's none only if the field is left out. For a list of outlooks, give the town's position.
-fn listed_next_spell(reply: Reply, item: Int? = none) -> Spell? {
-  path = if item is some(at) { "items.{at}" } else { "" }
-  town = if item is none { reply.body } else { reply.json_at(path) }
-  if not town.contains("next_over_level") { return none }
-  listed_spell(reply, "{path}.next_over_level".trim_prefix("."))
+// It's none only if the field is left out.
+fn listed_next_spell(outlook: Reply) -> Spell? {
+  if not outlook.body.contains("next_over_level") { return none }
+  listed_spell(outlook, "next_over_level")
 }
 
 fn listed_hours(outlook: Reply) -> List<Int> {
@@ -1016,16 +1033,6 @@ fn listed_hours(outlook: Reply) -> List<Int> {
 }
 
 fn first_hours(count: Int) -> List<Int> { List.filled_by(count, at => at) }
-
-// Both routes have to agree on it.
-fn outlook_for(count: Int) -> Reply {
-  (outlook, overview) = (town_outlook("?hours={count}"), admin().get("/outlook?hours={count}"))
-  for field in ["status", "is_incomplete", "peak", "over_level"] {
-    expect overview.json_at("items.0.{field}") == outlook.json_at(field)
-  }
-
-  outlook
-}
 
 // The spells that `add_rain_tonight_and_a_later_release` brings.
 const tonight = Spell { from: 1, until: 2, peak: Peak { hour: 1, m3: 500_000 } }
@@ -1045,8 +1052,8 @@ test "a large release next week doesn't hide tonight's water" {
     expect listed_spells(whole) == [tonight, next_week]
 
     for count in [24, 103] {
-      outlook = outlook_for(count)
-      expect outlook.text_at("status") == "warning" and listed_hours(outlook) == first_hours(count)
+      outlook = town_outlook(hours: count)
+      expect listed_status(outlook) == :warning and listed_hours(outlook) == first_hours(count)
       expect listed_peak(outlook) == Peak { hour: 1, m3: 500_000 }
       expect listed_spells(outlook) == [tonight]
       expect listed_sources(outlook) == [Source { id: side_id, m3: 500_000 }]
@@ -1057,7 +1064,7 @@ test "a large release next week doesn't hide tonight's water" {
 test "a spell that begins in the hours is shown whole, but only its water in them is shared out" {
   with_dam(() => {
     add_rain_tonight_and_a_later_release()
-    outlook = outlook_for(105)
+    outlook = town_outlook(hours: 105)
     expect listed_hours(outlook) == first_hours(105)
     expect listed_peak(outlook) == Peak { hour: 103, m3: 600_000 }
     expect listed_spells(outlook) == [tonight, next_week]
@@ -1072,8 +1079,8 @@ test "a spell that's under way keeps its own peak, even if that's after the hour
   with_dam(() => {
     _ = release(dam_id, -5, 0, 450_000)
     _ = release(dam_id, 0, 2, 700_000)
-    outlook = outlook_for(2)
-    expect outlook.text_at("status") == "warning"
+    outlook = town_outlook(hours: 2)
+    expect listed_status(outlook) == :warning
     expect listed_peak(outlook) == Peak { hour: 0, m3: 450_000 }
     expect listed_spells(outlook)
       == [Spell { from: 0, until: 5, peak: Peak { hour: 3, m3: 700_000 } }]
@@ -1085,8 +1092,8 @@ test "if none of the hours is over the level, the water of them all is shared ou
   with_dam(() => {
     _ = report(admin(), side_id, [(0, "2")])
     _ = report(admin(), hill_id, [(0, "6")])
-    (one, five, whole) = (outlook_for(1), outlook_for(5), town_outlook())
-    for outlook in [one, five, whole] { expect outlook.text_at("status") == "all_clear" }
+    (one, five, whole) = (town_outlook(hours: 1), town_outlook(hours: 5), town_outlook())
+    for outlook in [one, five, whole] { expect listed_status(outlook) == :all_clear }
 
     expect listed_hours(one) == [0]
     expect listed_peak(one) == Peak { hour: 0, m3: 0 }
@@ -1096,7 +1103,7 @@ test "if none of the hours is over the level, the water of them all is shared ou
     expect listed_peak(whole) == Peak { hour: 5, m3: 300_000 }
     expect listed_sources(whole)
       == [Source { id: hill_id, m3: 300_000 }, Source { id: side_id, m3: 100_000 }]
-    for count in [6, 1_000] { expect outlook_for(count).body == whole.body }
+    for count in [6, 1_000] { expect town_outlook(hours: count).body == whole.body }
   })
 }
 
@@ -1104,18 +1111,11 @@ test "a town is still warned if its level is only passed after the hours" {
   with_dam(() => {
     _ = report(admin(), side_id, [(0, "2")])
     _ = release(dam_id, 21, 22, 600_000)
-    outlook = outlook_for(24)
-    expect outlook.text_at("status") == "warning" and listed_spells(outlook).is_empty()
+    outlook = town_outlook(hours: 24)
+    expect listed_status(outlook) == :warning and listed_spells(outlook).is_empty()
     expect listed_peak(outlook) == Peak { hour: 1, m3: 100_000 }
     expect listed_sources(outlook) == [Source { id: side_id, m3: 100_000 }]
   })
-}
-
-// Both routes have to agree on it.
-fn next_spell(query: Str) -> Spell? {
-  next = listed_next_spell(town_outlook(query))
-  expect listed_next_spell(admin().get("/outlook{query}"), 0) == next
-  next
 }
 
 test "a town is told of the first spell that begins after the hours" {
@@ -1125,27 +1125,25 @@ test "a town is told of the first spell that begins after the hours" {
     rain = Spell { from: 5, until: 6, peak: Peak { hour: 5, m3: 600_000 } }
     released = Spell { from: 103, until: 113, peak: Peak { hour: 103, m3: 700_000 } }
 
-    outlook = outlook_for(5)
-    expect outlook.text_at("status") == "warning"
+    outlook = town_outlook(hours: 5)
+    expect listed_status(outlook) == :warning
     expect listed_peak(outlook) == Peak { hour: 0, m3: 0 }
-    expect listed_spells(outlook).is_empty() and next_spell("?hours=5") == rain
-    for count in [6, 103] {
-      expect listed_spells(outlook_for(count)) == [rain]
-      expect next_spell("?hours={count}") == released
+    expect listed_spells(outlook).is_empty() and listed_next_spell(outlook) == rain
+    for longer in [town_outlook(hours: 6), town_outlook(hours: 103)] {
+      expect listed_spells(longer) == [rain] and listed_next_spell(longer) == released
     }
 
-    for whole in [outlook_for(104), town_outlook()] {
-      expect listed_spells(whole) == [rain, released]
+    for whole in [town_outlook(hours: 104), town_outlook()] {
+      expect listed_spells(whole) == [rain, released] and listed_next_spell(whole) is none
     }
-
-    expect next_spell("?hours=104") is none and next_spell("") is none
   })
 }
 
 test "a later flow that only equals the level is no spell" {
   with_dam(() => {
     _ = report(admin(), hill_id, [(0, "8")])
-    expect outlook_for(1).text_at("status") == "all_clear" and next_spell("?hours=1") is none
+    outlook = town_outlook(hours: 1)
+    expect listed_status(outlook) == :all_clear and listed_next_spell(outlook) is none
   })
 }
 
@@ -1153,8 +1151,8 @@ test "a missing reading makes a town incomplete, whether its rain is due in the 
   // The first one's rain would pass the town in hour 0, and the others' in hours 1 and 5.
   (id, at) = each((side_id, -1), (side_id, 0), (hill_id, 0))
   with_dam([(id, at)], () => {
-    outlook = outlook_for(1)
-    expect outlook.text_at("status") == "incomplete" and outlook.json_at("is_incomplete") == "true"
+    outlook = town_outlook(hours: 1)
+    expect listed_status(outlook) == :incomplete
     expect listed_gaps(outlook) == [(id, at)]
   })
 }
@@ -1178,7 +1176,7 @@ test "the hours apply to every town, on each page" {
 test "hours that aren't a whole number from 1 to 1,000 are refused" {
   with_dam(() => {
     for bad in ["0", "-1", "1.5", "1001", "soon", "", "1e1", "99999999999999999999", "1&hours=2"] {
-      expect town_outlook("?hours={bad}").status() == 400
+      expect admin().get("/towns/1/outlook?hours={bad}").status() == 400
       expect admin().get("/outlook?hours={bad}").status() == 400
     }
   })
@@ -1198,11 +1196,11 @@ test "a withdrawn reading is missing until it's reported again, through a restar
   with_dam(() => {
     omar = add_observer("omar", hill_id).client
     _ = report(omar, hill_id, [(0, "12")])
-    expect town_status() == "warning"
+    expect town_status() == :warning
 
     for _ in 0..2 {
       expect report(omar, hill_id, [(0, "null")]).status() == 204
-      expect town_status() == "incomplete" and listed_spells(town_outlook()).is_empty()
+      expect town_status() == :incomplete and listed_spells(town_outlook()).is_empty()
       for reply in [town_outlook(), admin().get("/missing-readings")] {
         expect listed_gaps(reply) == [(hill_id, 0)]
       }
@@ -1216,7 +1214,7 @@ test "a withdrawn reading is missing until it's reported again, through a restar
     expect town_outlook().body == withdrawn.body
 
     _ = report(omar, hill_id, [(0, "12")])
-    expect town_status() == "warning"
+    expect town_status() == :warning
   })
 }
 
@@ -1224,10 +1222,10 @@ test "one report may give a reading and withdraw another" {
   with_dam(() => {
     expect report(admin(), hill_id, [(-1, "12"), (0, "null")]).status() == 204
     outlook = town_outlook()
-    expect town_status() == "warning"
+    expect listed_status(outlook) == :incomplete_warning
     expect listed_spells(outlook)
       == [Spell { from: 4, until: 5, peak: Peak { hour: 4, m3: 600_000 } }]
-    expect outlook.json_at("is_incomplete") == "true" and listed_gaps(outlook) == [(hill_id, 0)]
+    expect listed_gaps(outlook) == [(hill_id, 0)]
   })
 }
 
@@ -1288,14 +1286,14 @@ test "a figure needs its hour, so that sending it again can't give its space twi
     _ = report(admin(), hill_id, [(-3, "20"), (-2, "20")])
     _ = set_space(dam_id, -1, 1_000_000)
     warned = town_outlook()
-    expect town_status() == "warning"
+    expect town_status() == :warning
     expect listed_spells(warned)
       == [Spell { from: 3, until: 4, peak: Peak { hour: 3, m3: 1_000_000 } }]
 
     path = "/catchments/{dam_id}/reservoir-space"
     for no_hour in [`{"space_m3": 1000000}`, `{"space_m3": 1000000, "as_of": null}`] {
       refusal = admin().post(path, no_hour)
-      expect town_status() == "warning"
+      expect town_status() == :warning
       expect refusal.status() == 400 and refusal.text_at("error").contains("as_of")
     }
 
@@ -1347,15 +1345,15 @@ test "a new share or area applies to all of the rain, even what a reservoir has 
   with_dam(() => {
     _ = set_space(dam_id, -100, 1_000_000)
     _ = report(admin(), hill_id, [(-50, "20"), (0, "20")])
-    expect town_status() == "warning"
+    expect town_status() == :warning
     expect listed_peak(town_outlook()) == Peak { hour: 5, m3: 1_000_000 }
 
     expect admin().patch("/catchments/{hill_id}", halved).status() == 204
-    expect town_status() == "all_clear"
+    expect town_status() == :all_clear
     expect listed_peak(town_outlook()) == Peak { hour: 0, m3: 0 }
 
     _ = set_space(dam_id, 0, 0)
-    expect town_status() == "warning"
+    expect town_status() == :warning
     expect listed_peak(town_outlook()) == Peak { hour: 5, m3: 500_000 }
   })
 }
@@ -1364,15 +1362,15 @@ test "through a new share, a spill that's on its way needs a figure from before 
   with_dam(() => {
     _ = set_space(dam_id, -100, 1_000_000)
     _ = report(admin(), hill_id, [(-50, "20"), (-3, "20")])
-    expect town_status() == "warning"
+    expect town_status() == :warning
     expect listed_peak(town_outlook()) == Peak { hour: 2, m3: 1_000_000 }
 
     _ = set_space(dam_id, 0, 0)
     expect admin().patch("/catchments/{hill_id}", `{"runoff_share": 0.25}`).status() == 204
-    expect town_status() == "all_clear"
+    expect town_status() == :all_clear
 
     _ = set_space(dam_id, -3, 0)
-    expect town_status() == "warning"
+    expect town_status() == :warning
     expect listed_peak(town_outlook()) == Peak { hour: 2, m3: 500_000 }
   })
 }
@@ -1448,8 +1446,8 @@ fn listed_gaps(reply: Reply) -> List<(Int, Int)> {
   listed
 }
 
-fn compare_outlook(plain: Model, id: Int, level: Int, overview: Reply) {
-  outlook = admin().get("/towns/{id}/outlook")
+fn compare_outlook(plain: Model, id: Int, level: Int) {
+  outlook = town_outlook(id)
   (shown, awaited) = (hourly_flow(outlook), plain.awaited(id))
   flow = List.filled_by(model.last_hour + 1, offset => plain.at(id, offset).outflow)
   expect shown + List.filled(flow.size - shown.size, 0) == flow
@@ -1469,15 +1467,10 @@ fn compare_outlook(plain: Model, id: Int, level: Int, overview: Reply) {
   expect flow.max() == outlook.int_at("peak.m3")
   expect items(outlook, "contributors").sum(source => outlook.int_at("{source}.m3"))
     == if over.is_empty() { flow.sum() } else { over.sum() }
-
-  for field in ["town", "status", "is_incomplete", "peak", "over_level"] {
-    expect overview.json_at("items.{id - 1}.{field}") == outlook.json_at(field)
-  }
 }
 
-fn compare_next_hours(plain: Model, id: Int, level: Int, count: Int, overview: Reply) {
-  path = "/towns/{id}/outlook"
-  (whole, outlook) = (admin().get(path), admin().get("{path}?hours={count}"))
+fn compare_next_hours(plain: Model, id: Int, level: Int, count: Int) {
+  (whole, outlook) = (town_outlook(id), town_outlook(id, hours: count))
   expect plain.outlook(id, level, count) == model.Outlook {
     peak: listed_peak(outlook),
     spells: listed_spells(outlook),
@@ -1485,17 +1478,12 @@ fn compare_next_hours(plain: Model, id: Int, level: Int, count: Int, overview: R
     shared: listed_sources(outlook).sum(source => source.m3),
   }
 
-  expect listed_next_spell(overview, id - 1) == listed_next_spell(outlook)
   expect listed_next_spell(whole) is none
   expect hourly_flow(outlook) == hourly_flow(whole).first_items(count)
   expect listed_hours(outlook) == listed_hours(whole).first_items(count)
   if count >= whole.int_at("flow.size") { expect outlook.body == whole.body }
   for field in ["as_of", "town", "status", "is_incomplete", "missing_readings"] {
     expect outlook.json_at(field) == whole.json_at(field)
-  }
-
-  for field in ["town", "status", "is_incomplete", "peak", "over_level"] {
-    expect overview.json_at("items.{id - 1}.{field}") == outlook.json_at(field)
   }
 }
 
@@ -1543,11 +1531,9 @@ test "every forecast that the server sends is the plain model's" (
   (plain, ids) = (model.of(basin), basin.catchments.map(each => each.id))
   with_server(() => {
     enter(basin, level)
-    overview = admin().get("/outlook")
-    for id in ids { compare_outlook(plain, id, level, overview) }
-    for count in [Int(few), model.last_hour] {
-      narrowed = admin().get("/outlook?hours={count}")
-      for id in ids { compare_next_hours(plain, id, level, count, narrowed) }
+    for id in ids {
+      compare_outlook(plain, id, level)
+      for count in [Int(few), model.last_hour] { compare_next_hours(plain, id, level, count) }
     }
 
     awaited = Set.of(ids.flat_map(id => plain.awaited(id))).keys().sorted()
@@ -1600,8 +1586,8 @@ test "a withdrawn reading counts exactly as one that was never reported" (seed: 
       expect latest_readings(id, 20) == latest.first_items(20)
     }
 
-    (plain, overview) = (model.of(basin), admin().get("/outlook"))
-    for each in basin.catchments { compare_outlook(plain, each.id, level, overview) }
+    plain = model.of(basin)
+    for each in basin.catchments { compare_outlook(plain, each.id, level) }
     compare_meetings(plain)
     compare_balance(plain)
   })
@@ -1613,9 +1599,9 @@ test "withdrawing any reading never turns a warning into an all clear" {
   with_dam(() => {
     _ = set_space(dam_id, -100, 1_000_000)
     _ = report(admin(), hill_id, [(-50, "20"), (0, "20")])
-    expect town_status() == "warning"
+    expect town_status() == :warning
     expect report(admin(), hill_id, [(at, "null")]).status() == 204
-    expect town_status() == "incomplete" and listed_gaps(town_outlook()) == [(hill_id, at)]
+    expect town_status() == :incomplete and listed_gaps(town_outlook()) == [(hill_id, at)]
   })
 }
 

@@ -7,29 +7,27 @@ import tasks
 import server/access_test { Customer }
 import server/db { Schema }
 import server/request_search
-import server/scenarios { Reply, TestClient, anonymous, as_user, kill, set_peer, start, wait }
+import server/scenarios { Reply, TestClient, anonymous, kill, set_peer, start, wait }
 import server/test_db
 import server/two_worlds
 import ./forecast { Observed }
 import ./hours { Hour }
 import ./model { Model, Peak, Spell }
 import ./samples { Basin }
+import ./scenes/helpers/requests {
+  Person, add_catchment, add_district, add_observer, add_person, add_town, admin, catchment_json,
+  hour, hour_zero, link, release, release_json, report, set_space, town_json, with_token,
+}
 
 with scenarios
 
-const admin_token: Str = "the admin's token for tests"
+pub const admin_token: Str = "the admin's token for tests"
 
 // The test database accepts any client, so its password is empty.
 with Keys, KeyChecks =
   FakeKeys.with_keys([("DATABASE_URL", "".bytes), ("ADMIN_TOKEN", admin_token.bytes)])
 
-fn with_server(scene: fn()) { test_db.run(main, database.Migrations.steps, scene) }
-
-fn with_token(name: Str, token: Str) -> TestClient {
-  as_user(name).with_header("authorization", "Bearer {token}")
-}
-
-fn admin() -> TestClient { with_token("admin", admin_token) }
+pub fn with_server(scene: fn()) { test_db.run(main, database.Migrations.steps, scene) }
 
 // The paths of a list's items.
 fn items(reply: Reply, list: Str) -> List<Text> {
@@ -37,14 +35,6 @@ fn items(reply: Reply, list: Str) -> List<Text> {
 }
 
 // ## Accounts
-
-data Person { id: Int, client: TestClient }
-
-fn add_person(name: Str, role: Role, district_id: Int? = none) -> Person {
-  body = json.object().put("name", name).put("role", role).put("district_id", district_id).finish()
-  id = admin().post("/accounts", body).int_at("id")
-  Person { id, client: with_token(name, admin().post("/accounts/{id}/token", "").text_at("token")) }
-}
 
 test "only the admin hands out tokens, and a replaced or revoked one stops working" {
   with_server(() => {
@@ -96,26 +86,6 @@ test "a token that an older build issued to the first admin is dropped" {
 }
 
 // ## The river network
-
-// It has 100 km², and half of its rain runs off, so 1 mm makes 50,000 m³.
-fn catchment_json(name: Str, downstream: (Int, Int)? = none) -> Text {
-  link = if downstream is some((id, hours)) {
-    ", \"downstream_id\": {id}, \"travel_hours\": {hours}"
-  } else {
-    ""
-  }
-
-  "\{\"name\": {json.quote(name)}, \"area_km2\": 100, \"runoff_share\": 0.5{link}}"
-}
-
-fn add_catchment(name: Str, downstream: (Int, Int)? = none) -> Int {
-  admin().post("/catchments", catchment_json(name, downstream)).int_at("id")
-}
-
-fn link(from: Int, to: Int, hours: Int = 1) -> Reply {
-  body = json.object().put("downstream_id", to).put("travel_hours", hours).finish()
-  admin().patch("/catchments/{from}", body)
-}
 
 test "a hydrologist adds, changes and removes catchments" {
   with_server(() => {
@@ -179,25 +149,6 @@ test "of three links that would close a circle together, one is refused in any o
 }
 
 // ## Rainfall
-
-// The clock starts at 14:30 in India, so hour 0 is 14:00 on 2027-03-01.
-fn hour_zero() -> Hour {
-  Hour.read("2027-03-01T14:00:00+05:30") else panic("that's an hour")
-}
-
-fn hour(offset: Int) -> Text { "{hour_zero().plus(offset)}" }
-
-// Each reading is the hour that it ends at, and its millimeters.
-fn report(client: TestClient, id: Int, readings: [(Int, Str)]) -> Reply {
-  items = readings.map(((offset, mm)) => "\{\"hour_ending\": \"{hour(offset)}\", \"mm\": {mm}}")
-  client.post("/catchments/{id}/rainfall", "\{\"readings\": [{items.join(", ")}]}")
-}
-
-fn add_observer(name: Str, catchment_id: Int) -> Person {
-  observer = add_person(name, :observer)
-  expect admin().put("/accounts/{observer.id}/catchments/{catchment_id}", "").status() == 204
-  observer
-}
 
 test "an observer reports and corrects rain, only while the catchment is theirs" {
   with_server(() => {
@@ -280,11 +231,6 @@ test "a late retry doesn't undo a correction, even if its first reply was lost" 
 
 // ## Reservoirs
 
-fn set_space(id: Int, as_of: Int, space: Int, by: TestClient = admin()) -> Reply {
-  body = json.object().put("as_of", hour(as_of)).put("space_m3", space).finish()
-  by.post("/catchments/{id}/reservoir-space", body)
-}
-
 test "a reservoir's figures are kept by the hour, and a second one replaces the first" {
   with_server(() => {
     id = add_catchment("Dam")
@@ -301,14 +247,6 @@ test "a reservoir's figures are kept by the hour, and a second one replaces the 
 }
 
 // ## Entering releases
-
-fn release_json(from: Str, until: Str, m3: Str) -> Text {
-  "\{\"from\": \"{from}\", \"until\": \"{until}\", \"m3_per_hour\": {m3}}"
-}
-
-fn release(id: Int, from: Int, until: Int, m3: Int, by: TestClient = admin()) -> Reply {
-  by.post("/catchments/{id}/releases", release_json(hour(from), hour(until), "{m3}"))
-}
 
 // Gives each hour and its cubic meters, from all of the list's pages.
 fn listed_releases(id: Int, by: TestClient = admin()) -> List<(Int, Int)> {
@@ -475,23 +413,6 @@ test "missing readings are listed by catchment until they're reported" {
 }
 
 // ## Towns
-
-fn add_district(name: Str) -> Int {
-  admin().post("/districts", json.object().put("name", name).finish()).int_at("id")
-}
-
-fn town_json(name: Str, district_id: Int, catchment_id: Int, level: Int) -> Text {
-  json.object()
-    .put("name", name)
-    .put("district_id", district_id)
-    .put("catchment_id", catchment_id)
-    .put("level_m3_per_hour", level)
-    .finish()
-}
-
-fn add_town(name: Str, district_id: Int, catchment_id: Int, level: Int) -> Int {
-  admin().post("/towns", town_json(name, district_id, catchment_id, level)).int_at("id")
-}
 
 test "an officer sees the towns that are in their district now" {
   with_server(() => {

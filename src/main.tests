@@ -7,17 +7,22 @@ import tasks
 import server/access_test { Customer }
 import server/db { Schema }
 import server/request_search
-import server/scenarios { Reply, TestClient, anonymous, kill, set_peer, start, wait }
+import server/scenarios { TestClient, anonymous, kill, set_peer, start, wait }
 import server/test_db
 import server/two_worlds
 import ./forecast { Observed }
-import ./hours { Hour }
 import ./model { Model, Peak, Spell }
 import ./samples { Basin }
+import ./scenes/helpers/answers {
+  Balance, Source, balance, hourly_flow, hours_from_now, items, latest_readings, listed_balance,
+  listed_gaps, listed_hours, listed_next_spell, listed_peak, listed_sources, listed_spells,
+  listed_status, town_outlook, town_status,
+}
 import ./scenes/helpers/requests {
   Person, add_catchment, add_district, add_observer, add_person, add_town, admin, catchment_json,
-  hour, hour_zero, link, release, release_json, report, set_space, town_json, with_token,
+  hour, link, release, release_json, report, set_space, town_json, with_token,
 }
+import ./scenes/helpers/rivers { add_valley, dam_id, hill_id, plain_id, side_id, with_dam }
 
 with scenarios
 
@@ -28,11 +33,6 @@ with Keys, KeyChecks =
   FakeKeys.with_keys([("DATABASE_URL", "".bytes), ("ADMIN_TOKEN", admin_token.bytes)])
 
 pub fn with_server(scene: fn()) { test_db.run(main, database.Migrations.steps, scene) }
-
-// The paths of a list's items.
-fn items(reply: Reply, list: Str) -> List<Text> {
-  List.filled_by(reply.int_at("{list}.size"), at => "{list}.{at}")
-}
 
 // ## Accounts
 
@@ -332,32 +332,6 @@ test "releases that are entered and canceled at once are each saved whole" {
 
 // ## The water balance
 
-// In cubic meters. A test leaves out the amounts that it expects to be 0.
-data Balance {
-  runoff: Int = 0,
-  carried_over: Int = 0,
-  released: Int = 0,
-  stored: Int = 0,
-  traveling: Int = 0,
-  discharged: Int = 0,
-}
-
-fn listed_balance(reply: Reply) -> Balance {
-  Balance {
-    runoff: reply.int_at("runoff_m3"),
-    carried_over: reply.int_at("carried_over_m3"),
-    released: reply.int_at("released_m3"),
-    stored: reply.int_at("stored_m3"),
-    traveling: reply.int_at("traveling_m3"),
-    discharged: reply.int_at("discharged_m3"),
-  }
-}
-
-fn balance(at: Int? = none) -> Balance {
-  query = if at is some(offset) { "?at={hour(offset).percent_encode()}" } else { "" }
-  listed_balance(admin().get("/water-balance{query}"))
-}
-
 test "a storm is followed from a reservoir to the sea, through a restart" {
   with_server(() => {
     expect balance() == Balance {}
@@ -452,57 +426,6 @@ test "a town and an officer need a real district, and a town keeps its catchment
 }
 
 // ## Outlooks
-
-// Two rivers join above the town, whose level is 400,000 m³ an hour. Every reading so far is dry.
-data Valley { east: Int, west: Int, delta: Int, town: Int, officer: TestClient }
-
-fn add_valley() -> Valley {
-  (district, delta) = (add_district("Cuttack"), add_catchment("Delta"))
-  (east, west) = (add_catchment("East", (delta, 5)), add_catchment("West", (delta, 2)))
-  for id in [east, west, delta] {
-    _ = report(admin(), id, List.filled_by(6, age => (-age, "0")))
-  }
-
-  town = add_town("Banki", district, delta, 400_000)
-  Valley { east, west, delta, town, officer: add_person("dev", :officer, district).client }
-}
-
-// Gives the town's own outlook, after checking that its entry in /outlook says just the same.
-fn town_outlook(id: Int = 1, hours: Int? = none, by: TestClient = admin()) -> Reply {
-  query = if hours is some(count) { "?hours={count}" } else { "" }
-  (outlook, overview) = (by.get("/towns/{id}/outlook{query}"), by.get("/outlook{query}"))
-
-  // Towns are listed in order of their ids.
-  (own, listed) = (json.parse(outlook.body), json.parse(overview.json_at("items.{id - 1}")))
-  for field in ["town", "status", "is_incomplete", "peak", "over_level", "next_over_level"] {
-    expect listed.root().get(field)?.json() == own.root().get(field)?.json()
-  }
-
-  outlook
-}
-
-// An outlook's `status` and `is_incomplete` together.
-type Status = all_clear | incomplete | warning | incomplete_warning
-
-fn listed_status(outlook: Reply) -> Status {
-  match (outlook.text_at("status"), outlook.json_at("is_incomplete")) {
-    ("all_clear", "false") => :all_clear
-    ("incomplete", "true") => :incomplete
-    ("warning", "false") => :warning
-    ("warning", "true") => :incomplete_warning
-    else => panic("the status and is_incomplete contradict each other")
-  }
-}
-
-fn town_status() -> Status { listed_status(town_outlook()) }
-
-fn Valley.outlook(self) -> Reply { town_outlook(@town, by: @officer) }
-
-fn hourly_flow(outlook: Reply) -> List<Int> {
-  items(outlook, "flow").map(flow => outlook.int_at("{flow}.m3"))
-}
-
-fn Valley.status(self) -> Status { listed_status(@outlook()) }
 
 test "two surges that are each harmless bring a warning when they arrive together" {
   with_server(() => {
@@ -774,41 +697,6 @@ test "the soonest meeting is on the first page, and only its own gaps make it in
 
 // ## Releases on their way down
 
-// Hill flows into Dam in 2 hours, Dam into Plain in 3, and Side into Plain in 1. The town is in
-// Plain, and its level is 400,000 m³ an hour.
-const plain_id = 1
-const dam_id = 2
-const hill_id = 3
-const side_id = 4
-
-// Every reading of the last 600 hours is 0, apart from the `unreported` catchments' hours.
-fn with_dam(unreported: [(Int, Int)] = [], scene: fn()) {
-  with_server(() => {
-    expect add_catchment("Plain") == plain_id
-    expect add_catchment("Dam", (plain_id, 3)) == dam_id
-    expect add_catchment("Hill", (dam_id, 2)) == hill_id
-    expect add_catchment("Side", (plain_id, 1)) == side_id
-    for id in [plain_id, dam_id, hill_id, side_id] {
-      var dry: List<(Int, Str)> = List.filled_by(600, age => (-age, "0"))
-      dry.retain(((at, _)) => not unreported.has((id, at)))
-      expect report(admin(), id, dry).status() == 204
-    }
-
-    _ = add_town("Banki", add_district("Cuttack"), plain_id, 400_000)
-    scene()
-  })
-}
-
-data Source { id: Int, m3: Int, released: Int = 0 }
-
-fn listed_sources(reply: Reply, list: Str = "contributors") -> List<Source> {
-  items(reply, list).map(source => Source {
-    id: reply.int_at("{source}.catchment.id"),
-    m3: reply.int_at("{source}.m3"),
-    released: reply.int_at("{source}.released_m3"),
-  })
-}
-
 test "a release alone warns the town below, and is taken out of what's stored" {
   with_dam(() => {
     _ = release(dam_id, 0, 2, 500_000)
@@ -926,32 +814,6 @@ test "a dam with the largest figure can release, and has one entry for that and 
 }
 
 // ## Just the next few hours
-
-fn listed_peak(reply: Reply, path: Str = "peak") -> Peak {
-  Peak { hour: hours_from_now(reply, "{path}.hour"), m3: reply.int_at("{path}.m3") }
-}
-
-fn listed_spell(reply: Reply, path: Str) -> Spell {
-  Spell {
-    from: hours_from_now(reply, "{path}.from"),
-    until: hours_from_now(reply, "{path}.until"),
-    peak: listed_peak(reply, "{path}.peak"),
-  }
-}
-
-fn listed_spells(outlook: Reply) -> List<Spell> {
-  items(outlook, "over_level").map(spell => listed_spell(outlook, spell))
-}
-
-// It's none only if the field is left out.
-fn listed_next_spell(outlook: Reply) -> Spell? {
-  if not outlook.body.contains("next_over_level") { return none }
-  listed_spell(outlook, "next_over_level")
-}
-
-fn listed_hours(outlook: Reply) -> List<Int> {
-  items(outlook, "flow").map(flow => hours_from_now(outlook, "{flow}.hour"))
-}
 
 fn first_hours(count: Int) -> List<Int> { List.filled_by(count, at => at) }
 
@@ -1104,14 +966,6 @@ test "hours that aren't a whole number from 1 to 1,000 are refused" {
 }
 
 // ## Withdrawing a reading
-
-// Gives the hour and the millimeters of a catchment's latest readings.
-fn latest_readings(id: Int, count: Int) -> List<(Int, Text)> {
-  page = admin().get("/catchments/{id}/rainfall?limit={count}")
-  items(page, "items").map(item => {
-    (hours_from_now(page, "{item}.hour_ending"), page.json_at("{item}.mm"))
-  })
-}
 
 test "a withdrawn reading is missing until it's reported again, through a restart" {
   with_dam(() => {
@@ -1345,26 +1199,6 @@ fn enter(basin: Basin, level: Int) {
       expect release(id, at.since(samples.now), at.since(samples.now) + 1, m3).status() == 204
     }
   }
-}
-
-fn hours_from_now(reply: Reply, path: Str) -> Int {
-  (Hour.read(reply.text_at(path)) else panic("that's no hour")).since(hour_zero())
-}
-
-// Gives each missing reading's catchment and hour.
-fn listed_gaps(reply: Reply) -> List<(Int, Int)> {
-  var listed = List<(Int, Int)>()
-  for gap in items(reply, "missing_readings") {
-    id = reply.int_at("{gap}.catchment.id")
-    for outage in items(reply, "{gap}.outages") {
-      first = hours_from_now(reply, "{outage}.first_hour_ending")
-      for offset in first..=hours_from_now(reply, "{outage}.last_hour_ending") {
-        listed.push((id, offset))
-      }
-    }
-  }
-
-  listed
 }
 
 fn compare_outlook(plain: Model, id: Int, level: Int) {

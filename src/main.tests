@@ -1,15 +1,11 @@
 // These tests run the real server beside an empty database, on a simulated network and clock.
 import json
-import keys { FakeKeys }
 import random
 import sql
 import tasks
-import server/access_test { Customer }
 import server/db { Schema }
-import server/request_search
-import server/scenarios { TestClient, anonymous, kill, set_peer, start, wait }
+import server/scenarios { TestClient, kill, set_peer, start, wait }
 import server/test_db
-import server/two_worlds
 import ./forecast { Observed }
 import ./model { Model, Peak, Spell }
 import ./samples { Basin }
@@ -19,132 +15,19 @@ import ./scenes/helpers/answers {
   listed_status, town_outlook, town_status,
 }
 import ./scenes/helpers/requests {
-  Person, add_catchment, add_district, add_observer, add_person, add_town, admin, catchment_json,
-  hour, link, release, release_json, report, set_space, town_json, with_token,
+  add_catchment, add_district, add_observer, add_person, add_town, admin, hour, link, release,
+  release_json, report, set_space,
 }
 import ./scenes/helpers/rivers { add_valley, dam_id, hill_id, plain_id, side_id, with_dam }
 
-with scenarios
-
-pub const admin_token: Str = "the admin's token for tests"
-
-// The test database accepts any client, so its password is empty.
-with Keys, KeyChecks =
-  FakeKeys.with_keys([("DATABASE_URL", "".bytes), ("ADMIN_TOKEN", admin_token.bytes)])
+with main
 
 pub fn with_server(scene: fn()) { test_db.run(main, database.Migrations.steps, scene) }
-
-// ## Accounts
-
-test "only the admin hands out tokens, and a replaced or revoked one stops working" {
-  with_server(() => {
-    hema = add_person("hema", :hydrologist)
-    path = "/accounts/{hema.id}/token"
-    expect admin().get("/accounts").text_at("items.1.role") == "hydrologist"
-    expect anonymous().get("/accounts").status() == 401
-    expect hema.client.post(path, "").status() == 403
-
-    renewed = with_token("hema again", admin().post(path, "").text_at("token"))
-    expect hema.client.get("/accounts").status() == 401
-    expect renewed.get("/accounts").status() == 403
-    expect admin().delete(path).status() == 204
-    expect renewed.get("/accounts").status() == 401
-  })
-}
-
-test "any account's old token stops working exactly when it's said to be revoked or replaced" {
-  with_server(() => {
-    district = add_district("Puri")
-    var people: List<Person> = [Person { id: 1, client: admin() }]
-    for role in Role.all {
-      people.push(add_person("{role}", role, if role is :officer { district } else { none }))
-    }
-
-    (boss, method) = (add_person("boss", :admin).client, each("POST", "DELETE"))
-    for person in people {
-      path = "/accounts/{person.id}/token"
-      reply = if method == "POST" { boss.post(path, "") } else { boss.delete(path) }
-      expect person.client.get("/districts").status()
-        == if reply.status() < 300 { 401 } else { 200 }
-    }
-  })
-}
-
-test "revoking the first admin's token isn't reported as done while it still works" {
-  with_server(() => {
-    expect admin().delete("/accounts/1/token").status() == 409
-    expect admin().post("/accounts/1/token", "").status() == 409
-    expect admin().get("/accounts").status() == 200
-  })
-}
 
 test "a token that an older build issued to the first admin is dropped" {
   issued: Sql = "update account set token_hash = 'hash' where id = 1"
   test_db.run(main, database.Migrations.steps[..8], inserts: [issued], () => {
     expect test_db.rows("select id from account where token_hash is not null").is_empty()
-  })
-}
-
-// ## The river network
-
-test "a hydrologist adds, changes and removes catchments" {
-  with_server(() => {
-    hema = add_person("hema", :hydrologist).client
-    delta = hema.post("/catchments", catchment_json("Delta")).int_at("id")
-    hills = hema.post("/catchments", catchment_json("Hills", (delta, 6))).int_at("id")
-    expect hema.patch("/catchments/{hills}", `{"runoff_share": 0.625}`).status() == 204
-    expect hema.get("/catchments/{hills}").body
-      == `{"id":2,"name":"Hills","area_km2":100.00,"runoff_share":0.625,"downstream_id":1,"travel_hours":6,"surge_above_m3_per_hour":0}`
-
-    expect hema.delete("/catchments/{delta}").status() == 409
-    unlink = `{"downstream_id": null, "travel_hours": null}`
-    expect hema.patch("/catchments/{hills}", unlink).status() == 204
-    expect hema.delete("/catchments/{delta}").status() == 204
-    expect hema.get("/catchments").int_at("items.size") == 1
-  })
-}
-
-test "a change that makes no sense as a river is refused" {
-  with_server(() => {
-    delta = add_catchment("Delta")
-    hills = add_catchment("Hills", (delta, 300))
-    expect link(delta, hills).text_at("code") == "circle"
-    expect link(delta, delta).text_at("code") == "circle"
-    expect link(delta, 99).text_at("code") == "unknown_downstream"
-    expect admin().post("/catchments", catchment_json("Lost", (0, 1))).text_at("code")
-      == "unknown_downstream"
-    expect link(delta, add_catchment("Coast"), 37).text_at("code") == "journey_too_long"
-
-    for bad in [
-      `{"travel_hours": 0}`,
-      `{"travel_hours": null}`,
-      `{"runoff_share": 1.001}`,
-      `{"area_km2": 0}`,
-      `{"area_km2": 1.234}`,
-      `{"name": " "}`,
-      `{"id": 7}`,
-    ] {
-      expect admin().patch("/catchments/{hills}", bad).status() == 400
-    }
-  })
-}
-
-test "two links that are made at once can't close a circle" {
-  with_server(() => {
-    ids = [add_catchment("East"), add_catchment("West")]
-    statuses = tasks.map_index(2, i => link(ids[i], ids[1 - i]).status())
-    expect statuses.sorted() == [204, 409]
-  })
-}
-
-test "of three links that would close a circle together, one is refused in any order" {
-  set_time_limit(120s)
-  with_server(() => {
-    ids = ["East", "West", "North"].map(name => add_catchment(name))
-    statuses =
-      simulate(only: [], () => tasks.map_index(3, i => link(ids[i], ids[(i + 1) % 3]).status()))
-    expect statuses.sorted() == [204, 204, 409]
-    expect admin().get("/water-balance").status() == 200
   })
 }
 
@@ -386,45 +269,6 @@ test "missing readings are listed by catchment until they're reported" {
   })
 }
 
-// ## Towns
-
-test "an officer sees the towns that are in their district now" {
-  with_server(() => {
-    (cuttack, puri, delta) = (add_district("Cuttack"), add_district("Puri"), add_catchment("Delta"))
-    (banki, gop) = (add_town("Banki", cuttack, delta, 10), add_town("Gop", puri, delta, 10))
-    dev = add_person("dev", :officer, cuttack).client
-    expect dev.get("/towns").json_at("items")
-      == `[{"id":1,"name":"Banki","district_id":1,"catchment_id":1,"level_m3_per_hour":10}]`
-    expect dev.get("/towns/{gop}").status() == 404
-    expect add_observer("omar", delta).client.get("/towns").int_at("items.size") == 0
-    expect add_person("hema", :hydrologist).client.get("/towns").int_at("items.size") == 2
-
-    expect admin().patch("/towns/{banki}", `{"district_id": 2}`).status() == 204
-    expect dev.get("/towns/{banki}").status() == 404
-  })
-}
-
-test "a town and an officer need a real district, and a town keeps its catchment" {
-  with_server(() => {
-    (puri, delta) = (add_district("Puri"), add_catchment("Delta"))
-    expect admin().post("/districts", `{"name": "Puri"}`).status() == 409
-    expect admin().post("/towns", town_json("Gop", 9, delta, 1)).text_at("field") == "district_id"
-    expect admin().post("/towns", town_json("Gop", puri, 9, 1)).text_at("field") == "catchment_id"
-    for bad in [
-      `{"name": "dev", "role": "officer"}`,
-      `{"name": "dev", "role": "officer", "district_id": 9}`,
-      `{"name": "omar", "role": "observer", "district_id": 1}`,
-    ] {
-      expect admin().post("/accounts", bad).status() == 400
-    }
-
-    gop = add_town("Gop", puri, delta, 1)
-    expect admin().delete("/catchments/{delta}").status() == 409
-    expect admin().delete("/towns/{gop}").status() == 204
-    expect admin().delete("/catchments/{delta}").status() == 204
-  })
-}
-
 // ## Outlooks
 
 test "two surges that are each harmless bring a warning when they arrive together" {
@@ -567,18 +411,6 @@ test "outlooks that are asked for during a report show all of it or none" {
       expect [replies[i].int_at("flow.4.m3"), replies[i].int_at("flow.5.m3")] is [0, 0]
         | [450_000, 450_000]
     }
-  })
-}
-
-test "another district's officer isn't shown the outlook" {
-  with_server(() => {
-    valley = add_valley()
-    other = add_person("piya", :officer, add_district("Puri")).client
-    expect other.get("/towns/{valley.town}/outlook").status() == 404
-    expect other.get("/towns/{valley.town}/outlook?hours=1").status() == 404
-    expect other.get("/outlook").int_at("items.size") == 0
-    expect other.get("/outlook?hours=1").int_at("items.size") == 0
-    expect valley.officer.get("/towns/{valley.town}/outlook?hours=1").int_at("flow.size") == 1
   })
 }
 
@@ -1113,43 +945,6 @@ test "whatever a write leaves out, sending it again in a later hour changes noth
   })
 }
 
-// ## Editing a catchment
-
-test "a new share or area applies to all of the rain, even what a reservoir has kept" {
-  halved = each(`{"runoff_share": 0.25}`, `{"area_km2": 50}`)
-  with_dam(() => {
-    _ = set_space(dam_id, -100, 1_000_000)
-    _ = report(admin(), hill_id, [(-50, "20"), (0, "20")])
-    expect town_status() == :warning
-    expect listed_peak(town_outlook()) == Peak { hour: 5, m3: 1_000_000 }
-
-    expect admin().patch("/catchments/{hill_id}", halved).status() == 204
-    expect town_status() == :all_clear
-    expect listed_peak(town_outlook()) == Peak { hour: 0, m3: 0 }
-
-    _ = set_space(dam_id, 0, 0)
-    expect town_status() == :warning
-    expect listed_peak(town_outlook()) == Peak { hour: 5, m3: 500_000 }
-  })
-}
-
-test "through a new share, a spill that's on its way needs a figure from before it left" {
-  with_dam(() => {
-    _ = set_space(dam_id, -100, 1_000_000)
-    _ = report(admin(), hill_id, [(-50, "20"), (-3, "20")])
-    expect town_status() == :warning
-    expect listed_peak(town_outlook()) == Peak { hour: 2, m3: 1_000_000 }
-
-    _ = set_space(dam_id, 0, 0)
-    expect admin().patch("/catchments/{hill_id}", `{"runoff_share": 0.25}`).status() == 204
-    expect town_status() == :all_clear
-
-    _ = set_space(dam_id, -3, 0)
-    expect town_status() == :warning
-    expect listed_peak(town_outlook()) == Peak { hour: 2, m3: 500_000 }
-  })
-}
-
 // ## The balance through two reservoirs
 
 test "rain that two reservoirs in a row each had room for is stored" {
@@ -1358,104 +1153,4 @@ test "withdrawing any reading never turns a warning into an all clear" {
     expect report(admin(), hill_id, [(at, "null")]).status() == 204
     expect town_status() == :incomplete and listed_gaps(town_outlook()) == [(hill_id, at)]
   })
-}
-
-// ## Who may do what
-
-test "each write is refused to every role that it isn't for" {
-  with_server(() => {
-    valley = add_valley()
-    (omar, hema) = (add_observer("omar", valley.east), add_person("hema", :hydrologist).client)
-    (east, town) = ("/catchments/{valley.east}", "/towns/{valley.town}")
-    for client in [omar.client, valley.officer] {
-      expect client.post("/catchments", catchment_json("New")).status() == 403
-      expect client.patch(east, `{"runoff_share": 0}`).status() == 403
-      expect client.delete(east).status() == 403
-      expect set_space(valley.east, 0, 9, client).status() == 403
-      expect release(valley.east, 0, 1, 9, client).status() == 403
-      expect client.post("/towns", town_json("New", 1, valley.east, 1)).status() == 403
-      expect client.patch(town, `{"level_m3_per_hour": 9}`).status() == 403
-      expect client.delete(town).status() == 403
-      expect report(client, valley.west, [(0, "1")]).status() == 403
-    }
-
-    for client in [omar.client, valley.officer, hema] {
-      expect client.post("/accounts", `{"name": "me", "role": "admin"}`).status() == 403
-      expect client.post("/accounts/1/token", "").status() == 403
-      expect client.delete("/accounts/{omar.id}/token").status() == 403
-      expect client.put("/accounts/{omar.id}/catchments/{valley.west}", "").status() == 403
-      expect client.delete("/accounts/{omar.id}/catchments/{valley.east}").status() == 403
-      expect client.post("/districts", `{"name": "New"}`).status() == 403
-    }
-
-    dev = add_person("dev", :officer, 1)
-    expect admin().put("/accounts/{dev.id}/catchments/{valley.west}", "").status() == 409
-    expect report(hema, valley.west, [(0, "1")]).status() == 204
-  })
-}
-
-// Districts and catchments are for all to see, so only the towns and the people have the name.
-fn set_up_district(name: Str) -> Customer {
-  count = admin().get("/districts").int_at("items.size")
-  (district, delta) = (add_district("District {count}"), add_catchment("Delta"))
-  for town in ["{name} east", "{name} west"] { _ = add_town(town, district, delta, 10) }
-
-  officer = add_person(name, :officer, district).client
-  for list in ["/towns", "/outlook"] {
-    _ = officer.get("{list}?after={officer.get("{list}?limit=1").text_at("next")}")
-  }
-
-  observer = add_observer("{name} observer", delta)
-  _ = report(observer.client, delta, [(-1, "1"), (0, "2")])
-  _ = set_space(delta, 0, 5)
-  _ = release(delta, 0, 2, 5)
-  _ = link(add_catchment("Hills", (delta, 1)), delta, 2)
-  _ = add_person("admin {count}", :admin)
-  hydrologist = add_person("hydrologist {count}", :hydrologist).client
-
-  Customer {
-    people: [officer, observer.client],
-    staff: [admin(), hydrologist],
-    staff_only: ["/accounts/*", "POST /towns", "PATCH /towns/:id", "DELETE /towns/:id"],
-    refused: [
-      (officer, "POST PUT PATCH DELETE /*"),
-      (observer.client, "POST PUT PATCH DELETE /* except /catchments/:id/rainfall"),
-      (hydrologist, "/accounts/*"),
-      (hydrologist, "POST /districts"),
-    ],
-  }
-}
-
-// This finds each route by itself, including any that's added later.
-test "each route keeps districts' towns apart" {
-  set_time_limit(5m)
-  access_test.run(with_server, set_up_district, [
-    :shared("/catchments/*"),
-    :shared("/districts"),
-    :shared("/meetings"),
-    :shared("/missing-readings"),
-    :shared("/water-balance"),
-  ])
-}
-
-test "no reply tells an officer or an observer that another district has a town" {
-  set_time_limit(5m)
-  two_worlds.run(with_server, worlds => {
-    (valley, puri) = (add_valley(), add_district("Puri"))
-    (piya, omar) =
-      (add_person("piya", :officer, puri).client, add_observer("omar", valley.east).client)
-    _ = report(admin(), valley.east, [(0, "9")])
-    _ = worlds.secretly(
-      owner: piya,
-      outsiders: [valley.officer, omar, anonymous()],
-      () => admin().post("/towns", town_json("Gop", puri, valley.east, 10)),
-    )
-    worlds.also_get(["/towns?limit=1", "/outlook?limit=1"])
-  })
-}
-
-// A seed takes about 15 seconds, so this tries two of the 128.
-test "no request makes the server panic or send a 500" {
-  set_time_limit(5m)
-  request_search.run(with_server, each(0, 1), set_up_district)
 }

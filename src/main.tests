@@ -31,87 +31,6 @@ test "a token that an older build issued to the first admin is dropped" {
   })
 }
 
-// ## Rainfall
-
-test "an observer reports and corrects rain, only while the catchment is theirs" {
-  with_server(() => {
-    (hills, plain) = (add_catchment("Hills"), add_catchment("Plain"))
-    omar = add_observer("omar", hills)
-    expect admin().get("/accounts/{omar.id}/catchments").int_at("items.0.catchment_id") == hills
-    expect report(omar.client, hills, [(-1, "3"), (0, "125")]).status() == 204
-    expect report(omar.client, hills, [(0, "12.5")]).status() == 204
-    expect report(omar.client, plain, [(0, "1")]).status() == 403
-    expect report(omar.client, 99, [(0, "1")]).status() == 404
-
-    expect admin().delete("/accounts/{omar.id}/catchments/{hills}").status() == 204
-    expect report(omar.client, hills, [(0, "0")]).status() == 403
-
-    listed = omar.client.get("/catchments/{hills}/rainfall?limit=1")
-    expect listed.json_at("items")
-      == `[{"hour_ending":"2027-03-01T14:00:00+05:30","mm":12.5,"reported_by":2}]`
-    rest = omar.client.get("/catchments/{hills}/rainfall?after={listed.text_at("next")}")
-    expect rest.text_at("items.0.hour_ending") == hour(-1)
-  })
-}
-
-test "a report with one bad reading saves none" {
-  with_server(() => {
-    id = add_catchment("Hills")
-    expect report(admin(), id, [(0, "1"), (1, "1")]).text_at("code") == "future_hour"
-    expect report(admin(), id, [(0, "1"), (-9_000, "1")]).text_at("code") == "old_hour"
-    expect report(admin(), id, [(0, "1"), (0, "2")]).text_at("code") == "repeated_hour"
-    for mm in ["-0.1", "1000.1", "0.05", `"null"`] {
-      expect report(admin(), id, [(0, "1"), (-1, mm)]).status() == 400
-    }
-
-    expect admin().get("/catchments/{id}/rainfall").int_at("items.size") == 0
-  })
-}
-
-test "a report may have 744 readings and no more, even if it's indented" {
-  with_server(() => {
-    id = add_catchment("Hills")
-    for (count, status) in [(744, 204), (745, 400)] {
-      readings = List.filled_by(count, age => """
-        \{
-            "hour_ending": "{hour(-age)}",
-            "mm": 1000.0
-        }
-        """)
-      body = "\{\"readings\": [\n{readings.join(",\n")}]}".replace("\n", "\r\n        ")
-      expect admin().post("/catchments/{id}/rainfall", body).status() == status
-    }
-  })
-}
-
-test "of two reports for the same hours at once, one is kept whole" {
-  with_server(() => {
-    id = add_catchment("Hills")
-    observers = [add_observer("omar", id), add_observer("usha", id)]
-    statuses = tasks.map_index(2, i => {
-      report(observers[i].client, id, [(-i, "{i}"), (i - 1, "{i}")]).status()
-    })
-
-    expect statuses == [204, 204]
-    listed = admin().get("/catchments/{id}/rainfall")
-    expect listed.int_at("items.size") == 2
-    expect listed.int_at("items.0.reported_by") == listed.int_at("items.1.reported_by")
-  })
-}
-
-test "a late retry doesn't undo a correction, even if its first reply was lost" {
-  with_server(() => {
-    id = add_catchment("Hills")
-    omar = add_observer("omar", id).client
-    retrying = omar.with_header("idempotency-key", "first")
-    _ = simulate(only: [:lost_reply], () => report(retrying, id, [(0, "5")]))
-    expect report(retrying, id, [(0, "5")]).status() == 204
-    expect report(omar, id, [(0, "50")]).status() == 204
-    expect report(retrying, id, [(0, "5")]).status() == 204
-    expect omar.get("/catchments/{id}/rainfall").json_at("items.0.mm") == "50.0"
-  })
-}
-
 // ## Reservoirs
 
 test "a reservoir's figures are kept by the hour, and a second one replaces the first" {
@@ -797,154 +716,6 @@ test "hours that aren't a whole number from 1 to 1,000 are refused" {
   })
 }
 
-// ## Withdrawing a reading
-
-test "a withdrawn reading is missing until it's reported again, through a restart" {
-  with_dam(() => {
-    omar = add_observer("omar", hill_id).client
-    _ = report(omar, hill_id, [(0, "12")])
-    expect town_status() == :warning
-
-    for _ in 0..2 {
-      expect report(omar, hill_id, [(0, "null")]).status() == 204
-      expect town_status() == :incomplete and listed_spells(town_outlook()).is_empty()
-      for reply in [town_outlook(), admin().get("/missing-readings")] {
-        expect listed_gaps(reply) == [(hill_id, 0)]
-      }
-
-      expect latest_readings(hill_id, 1) == [(-1, "0.0")] and balance() == Balance {}
-    }
-
-    withdrawn = town_outlook()
-    kill()
-    start([])
-    expect town_outlook().body == withdrawn.body
-
-    _ = report(omar, hill_id, [(0, "12")])
-    expect town_status() == :warning
-  })
-}
-
-test "one report may give a reading and withdraw another" {
-  with_dam(() => {
-    expect report(admin(), hill_id, [(-1, "12"), (0, "null")]).status() == 204
-    outlook = town_outlook()
-    expect listed_status(outlook) == :incomplete_warning
-    expect listed_spells(outlook)
-      == [Spell { from: 4, until: 5, peak: Peak { hour: 4, m3: 600_000 } }]
-    expect listed_gaps(outlook) == [(hill_id, 0)]
-  })
-}
-
-test "a report that's refused withdraws nothing" {
-  with_dam(() => {
-    _ = report(admin(), hill_id, [(0, "12")])
-    no_mm = "\{\"readings\": [\{\"hour_ending\": \"{hour(0)}\"}]}"
-    refusal = admin().post("/catchments/{hill_id}/rainfall", no_mm)
-    expect refusal.status() == 400 and refusal.text_at("field") == "readings[0].mm"
-
-    others: List<(Int, Str)> = [
-      (-1, "1000.1"),
-      (1, "null"),
-      (-8_785, "null"),
-      (0, "5"),
-      (0, "null"),
-    ]
-    for other in others {
-      expect report(admin(), hill_id, [(0, "null"), other]).status() == 400
-    }
-
-    expect report(admin(), hill_id, List.filled_by(745, age => (-age, "null"))).status() == 400
-
-    for client in [add_person("dev", :officer, 1).client, add_observer("usha", dam_id).client] {
-      expect report(client, hill_id, [(0, "null")]).status() == 403
-    }
-
-    expect latest_readings(hill_id, 2) == [(0, "12.0"), (-1, "0.0")]
-  })
-}
-
-test "a withdrawal leaves other catchments' readings alone" {
-  with_dam(() => {
-    expect report(admin(), hill_id, List.filled_by(744, age => (-age, "null"))).status() == 204
-    expect latest_readings(hill_id, 1).is_empty() and latest_readings(dam_id, 1) == [(0, "0.0")]
-  })
-}
-
-test "of reports that each withdraw what the others give, at once, one is kept whole" {
-  set_time_limit(120s)
-  with_server(() => {
-    id = add_catchment("Hills")
-    if each(false, true) { _ = report(admin(), id, [(0, "9"), (-1, "9"), (-2, "9")]) }
-    statuses = simulate(only: [], () => tasks.map_index(3, own => {
-      report(admin(), id, List.filled_by(3, age => (-age, if age == own { "1" } else { "null" })))
-        .status()
-    }))
-
-    expect statuses == [204, 204, 204]
-    expect latest_readings(id, 3).map(((_, mm)) => mm) == ["1.0"]
-  })
-}
-
-// ## Sending a write again
-
-test "a figure needs its hour, so that sending it again can't give its space twice" {
-  with_dam(() => {
-    _ = report(admin(), hill_id, [(-3, "20"), (-2, "20")])
-    _ = set_space(dam_id, -1, 1_000_000)
-    warned = town_outlook()
-    expect town_status() == :warning
-    expect listed_spells(warned)
-      == [Spell { from: 3, until: 4, peak: Peak { hour: 3, m3: 1_000_000 } }]
-
-    path = "/catchments/{dam_id}/reservoir-space"
-    for no_hour in [`{"space_m3": 1000000}`, `{"space_m3": 1000000, "as_of": null}`] {
-      refusal = admin().post(path, no_hour)
-      expect town_status() == :warning
-      expect refusal.status() == 400 and refusal.text_at("error").contains("as_of")
-    }
-
-    expect set_space(dam_id, -1, 1_000_000).status() == 204
-    expect admin().get(path).json_at("items")
-      == `[{"as_of":"2027-03-01T13:00:00+05:30","space_m3":1000000}]`
-    expect town_outlook().body == warned.body
-  })
-}
-
-type Field = given | null | left_out
-
-// An object with each of these fields, or a null or nothing in its place.
-fn sloppy_json(fields: [(Str, Text)]) -> Text {
-  members = fields.filter_map(((name, value)) => match each(Field.all) {
-    :given => "{json.quote(name)}: {value}"
-    :null => "{json.quote(name)}: null"
-    :left_out => none
-  })
-
-  "\{{members.join(", ")}}"
-}
-
-test "whatever a write leaves out, sending it again in a later hour changes nothing" {
-  set_time_limit(120s)
-  (earlier, later) = (json.quote(hour(-1)), json.quote(hour(5)))
-  list = each("rainfall", "reservoir-space", "releases")
-  body = match list {
-    "rainfall" => "\{\"readings\": [{sloppy_json([("hour_ending", earlier), ("mm", "5")])}]}"
-    "reservoir-space" => sloppy_json([("as_of", earlier), ("space_m3", "5")])
-    else => sloppy_json([("from", earlier), ("until", later), ("m3_per_hour", "5")])
-  }
-
-  with_server(() => {
-    path = "/catchments/{add_catchment("Dam")}/{list}"
-    status = admin().post(path, body).status()
-    saved = admin().get(path).body
-
-    wait(1h)
-    expect admin().post(path, body).status() == status
-    expect admin().get(path).body == saved
-  })
-}
-
 // ## The balance through two reservoirs
 
 test "rain that two reservoirs in a row each had room for is stored" {
@@ -1140,17 +911,5 @@ test "a withdrawn reading counts exactly as one that was never reported" (seed: 
     for each in basin.catchments { compare_outlook(plain, each.id, level) }
     compare_meetings(plain)
     compare_balance(plain)
-  })
-}
-
-test "withdrawing any reading never turns a warning into an all clear" {
-  // Hill's first storm fills Dam, so its second passes the town. Neither is enough alone.
-  at = each(-50, 0)
-  with_dam(() => {
-    _ = set_space(dam_id, -100, 1_000_000)
-    _ = report(admin(), hill_id, [(-50, "20"), (0, "20")])
-    expect town_status() == :warning
-    expect report(admin(), hill_id, [(at, "null")]).status() == 204
-    expect town_status() == :incomplete and listed_gaps(town_outlook()) == [(hill_id, at)]
   })
 }

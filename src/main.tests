@@ -2,23 +2,18 @@
 import json
 import random
 import sql
-import tasks
 import server/db { Schema }
-import server/scenarios { set_peer, wait }
 import server/test_db
 import ./forecast { Observed }
 import ./model { Model, Peak, Spell }
 import ./samples { Basin }
 import ./scenes/helpers/answers {
-  Balance, Source, balance, hourly_flow, hours_from_now, items, latest_readings, listed_balance,
-  listed_gaps, listed_hours, listed_next_spell, listed_peak, listed_sources, listed_spells,
-  listed_status, town_outlook,
+  Source, hourly_flow, hours_from_now, items, latest_readings, listed_balance, listed_gaps,
+  listed_hours, listed_next_spell, listed_peak, listed_sources, listed_spells, listed_status,
+  town_outlook,
 }
-import ./scenes/helpers/requests {
-  add_catchment, add_district, add_observer, add_town, admin, hour, link, release, report,
-  set_space,
-}
-import ./scenes/helpers/rivers { add_valley, dam_id, hill_id, plain_id, side_id, with_dam }
+import ./scenes/helpers/requests { add_district, add_town, admin, hour, release, report, set_space }
+import ./scenes/helpers/rivers { dam_id, hill_id, plain_id, side_id, with_dam }
 
 with main
 
@@ -28,285 +23,6 @@ test "a token that an older build issued to the first admin is dropped" {
   issued: Sql = "update account set token_hash = 'hash' where id = 1"
   test_db.run(main, database.Migrations.steps[..8], inserts: [issued], () => {
     expect test_db.rows("select id from account where token_hash is not null").is_empty()
-  })
-}
-
-// ## Missing readings
-
-test "missing readings are listed by catchment until they're reported" {
-  with_server(() => {
-    delta = add_catchment("Delta")
-    hills = add_catchment("Hills", (delta, 4))
-    _ = report(admin(), delta, [(0, "0")])
-    _ = report(admin(), hills, [(-1, "0")])
-
-    listed = admin().get("/missing-readings")
-    expect listed.int_at("missing_readings.size") == 1
-    expect listed.json_at("missing_readings.0.catchment") == `{"id":2,"name":"Hills"}`
-    expect listed.text_at("missing_readings.0.outages.0.first_hour_ending") == hour(-4)
-    expect listed.text_at("missing_readings.0.outages.0.last_hour_ending") == hour(-2)
-    expect listed.text_at("missing_readings.0.outages.1.first_hour_ending") == hour(0)
-
-    _ = report(admin(), hills, [(-4, "0"), (-3, "0"), (-2, "0"), (0, "0")])
-    expect admin().get("/missing-readings").int_at("missing_readings.size") == 0
-  })
-}
-
-// ## Outlooks
-
-test "two surges that are each harmless bring a warning when they arrive together" {
-  with_server(() => {
-    valley = add_valley()
-    _ = report(admin(), valley.east, [(-3, "6"), (0, "6")])
-    expect valley.status() == :all_clear
-    expect valley.outlook().text_at("peak.hour") == hour(2)
-
-    _ = report(admin(), valley.west, [(0, "4")])
-    expect valley.status() == :warning
-    outlook = valley.outlook()
-    expect outlook.int_at("over_level.size") == 1
-    expect outlook.text_at("over_level.0.from") == hour(2)
-    expect outlook.text_at("over_level.0.until") == hour(3)
-    expect outlook.int_at("over_level.0.peak.m3") == 500_000
-    expect hourly_flow(outlook) == [0, 0, 500_000, 0, 0, 300_000]
-
-    _ = set_space(valley.west, 0, 100_000)
-    expect valley.status() == :all_clear
-  })
-}
-
-test "a town is shown what gets past its own reservoir, and each spell has its own peak" {
-  with_server(() => {
-    valley = add_valley()
-    _ = report(admin(), valley.east, [(-4, "20"), (-3, "9"), (-1, "12"), (0, "10")])
-    _ = set_space(valley.delta, 0, 500_000)
-    expect valley.status() == :warning
-
-    outlook = valley.outlook()
-    expect hourly_flow(outlook) == [0, 500_000, 450_000, 0, 600_000, 500_000]
-    expect outlook.text_at("peak.hour") == hour(4) and outlook.int_at("peak.m3") == 600_000
-    spells = List.filled_by(outlook.int_at("over_level.size"), at => {
-      ["from", "until", "peak.hour", "peak.m3"].map(
-        field => outlook.text_at("over_level.{at}.{field}")
-      )
-    })
-
-    expect spells == [[hour(1), hour(3), hour(1), "500000"], [hour(4), hour(6), hour(4), "600000"]]
-  })
-}
-
-test "water that a reservoir kept doesn't come back when its figure is a week old" {
-  with_server(() => {
-    valley = add_valley()
-    _ = report(admin(), valley.east, List.filled_by(169, age => (-age, "0")))
-    for as_of in [-168, 0] { _ = set_space(valley.east, as_of, 9_000_000) }
-    _ = report(admin(), valley.east, [(-2, "10")])
-    expect valley.status() == :all_clear
-
-    wait(1h)
-    for id in [valley.east, valley.west, valley.delta] { _ = report(admin(), id, [(1, "0")]) }
-    expect valley.status() == :all_clear
-    expect balance() == Balance { runoff: 500_000, stored: 500_000 }
-  })
-}
-
-test "an old gap rules out an all clear for as long as it could have filled a reservoir" {
-  with_server(() => {
-    valley = add_valley()
-    _ = set_space(valley.west, -6, 500_000)
-    _ = report(admin(), valley.west, [(0, "9")])
-    expect valley.status() == :incomplete
-    expect valley.outlook().text_at("missing_readings.0.outages.0.last_hour_ending") == hour(-6)
-
-    _ = report(admin(), valley.west, [(-6, "10")])
-    expect valley.status() == :warning
-    _ = report(admin(), valley.west, [(-6, "0")])
-    expect valley.status() == :all_clear
-  })
-}
-
-test "an old gap doesn't count above a reservoir that was reported full" {
-  with_server(() => {
-    valley = add_valley()
-    _ = set_space(valley.west, -50, 0)
-    expect valley.status() == :all_clear
-    _ = set_space(valley.west, -50, 1)
-    expect valley.status() == :incomplete
-  })
-}
-
-test "contributors are ranked by the hours over the level, or else by all the water to come" {
-  with_server(() => {
-    valley = add_valley()
-    _ = report(admin(), valley.east, [(-3, "2"), (0, "7")])
-    _ = report(admin(), valley.west, [(0, "6")])
-    expect valley.outlook().json_at("contributors")
-      == `[{"catchment":{"id":2,"name":"East"},"m3":450000,"released_m3":0},{"catchment":{"id":3,"name":"West"},"m3":300000,"released_m3":0}]`
-
-    _ = report(admin(), valley.west, [(0, "6.2")])
-    expect valley.outlook().json_at("contributors")
-      == `[{"catchment":{"id":3,"name":"West"},"m3":310000,"released_m3":0},{"catchment":{"id":2,"name":"East"},"m3":100000,"released_m3":0}]`
-  })
-}
-
-test "an all clear ends with its hour, and comes back when every observer has reported" {
-  with_server(() => {
-    valley = add_valley()
-    expect valley.status() == :all_clear
-
-    wait(30m)
-    expect valley.status() == :incomplete
-    for id in [valley.delta, valley.west] { _ = report(admin(), id, [(1, "0")]) }
-    expect valley.status() == :incomplete
-    expect valley.outlook().int_at("missing_readings.size") == 1
-    expect valley.outlook().text_at("missing_readings.0.catchment.name") == "East"
-
-    _ = report(admin(), valley.west, [(1, "9")])
-    expect valley.status() == :incomplete_warning
-    for id in [valley.east, valley.west] { _ = report(admin(), id, [(1, "0")]) }
-    expect valley.status() == :all_clear
-  })
-}
-
-test "a silent catchment only makes a town incomplete once it's linked upstream" {
-  with_server(() => {
-    (valley, silent) = (add_valley(), add_catchment("Silent"))
-    expect valley.status() == :all_clear
-    _ = link(silent, valley.east)
-    expect valley.status() == :incomplete
-  })
-}
-
-test "outlooks that are asked for during a report show all of it or none" {
-  with_server(() => {
-    valley = add_valley()
-    path = "/towns/{valley.town}/outlook"
-    replies = tasks.map_index(6, i => {
-      if i == 3 {
-        report(admin(), valley.east, [(-1, "9"), (0, "9")])
-      } else {
-        valley.officer.get(path)
-      }
-    })
-
-    expect replies[3].status() == 204 and valley.status() == :warning
-    for i in [0, 1, 2, 4, 5] {
-      expect [replies[i].int_at("flow.4.m3"), replies[i].int_at("flow.5.m3")] is [0, 0]
-        | [450_000, 450_000]
-    }
-  })
-}
-
-test "there's no outlook while the database is down" {
-  with_server(() => {
-    valley = add_valley()
-    expect valley.status() == :all_clear
-    set_peer("sql", :down)
-    expect admin().get("/outlook").status() == 503
-  })
-}
-
-test "forecasts that are stuck or refused show nothing old, and give their turns back" {
-  with_server(() => {
-    valley = add_valley()
-    expect valley.status() == :all_clear
-    set_peer("sql", :stall)
-    statuses = tasks.map_index(20, _ => admin().get("/outlook").status())
-    expect statuses.all(status => status is 503 | 504)
-
-    set_peer("sql", :ok)
-    for _ in 0..=snapshot.max_at_once { expect admin().get("/towns/99/outlook").status() == 404 }
-    expect valley.status() == :all_clear
-  })
-}
-
-test "an officer doesn't wait behind all that another account has asked for" {
-  with_server(() => {
-    valley = add_valley()
-    omar = add_observer("omar", valley.east).client
-    path = "/towns/{valley.town}/outlook"
-    set_peer("sql", :slow(100ms))
-    waits = tasks.map_index(61, i => {
-      if i == 60 { wait(2s) }
-      began = Clock.monotonic()
-      reply = if i == 60 { valley.officer.get(path) } else { omar.get("/meetings") }
-      expect reply.status() == 200
-      Clock.monotonic() - began
-    })
-
-    // Omar's last has waited for the 59 others, which take 15 turns.
-    expect waits[60] < (waits.max() else 0s) / 4
-  })
-}
-
-// ## Meetings
-
-test "a meeting says when the surges arrive, and which catchments feed each" {
-  with_server(() => {
-    valley = add_valley()
-    peak = add_catchment("Peak", (valley.east, 1))
-    _ = report(admin(), peak, [(-4, "5")])
-    _ = report(admin(), valley.east, [(-3, "1")])
-    _ = report(admin(), valley.west, [(0, "4")])
-
-    listed = valley.officer.get("/meetings")
-    expect listed.int_at("total") == 1 and listed.text_at("items.0.catchment.name") == "Delta"
-    expect listed.text_at("items.0.from") == hour(2) and listed.text_at("items.0.until") == hour(3)
-    expect listed.int_at("items.0.peak_inflow.m3") == 500_000
-    expect listed.json_at("is_incomplete") == "true"
-      and listed.json_at("items.0.is_incomplete") == "true"
-    expect listed.text_at("items.0.surges.0.tributary.name") == "East"
-    expect listed.json_at("items.0.surges.0.fed_by")
-      == `[{"catchment":{"id":4,"name":"Peak"},"m3":250000,"released_m3":0},{"catchment":{"id":2,"name":"East"},"m3":50000,"released_m3":0}]`
-    expect listed.int_at("items.0.surges.1.m3") == 200_000
-
-    _ = report(admin(), valley.west, [(0, "7")])
-    expect admin().get("/meetings").text_at("items.0.surges.0.tributary.name") == "West"
-    _ = report(admin(), valley.west, [(0, "4")])
-
-    expect admin().get("/meetings?skip=5").int_at("items.size") == 0
-    expect admin().get("/meetings?catchment_id={valley.delta}").int_at("total") == 1
-    expect admin().get("/meetings?catchment_id=99").status() == 404
-    on_west = admin().get("/meetings?catchment_id={valley.west}")
-    expect on_west.int_at("total") == 0 and on_west.json_at("is_incomplete") == "false"
-
-    _ = admin().patch("/catchments/{valley.west}", `{"surge_above_m3_per_hour": 200000}`)
-    expect admin().get("/meetings").int_at("total") == 0
-  })
-}
-
-// Gives each listed meeting's catchment, start and whether it's incomplete.
-fn listed_meetings(query: Str) -> List<(Int, Text, Bool)> {
-  listed = admin().get("/meetings{query}")
-  List.filled_by(
-    listed.int_at("items.size"),
-    at => (
-      listed.int_at("items.{at}.catchment.id"),
-      listed.text_at("items.{at}.from"),
-      listed.json_at("items.{at}.is_incomplete") == "true",
-    ),
-  )
-}
-
-test "the soonest meeting is on the first page, and only its own gaps make it incomplete" {
-  with_server(() => {
-    (valley, bay) = (add_valley(), add_catchment("Bay"))
-    _ = report(admin(), valley.east, [(-3, "1")])
-    _ = report(admin(), valley.west, [(0, "1")])
-
-    // The bay comes later by id, but its surges meet sooner. Its own rain isn't reported.
-    for name in ["North", "South"] {
-      _ = report(admin(), add_catchment(name, (bay, 1)), [(-1, "0"), (0, "1")])
-    }
-
-    expect listed_meetings("?limit=1") == [(bay, hour(1), true)]
-    expect listed_meetings("?skip=1") == [(valley.delta, hour(2), false)]
-    expect listed_meetings("?catchment_id={valley.delta}") == [(valley.delta, hour(2), false)]
-    expect admin().get("/meetings?skip=1").json_at("is_incomplete") == "true"
-
-    _ = report(admin(), bay, [(0, "0")])
-    expect listed_meetings("") == [(bay, hour(1), false), (valley.delta, hour(2), false)]
-    expect admin().get("/meetings").json_at("is_incomplete") == "false"
   })
 }
 

@@ -1,0 +1,75 @@
+// Where and when surges meet.
+import /src/main { with_server }
+import ./helpers/requests { add_catchment, admin, hour, report }
+import ./helpers/rivers { add_valley }
+
+with main
+
+test "a meeting says when the surges arrive, and which catchments feed each" {
+  with_server(() => {
+    valley = add_valley()
+    peak = add_catchment("Peak", (valley.east, 1))
+    _ = report(admin(), peak, [(-4, "5")])
+    _ = report(admin(), valley.east, [(-3, "1")])
+    _ = report(admin(), valley.west, [(0, "4")])
+
+    listed = valley.officer.get("/meetings")
+    expect listed.int_at("total") == 1 and listed.text_at("items.0.catchment.name") == "Delta"
+    expect listed.text_at("items.0.from") == hour(2) and listed.text_at("items.0.until") == hour(3)
+    expect listed.int_at("items.0.peak_inflow.m3") == 500_000
+    expect listed.json_at("is_incomplete") == "true"
+      and listed.json_at("items.0.is_incomplete") == "true"
+    expect listed.text_at("items.0.surges.0.tributary.name") == "East"
+    expect listed.json_at("items.0.surges.0.fed_by")
+      == `[{"catchment":{"id":4,"name":"Peak"},"m3":250000,"released_m3":0},{"catchment":{"id":2,"name":"East"},"m3":50000,"released_m3":0}]`
+    expect listed.int_at("items.0.surges.1.m3") == 200_000
+
+    _ = report(admin(), valley.west, [(0, "7")])
+    expect admin().get("/meetings").text_at("items.0.surges.0.tributary.name") == "West"
+    _ = report(admin(), valley.west, [(0, "4")])
+
+    expect admin().get("/meetings?skip=5").int_at("items.size") == 0
+    expect admin().get("/meetings?catchment_id={valley.delta}").int_at("total") == 1
+    expect admin().get("/meetings?catchment_id=99").status() == 404
+    on_west = admin().get("/meetings?catchment_id={valley.west}")
+    expect on_west.int_at("total") == 0 and on_west.json_at("is_incomplete") == "false"
+
+    _ = admin().patch("/catchments/{valley.west}", `{"surge_above_m3_per_hour": 200000}`)
+    expect admin().get("/meetings").int_at("total") == 0
+  })
+}
+
+// Gives each listed meeting's catchment, start and whether it's incomplete.
+fn listed_meetings(query: Str) -> List<(Int, Text, Bool)> {
+  listed = admin().get("/meetings{query}")
+  List.filled_by(
+    listed.int_at("items.size"),
+    at => (
+      listed.int_at("items.{at}.catchment.id"),
+      listed.text_at("items.{at}.from"),
+      listed.json_at("items.{at}.is_incomplete") == "true",
+    ),
+  )
+}
+
+test "the soonest meeting is on the first page, and only its own gaps make it incomplete" {
+  with_server(() => {
+    (valley, bay) = (add_valley(), add_catchment("Bay"))
+    _ = report(admin(), valley.east, [(-3, "1")])
+    _ = report(admin(), valley.west, [(0, "1")])
+
+    // The bay comes later by id, but its surges meet sooner. Its own rain isn't reported.
+    for name in ["North", "South"] {
+      _ = report(admin(), add_catchment(name, (bay, 1)), [(-1, "0"), (0, "1")])
+    }
+
+    expect listed_meetings("?limit=1") == [(bay, hour(1), true)]
+    expect listed_meetings("?skip=1") == [(valley.delta, hour(2), false)]
+    expect listed_meetings("?catchment_id={valley.delta}") == [(valley.delta, hour(2), false)]
+    expect admin().get("/meetings?skip=1").json_at("is_incomplete") == "true"
+
+    _ = report(admin(), bay, [(0, "0")])
+    expect listed_meetings("") == [(bay, hour(1), false), (valley.delta, hour(2), false)]
+    expect admin().get("/meetings").json_at("is_incomplete") == "false"
+  })
+}

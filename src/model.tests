@@ -174,7 +174,14 @@ fn Model.surging(self, id: Int, hour: Int) -> List<Int> {
 }
 
 // Its surges are each a tributary and all that it brings, largest first.
-pub data Meeting { id: Int, from: Int, until: Int, peak: Int, surges: List<(Int, Int)> }
+pub data Meeting {
+  id: Int,
+  from: Int,
+  until: Int,
+  is_incomplete: Bool,
+  peak: Int,
+  surges: List<(Int, Int)>,
+}
 
 pub fn Model.meetings(self) -> List<Meeting> {
   var found = List<Meeting>()
@@ -192,6 +199,7 @@ pub fn Model.meetings(self) -> List<Meeting> {
         id,
         from,
         until: from + during.size,
+        is_incomplete: not @awaited(id).is_empty(),
         peak: during.map(hour => @at(id, hour).inflow).max() else 0,
         surges: surges.sorted_by(((tributary, m3)) => (-m3, tributary)),
       })

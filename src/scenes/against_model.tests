@@ -7,7 +7,7 @@ import /src/model { Model }
 import /src/samples { Basin }
 import ./helpers/answers {
   hourly_flow, hours_from_now, items, latest_readings, listed_balance, listed_gaps, listed_hours,
-  listed_next_spell, listed_peak, listed_sources, listed_spells, town_outlook,
+  listed_meetings, listed_next_spell, listed_peak, listed_sources, listed_spells, town_outlook,
 }
 import ./helpers/requests { add_district, add_town, admin, hour, release, report, set_space }
 
@@ -75,21 +75,9 @@ fn compare_next_hours(plain: Model, id: Int, level: Int, count: Int) {
 }
 
 fn compare_meetings(plain: Model) {
-  (listed, expected) = (admin().get("/meetings?limit=50"), plain.meetings())
-  expect listed.int_at("total") == expected.size
-  for at, meeting in expected.first_items(50) {
-    path = "items.{at}"
-    expect listed.json_at("{path}.is_incomplete") == "{not plain.awaited(meeting.id).is_empty()}"
-    expect meeting == model.Meeting {
-      id: listed.int_at("{path}.catchment.id"),
-      from: hours_from_now(listed, "{path}.from"),
-      until: hours_from_now(listed, "{path}.until"),
-      peak: listed.int_at("{path}.peak_inflow.m3"),
-      surges: items(listed, "{path}.surges").map(surge => {
-        (listed.int_at("{surge}.tributary.id"), listed.int_at("{surge}.m3"))
-      }),
-    }
-  }
+  (page, expected) = (admin().get("/meetings?limit=50"), plain.meetings())
+  expect page.int_at("total") == expected.size
+  expect listed_meetings(page) == expected.first_items(50)
 }
 
 fn compare_balance(plain: Model) {

@@ -1,5 +1,6 @@
 // Where and when surges meet.
 import /src/main { with_server }
+import ./helpers/answers { listed_meetings }
 import ./helpers/requests { add_catchment, admin, hour, report }
 import ./helpers/rivers { add_valley }
 
@@ -40,16 +41,9 @@ test "a meeting says when the surges arrive, and which catchments feed each" {
 }
 
 // Gives each listed meeting's catchment, start and whether it's incomplete.
-fn listed_meetings(query: Str) -> List<(Int, Text, Bool)> {
-  listed = admin().get("/meetings{query}")
-  List.filled_by(
-    listed.int_at("items.size"),
-    at => (
-      listed.int_at("items.{at}.catchment.id"),
-      listed.text_at("items.{at}.from"),
-      listed.json_at("items.{at}.is_incomplete") == "true",
-    ),
-  )
+fn meeting_starts(query: Str) -> List<(Int, Int, Bool)> {
+  listed_meetings(admin().get("/meetings{query}"))
+    .map(meeting => (meeting.id, meeting.from, meeting.is_incomplete))
 }
 
 test "the soonest meeting is on the first page, and only its own gaps make it incomplete" {
@@ -63,13 +57,13 @@ test "the soonest meeting is on the first page, and only its own gaps make it in
       _ = report(admin(), add_catchment(name, (bay, 1)), [(-1, "0"), (0, "1")])
     }
 
-    expect listed_meetings("?limit=1") == [(bay, hour(1), true)]
-    expect listed_meetings("?skip=1") == [(valley.delta, hour(2), false)]
-    expect listed_meetings("?catchment_id={valley.delta}") == [(valley.delta, hour(2), false)]
+    expect meeting_starts("?limit=1") == [(bay, 1, true)]
+    expect meeting_starts("?skip=1") == [(valley.delta, 2, false)]
+    expect meeting_starts("?catchment_id={valley.delta}") == [(valley.delta, 2, false)]
     expect admin().get("/meetings?skip=1").json_at("is_incomplete") == "true"
 
     _ = report(admin(), bay, [(0, "0")])
-    expect listed_meetings("") == [(bay, hour(1), false), (valley.delta, hour(2), false)]
+    expect meeting_starts("") == [(bay, 1, false), (valley.delta, 2, false)]
     expect admin().get("/meetings").json_at("is_incomplete") == "false"
   })
 }

@@ -4,10 +4,10 @@ import tasks
 import server/scenarios { TestClient, kill, start }
 import server/test_db
 import /src/main { with_server }
-import /src/model { Peak, Spell }
+import /src/model { Meeting, Peak, Spell }
 import ./helpers/answers {
-  Balance, Source, balance, hourly_flow, hours_from_now, items, listed_gaps, listed_sources,
-  listed_spells, town_outlook, town_status,
+  Balance, Source, balance, hourly_flow, hours_from_now, items, listed_gaps, listed_meetings,
+  listed_sources, listed_spells, town_outlook, town_status,
 }
 import ./helpers/requests {
   add_catchment, add_district, add_observer, add_person, admin, hour, release, release_json, report,
@@ -204,12 +204,17 @@ test "a release is a surge like any other, and a lower reservoir holds back its 
     _ = report(admin(), side_id, [(0, "6")])
     _ = release(dam_id, -2, -1, 200_000)
     listed = admin().get("/meetings")
-    expect listed.int_at("total") == 1 and listed.int_at("items.0.catchment.id") == plain_id
-    expect listed.text_at("items.0.from") == hour(1) and listed.text_at("items.0.until") == hour(2)
-    expect listed.int_at("items.0.peak_inflow.m3") == 500_000
-    expect items(listed, "items.0.surges").map(surge => {
-      (listed.int_at("{surge}.tributary.id"), listed.int_at("{surge}.m3"))
-    }) == [(side_id, 300_000), (dam_id, 200_000)]
+    expect listed.int_at("total") == 1
+    expect listed_meetings(listed) == [
+      Meeting {
+        id: plain_id,
+        from: 1,
+        until: 2,
+        is_incomplete: false,
+        peak: 500_000,
+        surges: [(side_id, 300_000), (dam_id, 200_000)],
+      },
+    ]
 
     expect listed_sources(listed, "items.0.surges.0.fed_by")
       == [Source { id: side_id, m3: 300_000 }]

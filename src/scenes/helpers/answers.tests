@@ -2,7 +2,7 @@
 import json
 import server/scenarios { Reply, TestClient }
 import /src/hours { Hour }
-import /src/model { Peak, Spell }
+import /src/model { Meeting, Peak, Spell }
 import ./requests { admin, hour, hour_zero }
 
 // The paths of a list's items.
@@ -109,6 +109,21 @@ pub fn listed_gaps(reply: Reply) -> List<(Int, Int)> {
   }
 
   listed
+}
+
+// ## Meetings
+
+pub fn listed_meetings(page: Reply) -> List<Meeting> {
+  items(page, "items").map(meeting => Meeting {
+    id: page.int_at("{meeting}.catchment.id"),
+    from: hours_from_now(page, "{meeting}.from"),
+    until: hours_from_now(page, "{meeting}.until"),
+    is_incomplete: json.decode<Bool>(page.json_at("{meeting}.is_incomplete")),
+    peak: page.int_at("{meeting}.peak_inflow.m3"),
+    surges: items(page, "{meeting}.surges").map(surge => {
+      (page.int_at("{surge}.tributary.id"), page.int_at("{surge}.m3"))
+    }),
+  })
 }
 
 // ## The water balance

@@ -1,9 +1,12 @@
 // The water balance.
 import server/scenarios { kill, start, wait }
 import /src/main { with_server }
-import ./helpers/answers { Balance, balance, listed_balance }
+import /src/model { Peak, Spell }
+import ./helpers/answers {
+  Balance, balance, listed_balance, listed_spells, town_outlook, town_status,
+}
 import ./helpers/requests { add_catchment, admin, hour, report, set_space }
-import ./helpers/rivers { dam_id, plain_id, with_dam }
+import ./helpers/rivers { dam_id, hill_id, plain_id, with_dam }
 
 with main
 
@@ -66,5 +69,21 @@ test "the balance reaches the oldest rain and figure that can count through two 
     _ = set_space(lower, -340, 1_000_000)
     _ = report(admin(), lower, [(-172, "10")])
     expect balance().carried_over == carried_over
+  })
+}
+
+test "through three reservoirs, the balance reaches a figure that the outlook doesn't" {
+  with_dam(() => {
+    _ = set_space(hill_id, -400, 100_000_000)
+    _ = set_space(dam_id, -300, 1_000_000)
+    _ = set_space(plain_id, -150, 1_000_000)
+    for (id, at) in [(hill_id, -290), (dam_id, -140), (plain_id, 0)] {
+      _ = report(admin(), id, [(at, "20")])
+    }
+
+    expect town_status() == :warning
+    expect listed_spells(town_outlook())
+      == [Spell { from: 0, until: 1, peak: Peak { hour: 0, m3: 1_000_000 } }]
+    expect balance() == Balance { runoff: 2_000_000, stored: 2_000_000 }
   })
 }

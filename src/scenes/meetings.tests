@@ -1,8 +1,11 @@
 // Where and when surges meet.
 import /src/main { with_server }
-import ./helpers/answers { listed_meetings }
-import ./helpers/requests { add_catchment, admin, hour, report }
-import ./helpers/rivers { add_valley }
+import /src/model { Meeting, Peak, Spell }
+import ./helpers/answers {
+  Source, listed_meetings, listed_sources, listed_spells, listed_status, town_outlook,
+}
+import ./helpers/requests { add_catchment, admin, hour, release, report }
+import ./helpers/rivers { add_valley, dam_id, hill_id, plain_id, side_id, with_dam }
 
 with main
 
@@ -65,5 +68,48 @@ test "the soonest meeting is on the first page, and only its own gaps make it in
     _ = report(admin(), bay, [(0, "0")])
     expect meeting_starts("") == [(bay, 1, false), (valley.delta, 2, false)]
     expect admin().get("/meetings").json_at("is_incomplete") == "false"
+  })
+}
+
+test "equal contributors and equal surges are listed by id" {
+  with_dam(() => {
+    _ = report(admin(), side_id, [(0, "5")])
+    _ = report(admin(), hill_id, [(-4, "5")])
+    outlook = town_outlook()
+    expect listed_status(outlook) == :warning
+    expect listed_spells(outlook)
+      == [Spell { from: 1, until: 2, peak: Peak { hour: 1, m3: 500_000 } }]
+    expect listed_sources(outlook)
+      == [Source { id: hill_id, m3: 250_000 }, Source { id: side_id, m3: 250_000 }]
+    expect listed_meetings(admin().get("/meetings")) == [
+      Meeting {
+        id: plain_id,
+        from: 1,
+        until: 2,
+        is_incomplete: false,
+        peak: 500_000,
+        surges: [(dam_id, 250_000), (side_id, 250_000)],
+      },
+    ]
+  })
+}
+
+test "a page has 20 meetings, unless from 1 to 50 are asked for" {
+  with_dam(() => {
+    for at in 0..=40 by 2 {
+      _ = release(dam_id, at, at + 1, 1)
+      _ = release(side_id, at + 2, at + 3, 1)
+    }
+
+    all = listed_meetings(admin().get("/meetings?limit=50"))
+    expect all.map(meeting => (meeting.from, meeting.until))
+      == List.filled_by(21, at => (3 + 2 * at, 4 + 2 * at))
+
+    first_page = admin().get("/meetings")
+    expect first_page.int_at("total") == 21 and listed_meetings(first_page) == all[..20]
+    expect listed_meetings(admin().get("/meetings?skip=20")) == all[20..]
+    for bad in ["limit=0", "limit=51", "skip=-1"] {
+      expect admin().get("/meetings?{bad}").status() == 400
+    }
   })
 }

@@ -1,13 +1,15 @@
 // Entering and editing the catchments and their towns.
 import tasks
 import /src/main { with_server }
-import /src/model { Peak }
-import ./helpers/answers { listed_peak, town_outlook, town_status }
-import ./helpers/requests {
-  add_catchment, add_district, add_person, add_town, admin, catchment_json, link, report, set_space,
-  town_json,
+import /src/model { Peak, Spell }
+import ./helpers/answers {
+  Balance, balance, items, listed_peak, listed_spells, town_outlook, town_status,
 }
-import ./helpers/rivers { dam_id, hill_id, with_dam }
+import ./helpers/requests {
+  add_catchment, add_district, add_observer, add_person, add_town, admin, catchment_json, link,
+  report, set_space, town_json,
+}
+import ./helpers/rivers { dam_id, hill_id, side_id, with_dam }
 
 with main
 
@@ -97,6 +99,42 @@ test "a town and an officer need a real district, and a town keeps its catchment
 
 // ## Edits while water is on its way
 
+test "deleting a catchment deletes its rain, its figures and its place on an observer's list" {
+  with_dam(() => {
+    _ = report(admin(), hill_id, [(-3, "12")])
+    _ = set_space(hill_id, -10, 0)
+    assigned = "/accounts/{add_observer("omar", hill_id).id}/catchments"
+    expect admin().put("{assigned}/{side_id}", "").status() == 204
+    expect town_status() == :warning
+    expect listed_peak(town_outlook()) == Peak { hour: 2, m3: 600_000 }
+
+    hill = "/catchments/{hill_id}"
+    expect admin().delete(hill).status() == 204
+    expect town_status() == :all_clear and listed_peak(town_outlook()).m3 == 0
+    expect balance() == Balance {}
+
+    left = admin().get(assigned)
+    expect items(left, "items").map(item => left.int_at("{item}.catchment_id")) == [side_id]
+    expect admin().get("{hill}/rainfall").status() == 404
+    expect admin().get("{hill}/reservoir-space").status() == 404
+    expect admin().delete(hill).status() == 404
+  })
+}
+
+test "a new travel time applies to water that has already set off" {
+  with_dam(() => {
+    _ = report(admin(), hill_id, [(-3, "12")])
+    expect admin().patch("/catchments/{dam_id}", `{"travel_hours": 1}`).status() == 204
+    expect town_status() == :warning
+    expect listed_spells(town_outlook())
+      == [Spell { from: 0, until: 1, peak: Peak { hour: 0, m3: 600_000 } }]
+
+    expect admin().patch("/catchments/{hill_id}", `{"travel_hours": 1}`).status() == 204
+    expect town_status() == :all_clear and listed_peak(town_outlook()).m3 == 0
+    expect balance() == Balance { runoff: 600_000, discharged: 600_000 }
+  })
+}
+
 test "a new share or area applies to all of the rain, even what a reservoir has kept" {
   halved = each(`{"runoff_share": 0.25}`, `{"area_km2": 50}`)
   with_dam(() => {
@@ -127,6 +165,20 @@ test "through a new share, a spill that's on its way needs a figure from before 
     expect town_status() == :all_clear
 
     _ = set_space(dam_id, -3, 0)
+    expect town_status() == :warning
+    expect listed_peak(town_outlook()) == Peak { hour: 2, m3: 500_000 }
+  })
+}
+
+test "a figure for the hour in which a spill left keeps its warning through a new share" {
+  with_dam(() => {
+    _ = set_space(dam_id, -100, 1_000_000)
+    _ = report(admin(), hill_id, [(-50, "20"), (-3, "20")])
+    for as_of in [-1, 0] { _ = set_space(dam_id, as_of, 0) }
+    expect town_status() == :warning
+    expect listed_peak(town_outlook()) == Peak { hour: 2, m3: 1_000_000 }
+
+    expect admin().patch("/catchments/{hill_id}", `{"runoff_share": 0.25}`).status() == 204
     expect town_status() == :warning
     expect listed_peak(town_outlook()) == Peak { hour: 2, m3: 500_000 }
   })

@@ -8,7 +8,7 @@ import ./helpers/answers {
   town_status,
 }
 import ./helpers/requests {
-  add_catchment, add_observer, add_person, admin, hour, report, set_space,
+  add_catchment, add_observer, add_person, admin, hour, no_mm, report, set_space,
 }
 import ./helpers/rivers { dam_id, hill_id, with_dam }
 
@@ -48,6 +48,34 @@ test "a report with one bad reading saves none" {
     }
 
     expect admin().get("/catchments/{id}/rainfall").int_at("items.size") == 0
+  })
+}
+
+test "a reading or a withdrawal may be 366 days old, and no older" {
+  with_dam(() => {
+    for mm in ["1", "null"] {
+      expect report(admin(), hill_id, [(-8_784, mm)]).status() == 204
+      refusal = report(admin(), hill_id, [(-8_785, mm)])
+      expect refusal.status() == 400 and refusal.text_at("code") == "old_hour"
+    }
+  })
+}
+
+test "a report is refused for a missing mm, then its catchment, then its sender, then its hours" {
+  with_dam(() => {
+    officer = add_person("dev", :officer, 1).client
+    for id in [hill_id, 99] {
+      refusal = report(officer, id, [(0, no_mm)])
+      expect refusal.status() == 400 and refusal.text_at("field") == "readings[0].mm"
+    }
+
+    expect report(officer, 99, [(1, "1")]).status() == 404
+    expect report(officer, hill_id, [(1, "1")]).status() == 403
+
+    repeated = report(admin(), hill_id, [(1, "1"), (1, "2")])
+    expect repeated.status() == 400 and repeated.text_at("code") == "future_hour"
+    unfinished = report(admin(), hill_id, [(1, "1"), (0, no_mm)])
+    expect unfinished.status() == 400 and unfinished.text_at("field") == "readings[1].mm"
   })
 }
 
@@ -124,8 +152,7 @@ test "one report may give a reading and withdraw another" {
 test "a report that's refused withdraws nothing" {
   with_dam(() => {
     _ = report(admin(), hill_id, [(0, "12")])
-    no_mm = "\{\"readings\": [\{\"hour_ending\": \"{hour(0)}\"}]}"
-    refusal = admin().post("/catchments/{hill_id}/rainfall", no_mm)
+    refusal = report(admin(), hill_id, [(0, no_mm)])
     expect refusal.status() == 400 and refusal.text_at("field") == "readings[0].mm"
 
     others: List<(Int, Str)> = [

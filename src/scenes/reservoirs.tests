@@ -34,6 +34,14 @@ test "a reservoir's figures are kept by the hour, and a second one replaces the 
   })
 }
 
+test "a figure may be 366 days old, and no older" {
+  with_dam(() => {
+    expect set_space(hill_id, -8_784, 1).status() == 204
+    refusal = set_space(hill_id, -8_785, 1)
+    expect refusal.status() == 400 and refusal.text_at("code") == "old_hour"
+  })
+}
+
 // ## Entering releases
 
 // Gives each hour and its cubic meters, from all of the list's pages.

@@ -78,9 +78,15 @@ pub fn add_town(name: Str, district_id: Int, catchment_id: Int, level: Int) -> I
 
 // ## Water
 
-// Each reading is the hour that it ends at, and its millimeters.
+pub const no_mm: Str = "left out"
+
+// Each reading is the hour that it ends at, and its millimeters as JSON, or `no_mm`.
 pub fn report(client: TestClient, id: Int, readings: [(Int, Str)]) -> Reply {
-  items = readings.map(((offset, mm)) => "\{\"hour_ending\": \"{hour(offset)}\", \"mm\": {mm}}")
+  items = readings.map(((offset, mm)) => {
+    amount = if mm == no_mm { "" } else { ", \"mm\": {mm}" }
+    "\{\"hour_ending\": \"{hour(offset)}\"{amount}}"
+  })
+
   client.post("/catchments/{id}/rainfall", "\{\"readings\": [{items.join(", ")}]}")
 }
 

@@ -34,7 +34,15 @@ pub spec fn filling_since(figures: [Volume?], release: [Volume], hour: Int) -> I
 // water doesn't go there. Each link on the way adds its travel time, and each reservoir with space
 // goes back to when it got that. `nothing_else_matters` shows that this is far enough.
 pub spec fn needed_from(forecast: Forecast, from: Int, place: Int) -> Int? {
-  claim if result is some(first) { first <= forecast.now and from <= place }
+  // It goes back at least the whole journey, for just the catchments that have one.
+  claim if result is some(first) {
+    forecast.river.journey(from, place) is some(journey) and first + journey <= forecast.now
+  }
+
+  claim if result is none and 0 <= from < forecast.timelines.size {
+    forecast.river.journey(from, place) is none
+  }
+
   decreases forecast.timelines.size - from
 
   timeline = forecast.timelines.get(from) else return none
@@ -48,7 +56,8 @@ pub spec fn needed_from(forecast: Forecast, from: Int, place: Int) -> Int? {
   filling_since(timeline.space, stretch.release, below - link.hours)
 }
 
-// That reading is due, the forecast for `place` depends on it, and it hasn't been reported.
+// This is the rule for which missing readings count. That reading is due, the forecast for `place`
+// depends on it, and it hasn't been reported.
 pub spec fn is_awaited(forecast: Forecast, from: Int, hour: Int, place: Int) -> Bool {
   needed_from(forecast, from, place) is some(first)
     and first <= hour <= forecast.now
@@ -61,19 +70,25 @@ pub spec fn awaits_a_reading(forecast: Forecast, place: Int) -> Bool {
   }
 }
 
+// The gaps have every reading that the place awaits, and no other. None of them is empty.
+pub spec fn lists_awaited(forecast: Forecast, gaps: [Gap], place: Int) -> Bool {
+  (every from in 0..forecast.timelines.size {
+    every hour in 0..=forecast.now {
+      if is_awaited(forecast, from, hour, place) {
+        any gap in gaps { gap.place == from and gap.hours.has(hour) }
+      }
+    }
+  })
+    and every gap in gaps {
+      not gap.hours.is_empty()
+        and every hour in gap.hours { 0 <= hour and is_awaited(forecast, gap.place, hour, place) }
+    }
+}
+
 // Lists the gaps at `place` and upstream of it, whose rain could still be on its way there, or
 // could have used up the space of a reservoir on the way.
 pub fn gaps_above(forecast: Forecast, place: Size) -> List<Gap> {
   require place < forecast.timelines.size
-  claim every from in 0..forecast.timelines.size {
-    every hour in 0..=forecast.now {
-      if is_on_its_way(forecast, from, hour, place) and is_missing(forecast, from, hour) {
-        any gap in result { gap.place == from and gap.hours.has(hour) }
-      }
-    }
-  }
-
-  claim every gap in result { is_real(forecast, gap, place) }
   claim lists_awaited(forecast, result, place)
   claim result.is_empty() == not awaits_a_reading(forecast, place)
 
@@ -86,29 +101,6 @@ pub fn gaps_above(forecast: Forecast, place: Size) -> List<Gap> {
   }
 
   gaps
-}
-
-// The gaps have every reading that the place awaits, and no other.
-pub spec fn lists_awaited(forecast: Forecast, gaps: [Gap], place: Int) -> Bool {
-  (every from in 0..forecast.timelines.size {
-    every hour in 0..=forecast.now {
-      if is_awaited(forecast, from, hour, place) {
-        any gap in gaps { gap.place == from and gap.hours.has(hour) }
-      }
-    }
-  })
-    and every gap in gaps {
-      every hour in gap.hours { 0 <= hour and is_awaited(forecast, gap.place, hour, place) }
-    }
-}
-
-// The gap is at or above `place`, and lists only readings that are due and missing.
-pub spec fn is_real(forecast: Forecast, gap: Gap, place: Int) -> Bool {
-  forecast.river.journey(gap.place, place) is not none
-    and gap.hours.size > 0
-    and every hour in gap.hours {
-      hour <= forecast.now and is_missing(forecast, gap.place, hour)
-    }
 }
 
 fn missing_hours(forecast: Forecast, place: Size, first: Int) -> List<Int> {
@@ -132,7 +124,6 @@ fn missing_hours(forecast: Forecast, place: Size, first: Int) -> List<Int> {
 fn first_hours_needed(forecast: Forecast, place: Size) -> List<Int?> {
   require place < forecast.timelines.size
   claim result.size == forecast.timelines.size
-  claim every from, first in result { covers_journey(forecast, from, place, first) }
   claim every from, first in result { first == needed_from(forecast, from, place) }
 
   var first_hours: List<Int?> = List.filled(forecast.timelines.size, none)
@@ -152,11 +143,6 @@ fn first_hours_needed(forecast: Forecast, place: Size) -> List<Int?> {
   }
 
   first_hours
-}
-
-spec fn covers_journey(forecast: Forecast, from: Int, place: Int, first: Int?) -> Bool {
-  journey = forecast.river.journey(from, place) else return first is none
-  first is some(hour) and hour + journey <= forecast.now
 }
 
 // What leaves a reservoir in an hour depends on all that has come in since its last figure. If that

@@ -1,7 +1,7 @@
 // Decides what a town is told: a warning, an all clear, or that too little is known.
 import json { Json }
 import ./forecast { Forecast }
-import ./gaps { Gap, awaits_a_reading, fills_in, is_missing, is_on_its_way }
+import ./gaps { Gap, awaits_a_reading, fills_in }
 import ./hours { is_rising }
 import ./routing { Volume }
 
@@ -23,15 +23,6 @@ pub spec fn will_pass(forecast: Forecast, place: Int, level: Int) -> Bool {
   }
 }
 
-// Some catchment at or above the place hasn't reported rain that would still be on its way there.
-pub spec fn lacks_a_reading(forecast: Forecast, place: Int) -> Bool {
-  any from in 0..forecast.timelines.size {
-    any hour in 0..=forecast.now {
-      is_on_its_way(forecast, from, hour, place) and is_missing(forecast, from, hour)
-    }
-  }
-}
-
 // No missing reading, whatever it turns out to say, makes an all clear or a warning a false one.
 pub spec fn will_stand(status: Status, forecast: Forecast, place: Int, level: Int) -> Bool {
   every fuller: Forecast {
@@ -46,8 +37,6 @@ pub fn assess(forecast: Forecast, place: Size, level: Volume) -> Outlook {
   claim (result.status is :warning) == will_pass(forecast, place, level)
   claim (result.status is :all_clear)
     == (not will_pass(forecast, place, level) and result.gaps.is_empty())
-  claim if lacks_a_reading(forecast, place) { not result.gaps.is_empty() }
-  claim every gap in result.gaps { gaps.is_real(forecast, gap, place) }
   claim gaps.lists_awaited(forecast, result.gaps, place)
   claim result.gaps.is_empty() == not awaits_a_reading(forecast, place)
   claim will_stand(result.status, forecast, place, level)

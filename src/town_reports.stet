@@ -9,7 +9,7 @@ import ./access
 import ./forecast { Forecast }
 import ./gaps
 import ./hours { Hour, Span }
-import ./outlook { Outlook, Status, lacks_a_reading, over_level, will_pass, will_stand }
+import ./outlook { Outlook, Status, over_level, will_pass, will_stand }
 import ./replies { Paging }
 import ./routing { Volume }
 import ./snapshot
@@ -58,7 +58,21 @@ spec fn Summary.is_for(self, town: Town, forecast: Forecast) -> Bool {
     and (@status is :warning) == will_pass(forecast, place, town.settings.level_m3_per_hour)
     and @is_incomplete == gaps.awaits_a_reading(forecast, place)
     and not (@is_incomplete and @status is :all_clear)
+    and @heeds_missing_rain(forecast, place)
     and @says_when()
+}
+
+// SPEC.md's promise: missing rain that would still be on its way rules out an all clear. The exact
+// rule, `awaits_a_reading`, implies it. But that retraces the code's steps back through reservoirs,
+// and so could share a slip with it, while this goes by travel times alone.
+spec fn Summary.heeds_missing_rain(self, forecast: Forecast, place: Int) -> Bool {
+  every from in 0..forecast.timelines.size {
+    every hour in 0..=forecast.now {
+      if gaps.is_missing(forecast, from, hour) and gaps.is_on_its_way(forecast, from, hour, place) {
+        @is_incomplete and @status is not :all_clear
+      }
+    }
+  }
 }
 
 // A warning always comes with a time, and there's never a time without a warning.
@@ -182,17 +196,10 @@ fn place_of(forecast: Forecast, town: Town) -> Size {
 fn summarize(forecast: Forecast, town: Town, place: Size, horizon: Horizon) -> (Summary, Outlook) {
   require place < forecast.timelines.size
   proved require forecast.network.catchments[place].id == town.settings.catchment_id
-  claim if lacks_a_reading(forecast, place) {
-    result.0.is_incomplete and result.0.status is not :all_clear
-  }
-
+  claim result.0.heeds_missing_rain(forecast, place)
   claim (result.0.status is :warning) == will_pass(forecast, place, town.settings.level_m3_per_hour)
   claim (result.0.status is :all_clear)
     == (result.0.status is not :warning and not result.0.is_incomplete)
-  claim if result.0.is_incomplete {
-    any gap in result.1.gaps { gaps.is_real(forecast, gap, place) }
-  }
-
   claim result.0.is_incomplete == gaps.awaits_a_reading(forecast, place)
   claim will_stand(result.0.status, forecast, place, town.settings.level_m3_per_hour)
 

@@ -41,7 +41,7 @@ pub fn assess(forecast: Forecast, place: Size, level: Volume) -> Outlook {
   claim result.gaps.is_empty() == not awaits_a_reading(forecast, place)
   claim will_stand(result.status, forecast, place, level)
   claim result.hours_over
-    == over_level(forecast.river.stretches[place].outflow, forecast.now, level)
+    == hours_over_level(forecast.river.stretches[place].outflow, forecast.now, level)
   claim is_rising(result.hours_over)
 
   hours_over = hours_above(forecast.river.stretches[place].outflow, forecast.now, level)
@@ -60,12 +60,12 @@ pub fn assess(forecast: Forecast, place: Size, level: Volume) -> Outlook {
 }
 
 // The hours from `first` on whose flow is above the level.
-pub spec fn over_level(flow: [Volume], first: Size, level: Int) -> [Int] {
+pub spec fn hours_over_level(flow: [Volume], first: Size, level: Int) -> [Int] {
   range_list(first, flow.size).filter(hour => (flow.get(hour) else 0) > level)
 }
 
 fn hours_above(flow: [Volume], first: Size, level: Volume) -> List<Int> {
-  claim result == over_level(flow, first, level) and is_rising(result)
+  claim result == hours_over_level(flow, first, level) and is_rising(result)
   claim every hour in result { first <= hour < flow.size and flow[hour] > level }
   claim every hour in first..flow.size {
     if flow[hour] > level { result.has(hour) }

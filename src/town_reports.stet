@@ -7,9 +7,9 @@ import server/http { MaybeStaff }
 import server/verbs { Verbs }
 import ./access
 import ./forecast { Forecast }
-import ./gaps
+import ./gaps { Gap }
 import ./hours { Hour, Span }
-import ./outlook { Outlook, Status, over_level, will_pass, will_stand }
+import ./outlook { Status, hours_over_level, will_pass, will_stand }
 import ./replies { Paging }
 import ./routing { Volume }
 import ./snapshot
@@ -39,7 +39,7 @@ spec fn Horizon.end(self, forecast: Forecast) -> Int {
   }
 }
 
-data Spell is Json { from: Hour, until: Hour, peak: Flow }
+// ## What both routes say of a town
 
 data Summary is Json {
   town: ShownTown,
@@ -50,14 +50,16 @@ data Summary is Json {
   next_over_level: Spell?,  // The first that begins after the hours shown.
 }
 
-// It's about that town, and goes by the town's own catchment and level.
+// It's about that town, and its status goes by the town's own catchment and level.
 spec fn Summary.is_for(self, town: Town, forecast: Forecast) -> Bool {
   place = forecast.network.place_of(town.settings.catchment_id) else return false
+  level = town.settings.level_m3_per_hour
   @town.id == town.id
     and @town.settings.value == town.settings
-    and (@status is :warning) == will_pass(forecast, place, town.settings.level_m3_per_hour)
+    and (@status is :warning) == will_pass(forecast, place, level)
     and @is_incomplete == gaps.awaits_a_reading(forecast, place)
-    and not (@is_incomplete and @status is :all_clear)
+    and (@status is :all_clear) == (@status is not :warning and not @is_incomplete)
+    and will_stand(@status, forecast, place, level)
     and @heeds_missing_rain(forecast, place)
     and @says_when()
 }
@@ -84,12 +86,46 @@ spec fn Summary.says_when(self) -> Bool {
 // the next.
 spec fn Summary.covers(self, town: Town, forecast: Forecast, end: Int) -> Bool {
   place = forecast.network.place_of(town.settings.catchment_id) else return false
-  passing = forecast.river.stretches[place].outflow
-  hours_over = over_level(passing, forecast.now, town.settings.level_m3_per_hour)
+  passing = forecast.river.stretches[place].outflow  // A town is below its catchment's reservoir.
+  hours_over = hours_over_level(passing, forecast.now, town.settings.level_m3_per_hour)
   @peak.is_peak_of(forecast, passing, forecast.now, end)
     and are_spells(@over_level, forecast, passing, hours_over, end)
     and is_next_spell(@next_over_level, forecast, passing, hours_over, end)
 }
+
+// A town's summary, with what was worked out on the way that its details need too.
+data Assessment {
+  summary: Summary,
+  place: Size,
+  shown: Span,
+  hours_over: List<Int>,  // All of those to come, whether or not they're shown.
+  gaps: List<Gap>,
+}
+
+// Both routes send this summary as it is, so the claims are about what an officer reads.
+fn assess_town(forecast: Forecast, town: Town, horizon: Horizon) -> Assessment {
+  claim result.summary.is_for(town, forecast)
+  claim result.summary.covers(town, forecast, horizon.end(forecast))
+
+  place = forecast.network.place_of(town.settings.catchment_id)
+    else panic("a foreign key keeps each town's catchment")
+  found = outlook.assess(forecast, place, town.settings.level_m3_per_hour)
+  flow = forecast.river.stretches[place].outflow
+  shown = forecast.ahead(horizon.hours)
+  spells = spells_of(forecast, flow, found.hours_over, shown.until)
+  summary = Summary {
+    town: town.shown(),
+    status: found.status,
+    is_incomplete: not found.gaps.is_empty(),
+    peak: views.peak(forecast, flow, shown),
+    over_level: spells.shown,
+    next_over_level: spells.next,
+  }
+
+  Assessment { summary, place, shown, hours_over: found.hours_over, gaps: found.gaps }
+}
+
+// ## Every town in brief
 
 data Overview is Json { as_of: Hour, items: List<Summary>, next: Text? }
 
@@ -113,9 +149,11 @@ fn overview(forecast: Forecast, page: db.Page<Town>, horizon: Horizon) -> Overvi
     summary.covers(page.items[at], forecast, horizon.end(forecast))
   }
 
-  items = page.items.map(town => summarize(forecast, town, place_of(forecast, town), horizon).0)
+  items = page.items.map(town => assess_town(forecast, town, horizon).summary)
   Overview { as_of: forecast.hour_at(forecast.now), items, next: page.next }
 }
+
+// ## One town in detail
 
 data Detail is Json {
   as_of: Hour,
@@ -159,100 +197,48 @@ fn detail(forecast: Forecast, town: Town, horizon: Horizon) -> Detail {
     }
   }
 
-  place = place_of(forecast, town)
-  (summary, assessed) = summarize(forecast, town, place, horizon)
-  shown = forecast.ahead(horizon.hours)
+  assessed = assess_town(forecast, town, horizon)
   Detail {
     as_of: forecast.hour_at(forecast.now),
-    summary: format.Flat { value: summary },
-    contributors: contributors(forecast, place, assessed, shown),
+    contributors: contributors(forecast, assessed),
     missing_readings: views.missing_readings(forecast, assessed.gaps),
-    flow: views.coming_flow(forecast, place, shown.until),
+    flow: views.coming_flow(forecast, assessed.place, assessed.shown.until),
+    summary: format.Flat { value: assessed.summary },
   }
 }
 
 // Of the hours `now..end`, what matters is the water of those over the level. If none is, it's the
 // water of them all.
 spec fn water_to_share(flow: [Volume], now: Size, end: Int, level: Int) -> Int {
-  over = over_level(flow, now, level).filter(hour => hour < end)
+  over = hours_over_level(flow, now, level).filter(hour => hour < end)
   counted = if over.is_empty() { range_list(now, end) } else { over }
   counted.sum(hour => flow.get(hour) else 0)
 }
 
-fn contributors(forecast: Forecast, place: Size, assessed: Outlook, shown: Span) -> List<Source> {
-  over = assessed.hours_over.filter(hour => hour < shown.until)
-  counted = if over.is_empty() { shown.hours() } else { over }
-  views.ranked(forecast, sources.sources_of(forecast.river, place, :outflow, counted))
+fn contributors(forecast: Forecast, assessed: Assessment) -> List<Source> {
+  over = assessed.hours_over.filter(hour => hour < assessed.shown.until)
+  counted = if over.is_empty() { assessed.shown.hours() } else { over }
+  views.ranked(forecast, sources.sources_of(forecast.river, assessed.place, :outflow, counted))
 }
 
-fn place_of(forecast: Forecast, town: Town) -> Size {
-  claim forecast.network.catchments[result].id == town.settings.catchment_id
+// ## Spells
 
-  forecast.network.place_of(town.settings.catchment_id)
-    else panic("a foreign key keeps each town's catchment")
-}
+// A run of hours in which a town's flow is over its level.
+data Spell is Json { from: Hour, until: Hour, peak: Flow }
 
-// Both routes send this Summary as it is, so the claims are about what an officer reads.
-fn summarize(forecast: Forecast, town: Town, place: Size, horizon: Horizon) -> (Summary, Outlook) {
-  require place < forecast.timelines.size
-  proved require forecast.network.catchments[place].id == town.settings.catchment_id
-  claim result.0.heeds_missing_rain(forecast, place)
-  claim (result.0.status is :warning) == will_pass(forecast, place, town.settings.level_m3_per_hour)
-  claim (result.0.status is :all_clear)
-    == (result.0.status is not :warning and not result.0.is_incomplete)
-  claim result.0.is_incomplete == gaps.awaits_a_reading(forecast, place)
-  claim will_stand(result.0.status, forecast, place, town.settings.level_m3_per_hour)
+// Those that begin in the hours shown, and the first that begins after them.
+data Spells { shown: List<Spell>, next: Spell? }
 
-  // A town is below its catchment's reservoir.
-  spec passing = forecast.river.stretches[place].outflow
-  claim result.0.peak.is_peak_of(forecast, passing, forecast.now, horizon.end(forecast))
-  claim result.1.hours_over == over_level(passing, forecast.now, town.settings.level_m3_per_hour)
-  claim are_spells(
-    result.0.over_level,
-    forecast,
-    passing,
-    result.1.hours_over,
-    horizon.end(forecast),
-  )
-  claim is_next_spell(
-    result.0.next_over_level,
-    forecast,
-    passing,
-    result.1.hours_over,
-    horizon.end(forecast),
-  )
-  claim result.0.says_when()
+fn spells_of(forecast: Forecast, flow: [Volume], hours_over: [Int], end: Int) -> Spells {
+  proved require hours.is_rising(hours_over)
+  claim are_spells(result.shown, forecast, flow, hours_over, end)
+  claim is_next_spell(result.next, forecast, flow, hours_over, end)
 
-  assessed = outlook.assess(forecast, place, town.settings.level_m3_per_hour)
-  flow = forecast.river.stretches[place].outflow
-  shown = forecast.ahead(horizon.hours)
-  summary = Summary {
-    town: town.shown(),
-    status: assessed.status,
-    is_incomplete: not assessed.gaps.is_empty(),
-    peak: views.peak(forecast, flow, shown),
-    over_level: spells_of(forecast, flow, assessed.hours_over, shown.until),
-    next_over_level: next_spell(forecast, flow, assessed.hours_over, shown.until),
+  runs = hours.spans(hours_over)
+  Spells {
+    shown: runs.filter(run => run.from < end).map(run => spell_of(forecast, flow, run)),
+    next: runs.first_where(run => run.from >= end).map(run => spell_of(forecast, flow, run)),
   }
-
-  (summary, assessed)
-}
-
-fn spells_of(forecast: Forecast, flow: [Volume], hours_over: [Int], end: Int) -> List<Spell> {
-  proved require hours.is_rising(hours_over)
-  claim are_spells(result, forecast, flow, hours_over, end)
-
-  hours.spans(hours_over)
-    .filter(span => span.from < end)
-    .map(span => spell_of(forecast, flow, span))
-}
-
-fn next_spell(forecast: Forecast, flow: [Volume], hours_over: [Int], end: Int) -> Spell? {
-  proved require hours.is_rising(hours_over)
-  claim is_next_spell(result, forecast, flow, hours_over, end)
-
-  spans = hours.spans(hours_over)
-  spell_of(forecast, flow, try spans.first_where(span => span.from >= end))
 }
 
 fn spell_of(forecast: Forecast, flow: [Volume], span: Span) -> Spell {

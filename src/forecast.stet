@@ -9,10 +9,14 @@ import ./routing { River, Stretch, Supply, Volume }
 // on.
 const figure_lifetime_hours = 7 * 24
 
-// A forecast follows all the water that could have left the network this long before the first hour
-// that's wanted, or since. That's enough for water that has passed two reservoirs, even if each
-// figure was about to lapse.
-const memory_hours = 2 * figure_lifetime_hours
+// The hours whose flows are wanted from a forecast. It follows all the water that could have left
+// the network `look_back_hours` ago, or since. That's two figures' lifetimes before the first of
+// those hours, which is enough for water that has passed two reservoirs, even if each figure was
+// about to lapse.
+pub table Period  | look_back_hours: Size {
+  from_now        | 2 * figure_lifetime_hours
+  from_a_week_ago | 7 * 24 + 2 * figure_lifetime_hours
+}
 
 // What's been reported for one catchment, in any order. A reading goes by the hour that it ends
 // at, and that's also the hour in which its runoff enters the river. Only the hours that release
@@ -30,6 +34,7 @@ pub data Timeline { rain: List<Rain?>, space: List<Volume?> }
 // Its hours are counted from `start`, and its lists are in the network's order.
 pub type Forecast {
   pub readonly network: Network,
+  pub readonly period: Period,
   pub readonly start: Hour,
   pub readonly now: Size,
   pub readonly timelines: List<Timeline>,
@@ -133,12 +138,6 @@ pub spec fn holds_figures(
   }
 }
 
-// Its figures go back 14 days, and `further` hours more.
-pub spec fn Timeline.holds(self, reports: Observed, start: Hour, now: Int, further: Int) -> Bool {
-  holds_reports(@rain, reports.rain, start, 0, now)
-    and holds_figures(@space, reports.space, start, now - 336 - further, now)
-}
-
 // Each hour of the series has its own release, or 0 if none was entered.
 pub spec fn holds_releases(series: [Volume], reports: [(Hour, Volume)], start: Hour) -> Bool {
   every position, m3 in series {
@@ -177,20 +176,25 @@ pub spec fn reports_for(observed: Map<Int, Observed>, id: Int) -> Observed {
 
 // Water from before this hour had passed each reservoir before the oldest of its figures that's
 // used. So starting with an empty river never credits a reservoir with space that it didn't have.
-pub fn first_hour(network: Network, now: Hour, hours_back: Size) -> Hour {
-  now.plus(-(hours_back + memory_hours + network.longest_journey))
+pub fn first_hour(network: Network, now: Hour, period: Period) -> Hour {
+  now.plus(-(period.look_back_hours + network.longest_journey))
 }
 
 // `observed` is by catchment id. A missing reading adds no water, so each flow is a lower bound.
-// The caller wants the flows from `hours_back` hours ago on.
 pub fn Forecast.of(
   take network: Network,
   observed: Map<Int, Observed>,
   now: Hour,
-  hours_back: Size = 0,
+  period: Period,
 ) -> Forecast {
-  claim result.network == network and result.start.number + result.now == now.number
-  claim result.now == hours_back + 336 + network.longest_journey
+  spec look_back = match period {
+    :from_now => 336
+    :from_a_week_ago => 504
+  }
+
+  claim result.network == network and result.period == period
+  claim result.start.number + result.now == now.number
+  claim result.now == look_back + network.longest_journey
   claim is_last_release(
     result.river.hours - (result.now + network.longest_journey + 1),
     network,
@@ -199,7 +203,9 @@ pub fn Forecast.of(
   )
   claim every place, timeline in result.timelines {
     reports = reports_for(observed, network.catchments[place].id)
-    timeline.holds(reports, result.start, result.now, hours_back + network.hours_to_outlet[place])
+    oldest = result.now - look_back - network.hours_to_outlet[place]
+    holds_reports(timeline.rain, reports.rain, result.start, 0, result.now)
+      and holds_figures(timeline.space, reports.space, result.start, oldest, result.now)
   }
 
   claim every place, stretch in result.river.stretches {
@@ -207,7 +213,7 @@ pub fn Forecast.of(
     holds_releases(stretch.release, reports.releases, result.start)
   }
 
-  start = first_hour(network, now, hours_back)
+  start = first_hour(network, now, period)
   past = now.since(start)
   hours = past + hours_to_last_release(network, observed, now) + network.longest_journey + 1
 
@@ -219,7 +225,7 @@ pub fn Forecast.of(
     invariant every done, supply in supplies { supply.space == timelines[done].space }
 
     reports = observed.get(catchment.id) else nothing
-    oldest_figure = past - hours_back - memory_hours - network.hours_to_outlet[place]
+    oldest_figure = past - period.look_back_hours - network.hours_to_outlet[place]
     timeline = Timeline {
       rain: by_hour(reports.rain, start, 0, past, hours),
       space: figures_by_hour(reports.space, start, oldest_figure, past, hours),
@@ -235,7 +241,7 @@ pub fn Forecast.of(
     timelines.push(timeline)
   }
 
-  Forecast { network, start, now: past, timelines, river: routing.route(supplies, hours) }
+  Forecast { network, period, start, now: past, timelines, river: routing.route(supplies, hours) }
 }
 
 fn hours_to_last_release(network: Network, observed: Map<Int, Observed>, now: Hour) -> Size {

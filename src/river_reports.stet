@@ -33,9 +33,9 @@ data WaterBalance is Json {
 fn show_balance(_: SignedIn<Text>, request: http.Request, when: When) -> WaterBalance {
   snapshot.report(
     request,
+    :from_a_week_ago,
     _ => (),
     (forecast, _) => water_balance(forecast, when.at),
-    hours_back: balance_hours,
   )
 }
 
@@ -44,6 +44,8 @@ const balance_hours = 7 * 24
 // Accounts for the water that has been in the river in the last week. By default it's at the end of
 // the current hour, when the latest readings have entered the river.
 fn water_balance(forecast: Forecast, wanted: Hour?) -> WaterBalance {
+  // One that looks back less far could miss a reservoir's figure, and call stored water discharged.
+  require forecast.period is :from_a_week_ago
   claim if succeeds {
     result.runoff_m3 == result.stored_m3 + result.traveling_m3 + result.discharged_m3
   }
@@ -107,6 +109,7 @@ data Missing is Json { as_of: Hour, missing_readings: List<MissingReadings> }
 fn list_missing(_: SignedIn<Text>, request: http.Request) -> Missing {
   snapshot.report(
     request,
+    :from_now,
     _ => (),
     (forecast, _) => Missing {
       as_of: forecast.hour_at(forecast.now),
@@ -134,7 +137,7 @@ data ShownMeeting is Json {
 data Meetings is Json { as_of: Hour, is_incomplete: Bool, total: Int, items: List<ShownMeeting> }
 
 fn list_meetings(_: SignedIn<Text>, request: http.Request, which: WhichMeetings) -> Meetings {
-  snapshot.report(request, _ => (), (forecast, _) => page_of_meetings(forecast, which))
+  snapshot.report(request, :from_now, _ => (), (forecast, _) => page_of_meetings(forecast, which))
 }
 
 fn page_of_meetings(forecast: Forecast, which: WhichMeetings) -> Meetings {

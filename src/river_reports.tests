@@ -9,7 +9,8 @@ test "older rain is in the balance if it was still traveling a week ago" {
     ),
   }
 
-  forecast = samples.forecast_of([catchment(1), catchment(2, 1, 10)], [(2, hills)])
+  forecast =
+    samples.forecast_of([catchment(1), catchment(2, 1, 10)], [(2, hills)], :from_a_week_ago)
   shown = water_balance(forecast, none)
   expect shown.since == now.plus(-168) and shown.carried_over_m3 == 320
   expect shown.runoff_m3 == 4_320 and shown.discharged_m3 == 4_320
@@ -17,7 +18,7 @@ test "older rain is in the balance if it was still traveling a week ago" {
 
 test "the balance has all the water where the plain model has it" (seed: u32, ahead: u8) {
   basin = each(samples.random_basin(seed).with_regular_figures(seed), samples.two_dams(seed))
-  (forecast, plain) = (basin.forecast(balance_hours), model.of(basin))
+  (forecast, plain) = (basin.forecast(:from_a_week_ago), model.of(basin))
   until = Int(ahead) % (model.last_hour + 1)
   shown = water_balance(forecast, now.plus(until))
   exact = plain.balance(shown.since.since(now), until)

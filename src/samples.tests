@@ -1,6 +1,6 @@
 // Small basins for tests, whether written out or generated.
 import random
-import ./forecast { Forecast, Observed }
+import ./forecast { Forecast, Observed, Period }
 import ./hours { Hour }
 import ./network { Catchment, Network, Rain, Settings }
 import ./routing { TravelHours, Volume }
@@ -34,8 +34,12 @@ pub fn recent(volumes: [Int]) -> Observed {
   }
 }
 
-pub fn forecast_of(catchments: [Catchment], observed: [(Int, Observed)]) -> Forecast {
-  Forecast.of(Network.of(catchments), Map.of_pairs(observed), now)
+pub fn forecast_of(
+  catchments: [Catchment],
+  observed: [(Int, Observed)],
+  period: Period = :from_now,
+) -> Forecast {
+  Forecast.of(Network.of(catchments), Map.of_pairs(observed), now, period)
 }
 
 pub fn place_of(forecast: Forecast, id: Int) -> Size {
@@ -109,8 +113,8 @@ fn random_releases(edit rng: random.Rng) -> List<(Hour, Volume)> {
   releases
 }
 
-pub fn Basin.forecast(self, hours_back: Size = 0) -> Forecast {
-  Forecast.of(Network.of(@catchments), @observed, now, hours_back)
+pub fn Basin.forecast(self, period: Period = :from_now) -> Forecast {
+  Forecast.of(Network.of(@catchments), @observed, now, period)
 }
 
 // The same basin, but about half of its catchments have reservoirs that are measured regularly, as

@@ -5,7 +5,7 @@ import server/db { Tx }
 import server/http
 import server/slots
 import ./access
-import ./forecast { Forecast, Observed }
+import ./forecast { Forecast, Observed, Period }
 import ./hours { Hour }
 import ./network { Catchment, Network, Rain }
 import ./routing { Volume }
@@ -20,18 +20,17 @@ const longest_wait = 60s
 pub const route_options = http.Options { time_limit: longest_wait, cpu: 2s }
 
 // Gives `show` the forecast, and whatever else `fetch` read at the same moment. Accounts that are
-// waiting take turns, so one that asks for many can't hold up the others. If `show` reads past
-// flows, `hours_back` says from how long ago.
+// waiting take turns, so one that asks for many can't hold up the others.
 pub fn report<T: Owned, R: Copy + Owned>(
   request: http.Request,
+  period: Period,
   fetch: fn(edit Tx) -> T fails error.Error,
   show: pure fn(Forecast, T) -> R fails error.Error,
-  hours_back: Size = 0,
 ) -> R {
   slots.run_when_free("forecasts", () => max_at_once, longest_wait, () => {
-    (fetched, data) = db.snapshot(tx => (fetch(edit tx), load(edit tx, hours_back)))
+    (fetched, data) = db.snapshot(tx => (fetch(edit tx), load(edit tx, period)))
     request.compute(() => {
-      show(Forecast.of(data.network, data.observed, data.now, hours_back), fetched)
+      show(Forecast.of(data.network, data.observed, data.now, period), fetched)
     })
   }) else fail error.unavailable("too many forecasts are waiting")
 }
@@ -43,12 +42,12 @@ data RainRow is Row { catchment_id: Int, hours: List<Moment>, rain: List<Rain> }
 data SpaceRow is Row { catchment_id: Int, hours: List<Moment>, space: List<Volume> }
 data ReleaseRow is Row { catchment_id: Int, hours: List<Moment>, m3: List<Volume> }
 
-fn load(edit tx: Tx, hours_back: Size) -> Snapshot {
+fn load(edit tx: Tx, period: Period) -> Snapshot {
   now = Hour.current()
   entered = tx.all<Catchment>("select * from {access.catchments()} order by id")
   network = Network.of(entered) catch _ { panic("each change to the network was checked") }
   ids = entered.map(each => each.id)
-  since = forecast.first_hour(network, now, hours_back).start()
+  since = forecast.first_hour(network, now, period).start()
 
   var observed = Map<Int, Observed>()
   for row in tx.all<RainRow>("""

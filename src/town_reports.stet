@@ -137,6 +137,7 @@ fn list_outlooks(
 ) -> Overview {
   snapshot.report(
     request,
+    :from_now,
     tx => tx.page<Town>(access.visible_towns(user), "id", paging.page()),
     (forecast, page) => overview(forecast, page, horizon),
   )
@@ -171,6 +172,7 @@ fn show_outlook(
 ) -> Detail {
   snapshot.report(
     request,
+    :from_now,
     tx => error.found(tx.find<Town>(access.visible_towns(user), id)),
     (forecast, town) => detail(forecast, town, horizon),
   )

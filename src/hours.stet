@@ -1,4 +1,5 @@
 // The whole hours of India's clocks, which begin at half past in UTC.
+import error
 import time
 
 const offset_minutes = 5 * 60 + 30
@@ -35,6 +36,26 @@ pub Hour is FromText {
     if hour.start() == moment { hour } else { none }
   }
 }
+
+// ## The hours that a request may name
+
+// For the hour of something that was measured.
+pub fn Hour.check_is_past(self, now: Hour) {
+  if @since(now) > 0 {
+    fail error.bad_request("that hour is in the future", code: "future_hour")
+  }
+
+  @check_is_recent(now)
+}
+
+// An hour that's over a year old is taken for a slip.
+pub fn Hour.check_is_recent(self, now: Hour) {
+  if now.since(self) > 366 * 24 {
+    fail error.bad_request("that hour is over a year ago", code: "old_hour")
+  }
+}
+
+// ## Runs of hours
 
 // Some hours in a row. `until` is the first that isn't one of them.
 pub data Span { from: Int, until: Int }

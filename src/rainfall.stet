@@ -20,32 +20,54 @@ pub fn add_routes(edit router: http.Router<Text>) {
   router.query("GET /catchments/:id/rainfall", list_readings)
 }
 
+// `mm` is a number to give the hour's rain, or null to withdraw it. If it's left out, the report is
+// refused, so that a slip can't withdraw a reading.
 data Reported is Json { hour_ending: Hour, mm: Rain?? }
 type Batch = List<Reported> where 1 <= it.size <= 744, "must have 1 to 744 readings"
 data Report is Json { readings: Batch }
 
+// What a report says of one hour. It has no rain if it withdraws that hour's reading.
+data Entry { hour_ending: Hour, rain: Rain? }
+
 data Reading is Row { catchment_id: Int, hour_ending: Moment, mm: Rain, reported_by: Int }
 
-// A reading for an hour that has one already is a correction, and replaces it. A null withdraws it,
-// but has to be written out, so that a slip can't do that.
+// Callers see the order of these refusals. As with any other malformed body, a missing `mm` comes
+// first, while the hours are only judged for someone who may report.
 fn report(user: MaybeStaff<Text>, edit tx: Tx, id: Int, report: Report) {
-  for at, reading in report.readings {
-    _ = error.check_field("readings[{at}].mm", reading.mm, "is needed")
-  }
-
+  entries = report.entries()
   catchments.must_exist(edit tx, id)
   rows = access.reportable_readings(edit tx, user, id)
+  check_hours(entries, Hour.current())
+  save(edit tx, rows, id, entries, access.account_id(user.caller))
+}
 
-  for reading in report.readings { replies.check_is_past(reading.hour_ending) }
-  if Set.of(report.readings.map(reading => reading.hour_ending)).size < report.readings.size {
+fn Report.entries(self) -> List<Entry> {
+  List.filled_by(@readings.size, at => Entry {
+    hour_ending: @readings[at].hour_ending,
+    rain: error.check_field("readings[{at}].mm", @readings[at].mm, "is needed"),
+  })
+}
+
+fn check_hours(entries: [Entry], now: Hour) {
+  for entry in entries { entry.hour_ending.check_is_past(now) }
+  if Set.of(entries.map(entry => entry.hour_ending)).size < entries.size {
     fail error.bad_request("two readings are for the same hour", code: "repeated_hour")
   }
+}
 
-  var readings = report.readings.map(reading => Reading {
+// Each entry replaces what its hour had.
+fn save(
+  edit tx: Tx,
+  rows: sql.Writable<access.Readings, sql.Everyone>,
+  id: Int,
+  entries: [Entry],
+  reported_by: Int,
+) {
+  var readings = entries.map(entry => Reading {
     catchment_id: id,
-    hour_ending: reading.hour_ending.start(),
-    mm: if reading.mm is some(some(rain)) { rain } else { 0 },
-    reported_by: access.account_id(user.caller),
+    hour_ending: entry.hour_ending.start(),
+    mm: entry.rain else 0,
+    reported_by,
   })
 
   // Reports that overlap lock their rows in the same order, and so can't deadlock. That's why a
@@ -55,9 +77,7 @@ fn report(user: MaybeStaff<Text>, edit tx: Tx, id: Int, report: Report) {
     (catchment_id, hour_ending) do update set mm = excluded.mm, reported_by = excluded.reported_by
     """)
 
-  withdrawn = report.readings
-    .filter(reading => reading.mm is some(none))
-    .map(reading => reading.hour_ending.start())
+  withdrawn = entries.filter(entry => entry.rain is none).map(entry => entry.hour_ending.start())
   if not withdrawn.is_empty() {
     tx.execute("delete from {rows} where catchment_id = {id} and hour_ending = any({withdrawn})")
   }

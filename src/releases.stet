@@ -62,7 +62,7 @@ fn check_hours(from: Hour, until: Hour, now: Hour) {
     fail error.bad_request("a release must cover 1 to 744 hours", code: "bad_span")
   }
 
-  replies.check_is_recent(from, now)
+  from.check_is_recent(now)
   if until.since(now) > max_hours_ahead {
     fail error.bad_request("a release must end within 168 hours", code: "future_hour")
   }

@@ -1,12 +1,10 @@
 // What several modules' routes have in common.
-import error
 import json { Json }
 import sql { Row }
 import server/db { Tx }
 import server/http { Created }
 import server/owned
 import server/row
-import ./hours { Hour }
 
 // Reads a list's `after` and `limit` from the query string.
 pub type Paging = owned.Wanted<200>
@@ -21,20 +19,3 @@ pub fn created(edit tx: Tx, insert: sql.Statement<sql.Returning<Added>>) -> Crea
 pub type Name = Text
   where 1 <= it.char_count() <= 100 and not it.is_blank(),
     "must have 1 to 100 characters, and not be blank"
-
-// For the hour of something that was measured.
-pub fn check_is_past(hour: Hour) {
-  now = Hour.current()
-  if hour.since(now) > 0 {
-    fail error.bad_request("that hour is in the future", code: "future_hour")
-  }
-
-  check_is_recent(hour, now)
-}
-
-// An hour that's over a year old is taken for a slip.
-pub fn check_is_recent(hour: Hour, now: Hour) {
-  if now.since(hour) > 366 * 24 {
-    fail error.bad_request("that hour is over a year ago", code: "old_hour")
-  }
-}

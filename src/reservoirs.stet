@@ -20,7 +20,7 @@ data NewFigure is Json { as_of: Hour, space_m3: Volume }
 
 fn set_space(by: Hydrologist, edit tx: Tx, id: Int, new: NewFigure) {
   catchments.must_exist(edit tx, id)
-  replies.check_is_past(new.as_of)
+  new.as_of.check_is_past(Hour.current())
   tx.execute("""
     insert into {access.editable_space_figures(by)} (catchment_id, as_of, space_m3)
     values ({id}, {new.as_of.start()}, {new.space_m3})

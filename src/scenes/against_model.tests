@@ -6,7 +6,7 @@ import /src/main { with_server }
 import /src/model { Model }
 import /src/samples { Basin }
 import ./helpers/answers {
-  hourly_flow, hours_from_now, items, latest_readings, listed_balance, listed_gaps, listed_hours,
+  hourly_flow, hours_from_now, latest_readings, listed_balance, listed_gaps, listed_hours,
   listed_meetings, listed_next_spell, listed_peak, listed_sources, listed_spells, town_outlook,
 }
 import ./helpers/requests { add_district, add_town, admin, hour, release, report, set_space }
@@ -52,7 +52,7 @@ fn compare_outlook(plain: Model, id: Int, level: Int) {
   expect outlook.text_at("status") == status
   expect outlook.json_at("is_incomplete") == "{not awaited.is_empty()}"
   expect flow.max() == outlook.int_at("peak.m3")
-  expect items(outlook, "contributors").sum(source => outlook.int_at("{source}.m3"))
+  expect listed_sources(outlook).sum(source => source.m3)
     == if over.is_empty() { flow.sum() } else { over.sum() }
 }
 

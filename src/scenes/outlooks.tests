@@ -2,8 +2,9 @@
 import tasks
 import server/scenarios { set_peer, wait }
 import /src/main { with_server }
+import /src/model { Peak, Spell }
 import /src/snapshot
-import ./helpers/answers { Balance, balance, hourly_flow }
+import ./helpers/answers { Balance, balance, hourly_flow, listed_peak, listed_spells }
 import ./helpers/requests { add_observer, admin, hour, report, set_space }
 import ./helpers/rivers { add_valley }
 
@@ -39,14 +40,11 @@ test "a town is shown what gets past its own reservoir, and each spell has its o
 
     outlook = valley.outlook()
     expect hourly_flow(outlook) == [0, 500_000, 450_000, 0, 600_000, 500_000]
-    expect outlook.text_at("peak.hour") == hour(4) and outlook.int_at("peak.m3") == 600_000
-    spells = List.filled_by(outlook.int_at("over_level.size"), at => {
-      ["from", "until", "peak.hour", "peak.m3"].map(
-        field => outlook.text_at("over_level.{at}.{field}")
-      )
-    })
-
-    expect spells == [[hour(1), hour(3), hour(1), "500000"], [hour(4), hour(6), hour(4), "600000"]]
+    expect listed_peak(outlook) == Peak { hour: 4, m3: 600_000 }
+    expect listed_spells(outlook) == [
+      Spell { from: 1, until: 3, peak: Peak { hour: 1, m3: 500_000 } },
+      Spell { from: 4, until: 6, peak: Peak { hour: 4, m3: 600_000 } },
+    ]
   })
 }
 
